@@ -1,0 +1,126 @@
+// A bank with its season of water, and what becomes of a plant on it. The page draws this same
+// value that the marking reads.
+import json { Json }
+import ./species { Species }
+import ./spell { fatal_week }
+
+// There's a reading for each week from March to September.
+pub const season_weeks = 30
+
+// A spot is half a meter of bank, with room for one plant of each species. Spot 0 is in the river.
+pub const spot_count = 60
+
+pub const gauge_top = 200
+
+// Centimeters on the gauge, for the ground and the water alike.
+pub type Height = Int where 0 <= it <= gauge_top
+pub type Spot = Int where 0 <= it < spot_count
+pub type Record = List<Height> where it.size == season_weeks
+pub type Profile = List<Height> where it.size == spot_count
+
+pub data Band { first: Spot, last: Spot } where first <= last
+
+pub fn Band.width(self) -> Int { @last - @first + 1 }
+pub fn Band.has(self, spot: Int) -> Bool { @first <= spot <= @last }
+pub fn Band.spots(self) -> List<Spot> { List.filled_by(@width(), i => Spot(@first + i)) }
+
+// A hollow holds water after the river has dropped, so it has a record of its own.
+pub data Hollow { extent: Band, levels: Record }
+
+pub data Bank { ground: Profile, river: Record, hollow: Hollow? = none }
+pub Bank is Json
+
+pub type Stress = flood | drought
+pub data Loss { cause: Stress, week: Size }
+
+pub fn Bank.is_in_hollow(self, spot: Spot) -> Bool {
+  @hollow is some(hollow) and hollow.extent.has(spot)
+}
+
+pub fn Bank.water_at(self, spot: Spot) -> [Height] {
+  if @hollow is some(hollow) and hollow.extent.has(spot) { hollow.levels } else { @river }
+}
+
+// For each week, whether a plant at this spot was under that stress.
+pub fn Bank.hard_weeks(self, species: Species, spot: Spot, stress: Stress) -> List<Bool> {
+  ground = @ground[spot]
+  match stress {
+    :flood => @water_at(spot).map(level => level > ground)
+    :drought => @water_at(spot).map(level => level < ground - species.root_cm)
+  }
+}
+
+// What kills a plant at this spot first, or none if it lives through the season.
+pub fn Bank.loss(self, species: Species, spot: Spot) -> Loss? {
+  claim (result is none) == survives(self, species, spot)
+  claim if result is some(Loss { cause: :flood, week }) { drowns(self, species, spot, week) }
+  claim if result is some(Loss { cause: :drought, week }) { dries_out(self, species, spot, week) }
+
+  drowned = fatal_week(@hard_weeks(species, spot, :flood), species.flood_weeks)
+  dried = fatal_week(@hard_weeks(species, spot, :drought), species.dry_weeks)
+  if drowned is some(week) and week < (dried else season_weeks) {
+    return Loss { cause: :flood, week }
+  }
+
+  Loss { cause: :drought, week: try dried }
+}
+
+pub fn Bank.supports(self, species: Species, spot: Spot) -> Bool { @loss(species, spot) is none }
+
+// A band holds if every plant in it lives.
+pub fn Bank.holds(self, species: Species, band: Band) -> Bool {
+  claim result == every spot in band.first..=band.last { survives(self, species, spot) }
+
+  every spot in band.first..=band.last { @supports(species, spot) }
+}
+
+pub fn Bank.losses(self, species: Species, band: Band) -> List<Loss> {
+  band.spots().filter_map(spot => @loss(species, spot))
+}
+
+// Each unbroken stretch of ground where the species lives, from the river inland.
+pub fn Bank.living_ground(self, species: Species) -> List<Band> {
+  var stretches = List<Band>()
+  for spot in 0..spot_count {
+    if not @supports(species, spot) { continue }
+    if edit stretches.last() is some(stretch) and stretch.last == spot - 1 {
+      stretch.last = spot
+    } else {
+      stretches.push(Band { first: spot, last: spot })
+    }
+  }
+
+  stretches
+}
+
+pub fn Bank.widest_living_ground(self, species: Species) -> Band? {
+  @living_ground(species).max_by(stretch => stretch.width())
+}
+
+// The rest of this file is the marking rule as a plant's card words it. It shares no code with the
+// functions above, which are proved to agree with it.
+pub spec fn survives(bank: Bank, species: Species, spot: Spot) -> Bool {
+  every week in 0..season_weeks {
+    not drowns(bank, species, spot, week) and not dries_out(bank, species, spot, week)
+  }
+}
+
+spec fn drowns(bank: Bank, species: Species, spot: Spot, week: Int) -> Bool {
+  species.flood_weeks <= week < season_weeks
+    and every earlier in week - species.flood_weeks..=week {
+      reading(bank, spot, earlier) > bank.ground[spot]
+    }
+}
+
+spec fn dries_out(bank: Bank, species: Species, spot: Spot, week: Int) -> Bool {
+  species.dry_weeks <= week < season_weeks and every earlier in week - species.dry_weeks..=week {
+    reading(bank, spot, earlier) + species.root_cm < bank.ground[spot]
+  }
+}
+
+spec fn reading(bank: Bank, spot: Spot, week: Int) -> Int {
+  match bank.hollow {
+    some(hollow) if hollow.extent.first <= spot <= hollow.extent.last => hollow.levels[week]
+    else => bank.river[week]
+  }
+}

@@ -1,0 +1,32 @@
+import ./samples { band, even_bank, hollow_bank }
+
+test "a plant drowns in the week after its limit" {
+  // The flood starts in week 2, and Snipebell stands four weeks of it.
+  expect even_bank().loss(:snipebell, 36) == Loss { cause: :flood, week: 6 }
+  expect even_bank().loss(:snipebell, 37) is none
+}
+
+test "a plant dries out once the water has been below its roots for too long" {
+  // Pewter Rush reaches down 45 cm, so from 78 cm it misses the low water of week 22 onward.
+  expect even_bank().loss(:pewter_rush, 26) == Loss { cause: :drought, week: 25 }
+}
+
+test "water that is level with the ground or the root tips does no harm" {
+  expect even_bank().living_ground(:pewter_rush) == [band(20, 25)]
+}
+
+test "a plant that meets both stresses is lost to the earlier" {
+  expect even_bank().loss(:tinker_sedge, 36) == Loss { cause: :flood, week: 8 }
+}
+
+test "one lost plant at either end fails a band" {
+  expect even_bank().holds(:pewter_rush, band(20, 25))
+  expect not even_bank().holds(:pewter_rush, band(19, 25))
+  expect not even_bank().holds(:pewter_rush, band(20, 26))
+}
+
+test "ground in a hollow follows the hollow's record" {
+  expect hollow_bank().living_ground(:pewter_rush) == [band(20, 25)]
+  expect hollow_bank().living_ground(:ottertongue) == [band(34, 47)]
+  expect even_bank().widest_living_ground(:ottertongue) is none
+}

@@ -1,0 +1,30 @@
+// Banks that are simple enough to work out by hand, for the other tests to share.
+import ./bank { Band, Bank, Height, Hollow, Record, spot_count }
+
+pub fn band(first: Int, last: Int) -> Band { Band { first, last } }
+
+// Builds a record from pairs of a number of weeks and their level.
+fn record(steps: [(Size, Height)]) -> Record {
+  steps.flat_map(((weeks, level)) => List.filled(weeks, level))
+}
+
+// The ground rises 3 cm a spot from 0. The river has a spring flood of eight weeks at 110, a storm
+// of one week at 140, and six weeks at 30 in late summer. Its average is 70.
+pub fn even_bank() -> Bank {
+  Bank {
+    ground: List.filled_by(spot_count, spot => Height(spot * 3)),
+    river: record([(2, 60), (8, 110), (5, 60), (1, 140), (6, 60), (6, 30), (2, 60)]),
+  }
+}
+
+// The same, but spots 34 to 47 are a hollow with a floor at 70, which is under water for 20 weeks.
+pub fn hollow_bank() -> Bank {
+  var bank = even_bank()
+  for spot in 34..=47 { bank.ground[spot] = 70 }
+  bank.hollow = Hollow {
+    extent: band(34, 47),
+    levels: record([(2, 60), (8, 110), (5, 95), (1, 140), (6, 90), (8, 65)]),
+  }
+
+  bank
+}
