@@ -1,5 +1,6 @@
 // Banks that are simple enough to work out by hand, for the other tests to share.
 import ./bank { Band, Bank, Height, Hollow, Record, spot_count }
+import ./site { Order, Site }
 
 pub fn band(first: Int, last: Int) -> Band { Band { first, last } }
 
@@ -27,4 +28,24 @@ pub fn hollow_bank() -> Bank {
   }
 
   bank
+}
+
+// On either bank, Pewter Rush lives on spots 20 to 25, and Ferry Sedge on 20 to 30.
+fn site_with(bank: Bank, last: Order) -> Site {
+  orders = [
+    Order { species: :pewter_rush, width: 4 },
+    Order { species: :ferry_sedge, width: 6 },
+    last,
+  ]
+  Site.of("Sample Bank", bank, orders) else panic("the sample has no answer")
+}
+
+// Snipebell lives on spots 37 to 40.
+pub fn flood_site() -> Site {
+  site_with(even_bank(), Order { species: :snipebell, width: 3 })
+}
+
+// Ottertongue lives only in the hollow.
+pub fn hollow_site() -> Site {
+  site_with(hollow_bank(), Order { species: :ottertongue, width: 8 })
 }

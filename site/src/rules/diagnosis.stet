@@ -1,0 +1,45 @@
+// Works out which habit is behind a plan's misses.
+import ./bank { Band, spot_count }
+import ./habit { Habit }
+import ./site { Plan, Site, order_count }
+
+// The habit that explains the most missed bands, or none if no habit explains any.
+pub fn diagnose(site: Site, plan: Plan) -> Habit? {
+  claim if result is some(habit) { is_suspect(habit, site, plan) }
+  claim if result is none {
+    every habit: Habit { not is_suspect(habit, site, plan) }
+  }
+
+  // Nobody is blamed for a plan that worked, or for forgetting a hollow that isn't there.
+  claim if site.accepts(plan) { result is none }
+  claim if site.bank.hollow is none { result != Habit.hollow }
+
+  suspects = Habit.all.filter(habit => is_suspect(habit, site, plan))
+  suspects.max_by(habit => evidence(habit, site, plan))
+}
+
+fn is_suspect(habit: Habit, site: Site, plan: Plan) -> Bool {
+  any slot in 0..order_count { habit.explains(site.bank, site.orders[slot], plan[slot]) }
+}
+
+// Two habits can excuse the same miss, so the rest of the plan decides between them. The fields are
+// compared in order.
+data Evidence { misses_explained: Int = 0, bands_allowed: Int = 0, closeness: Int = 0 }
+Evidence is Ordered
+
+fn evidence(habit: Habit, site: Site, plan: Plan) -> Evidence {
+  believed = habit.misread(site.bank)
+  var found = Evidence {}
+  for slot, order in site.orders {
+    band = plan[slot]
+    if habit.explains(site.bank, order, band) { found.misses_explained += 1 }
+    if believed.holds(order.species, band) { found.bands_allowed += 1 }
+    found.closeness -= order.best_band(believed).map(choice => distance(choice, band))
+      else spot_count
+  }
+
+  found
+}
+
+// The number of spots between the middles of two bands.
+fn distance(a: Band, b: Band) -> Int { (a.first + a.last - b.first - b.last).abs() / 2 }

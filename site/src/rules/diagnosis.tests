@@ -1,0 +1,18 @@
+import ./samples { band, flood_site, hollow_site }
+
+test "each habit is recognized from a plan that's typical of it" {
+  site = flood_site()
+  expect diagnose(site, [band(29, 32), band(31, 36), band(32, 34)]) == Habit.average
+  expect diagnose(site, [band(21, 24), band(22, 27), band(29, 31)]) == Habit.spring
+  expect diagnose(site, [band(26, 29), band(28, 33), band(37, 39)]) == Habit.drawdown
+  expect diagnose(site, [band(47, 50), band(48, 53), band(50, 52)]) == Habit.peak
+  expect diagnose(hollow_site(), [band(39, 42), band(22, 27), band(37, 44)]) == Habit.hollow
+}
+
+test "one lost plant is a slip, and not a habit" {
+  expect diagnose(flood_site(), [band(21, 24), band(22, 27), band(36, 38)]) is none
+}
+
+test "a miss that no habit would make isn't pinned on one" {
+  expect diagnose(flood_site(), [band(0, 3), band(22, 27), band(37, 39)]) is none
+}

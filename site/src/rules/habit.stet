@@ -1,0 +1,68 @@
+// The mistakes that the drill knows. Each is a way of misreading the record, so it's modeled as the
+// bank that someone with that habit believes she's looking at.
+import json { Json }
+import ./bank { Band, Bank, Height, Hollow, Record, season_weeks }
+import ./site { Order, Site }
+
+// They're in the order in which the drill first tries them. Avoiding each one is a skill.
+pub type Habit = average | spring | drawdown | peak | hollow
+pub Habit is Json
+
+pub const june_starts = 13
+pub const july_starts = 17
+
+pub fn average_level(levels: Record) -> Height {
+  (levels.sum(level => Int(level)) + season_weeks / 2) / season_weeks
+}
+
+pub fn peak_level(levels: Record) -> Height { levels.max() else panic("a record is never empty") }
+
+// The level that a visit in June would suggest, with the spring flood gone and the drought to come.
+fn june_level(levels: Record) -> Height {
+  levels[june_starts..july_starts].min() else panic("June has four weeks")
+}
+
+fn Habit.misread_record(self, levels: Record) -> Record {
+  june = june_level(levels)
+  match self {
+    :average => List.filled(season_weeks, average_level(levels))
+    :peak => List.filled(season_weeks, peak_level(levels))
+    :spring => List.filled_by(season_weeks, week => {
+      if week < june_starts { min(levels[week], june) } else { levels[week] }
+    })
+    :drawdown => List.filled_by(season_weeks, week => {
+      if week >= july_starts { max(levels[week], june) } else { levels[week] }
+    })
+    :hollow => levels
+  }
+}
+
+// The bank as someone with this habit sees it.
+pub fn Habit.misread(self, bank: Bank) -> Bank {
+  if self == :hollow { return Bank { ..bank, hollow: none } }
+  Bank {
+    ground: bank.ground,
+    river: @misread_record(bank.river),
+    hollow: bank.hollow.map(hollow => Hollow { ..hollow, levels: @misread_record(hollow.levels) }),
+  }
+}
+
+// A band that loses just one plant is a slip of the hand, and says nothing about a habit.
+pub const telling_losses = 2
+
+// Whether the band lost plants that it would have kept, had the habit's view been right.
+pub fn Habit.explains(self, bank: Bank, order: Order, band: Band) -> Bool {
+  bank.losses(order.species, band).size >= telling_losses
+    and @misread(bank).holds(order.species, band)
+}
+
+// Where someone with this habit would plant the order, if she saw room for it.
+pub fn Habit.choice(self, bank: Bank, order: Order) -> Band? { order.best_band(@misread(bank)) }
+
+pub fn Habit.misplaces(self, bank: Bank, order: Order) -> Bool {
+  @choice(bank, order) is some(band) and @explains(bank, order, band)
+}
+
+pub fn Habit.fails_at(self, site: Site) -> Bool {
+  site.orders.any(order => @misplaces(site.bank, order))
+}

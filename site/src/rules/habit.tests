@@ -1,0 +1,26 @@
+import ./samples { band, even_bank, hollow_bank }
+
+test "the average and the peak" {
+  expect average_level(even_bank().river) == 70
+  expect peak_level(even_bank().river) == 140
+}
+
+test "each habit sees different living ground" {
+  expect even_bank().living_ground(:snipebell) == [band(37, 40)]
+
+  // From the average of 70 cm to 60 cm above it, which is as far as the roots reach.
+  expect Habit.average.misread(even_bank()).living_ground(:snipebell) == [band(24, 43)]
+  expect Habit.spring.misread(even_bank()).living_ground(:snipebell) == [band(20, 40)]
+  expect Habit.peak.misread(even_bank()).living_ground(:snipebell) == [band(47, 59)]
+  expect Habit.drawdown.misread(even_bank()).living_ground(:pewter_rush) == [band(20, 35)]
+  expect Habit.hollow.misread(hollow_bank()).living_ground(:pewter_rush)
+    == [band(20, 25), band(34, 47)]
+}
+
+test "a habit misplaces an order only where its choice loses plants" {
+  rush = Order { species: :pewter_rush, width: 4 }
+  expect Habit.hollow.choice(hollow_bank(), rush) == band(39, 42)
+  expect Habit.hollow.misplaces(hollow_bank(), rush)
+  expect not Habit.hollow.misplaces(even_bank(), rush)
+  expect not Habit.spring.misplaces(even_bank(), rush)
+}
