@@ -1,0 +1,71 @@
+// Builds a site where a given habit fails, by trying random banks until one passes the checks.
+import random { Rng }
+import ./bank { Bank }
+import ./diagnosis { diagnose }
+import ./habit { Habit }
+import ./landscape { invent_bank }
+import ./site { Order, Plan, Site, order_count }
+import ./species { Species }
+
+// A species is only ordered where it has this many spots to live on, so the answer is no needle.
+const least_living_ground = 6
+const widest_order = 10
+
+// The same seed, number and habit always give the same site.
+pub fn build_site(seed: Int, number: Int, habit: Habit) -> Site {
+  claim habit.fails_at(result)
+
+  var rng = random.stream(seed, number)
+  loop {
+    site = propose_site(edit rng, habit) else continue
+    if habit.fails_at(site) and diagnose(site, habitual_plan(habit, site)) == habit { return site }
+  }
+}
+
+// What someone with this habit would plant. Where she sees no room, she's taken to get it right.
+pub fn habitual_plan(habit: Habit, site: Site) -> Plan {
+  List.filled_by(
+    order_count,
+    slot => habit.choice(site.bank, site.orders[slot]) else site.answer[slot],
+  )
+}
+
+fn propose_site(edit rng: Rng, habit: Habit) -> Site? {
+  bank = invent_bank(edit rng, habit)
+  var possible = Species.all.filter_map(species => order_for(bank, species))
+  rng.shuffle(edit possible)
+
+  // Two orders are traps for the habit, and the third belongs on another part of the bank.
+  traps = possible.filter(order => habit.misplaces(bank, order))
+  [first, second, ..] = traps else return none
+  other = try possible.first_where(
+    order => are_apart(bank, order, first) and are_apart(bank, order, second)
+  )
+
+  var orders = [first, second, other]
+  rng.shuffle(edit orders)
+  Site.of(invent_name(edit rng), bank, orders)
+}
+
+// An order fills about two thirds of the living ground, which leaves some room for error.
+fn order_for(bank: Bank, species: Species) -> Order? {
+  room = (try bank.widest_living_ground(species)).width()
+  if room < least_living_ground { return none }
+  Order { species, width: min(room * 2 / 3, widest_order) }
+}
+
+fn are_apart(bank: Bank, one: Order, other: Order) -> Bool {
+  (some(a), some(b)) = (one.best_band(bank), other.best_band(bank)) else return false
+  a.last < b.first or b.last < a.first
+}
+
+const name_starts: List<Text> = [
+  "Alder", "Bittern", "Cooper’s", "Curlew", "Dipper", "Eel Trap", "Fuller’s", "Grebe", "Kingfisher",
+  "Lapwing", "Mayfly", "Miller’s", "Moorhen", "Osier", "Plover", "Tanner’s", "Teal", "Vole",
+]
+
+const name_ends: List<Text> = ["Bank", "Bend", "Crossing", "Ford", "Landing", "Meadow", "Reach"]
+
+fn invent_name(edit rng: Rng) -> Text {
+  "{name_starts[rng.below(name_starts.size)]} {name_ends[rng.below(name_ends.size)]}"
+}

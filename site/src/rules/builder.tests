@@ -1,0 +1,34 @@
+import ./landscape { reading_step }
+
+test "a site has room to spare for three species, and no ties to judge by eye" {
+  habit = Habit.all[each(0..5)]
+  for number in 1..=8 {
+    site = build_site(7, number, habit)
+    expect site.accepts(site.answer) and not site.accepts(habitual_plan(habit, site))
+    expect Set.of(site.orders.map(order => order.species)).size == 3
+    expect site.bank.ground.all(height => height % reading_step != 0)
+    expect site.bank.river.all(level => level % reading_step == 0)
+    for order in site.orders {
+      expect order.species.root_cm % reading_step == 0
+      expect site.bank.living_ground(order.species).any(room => room.width() >= order.width + 2)
+    }
+  }
+}
+
+test "each number gives a new bank, and the same one every time" {
+  expect build_site(7, 1, :spring) == build_site(7, 1, :spring)
+  expect build_site(7, 1, :spring).bank != build_site(7, 2, :spring).bank
+  expect build_site(7, 1, :spring).bank != build_site(8, 1, :spring).bank
+}
+
+// Nothing proves that the search ends, so this shows that it never has far to go.
+test "at least a tenth of the tries make a site, for every habit" {
+  habit = Habit.all[each(0..5)]
+  var rng = random.new(1), made = 0
+  for _ in 0..100 {
+    site = propose_site(edit rng, habit) else continue
+    if diagnose(site, habitual_plan(habit, site)) == habit { made += 1 }
+  }
+
+  expect made >= 10
+}
