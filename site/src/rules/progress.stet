@@ -1,0 +1,98 @@
+// What the drill knows about the learner, and how that chooses her next site.
+import json { Json }
+import ./habit { Habit }
+
+// Each hint includes those before it. A nudge says where to look, a count tallies the hard weeks
+// for her band, and the answer shows the living ground.
+pub table Hint | level: Int {
+  unaided      | 0
+  nudge        | 1
+  count        | 2
+  answer       | 3
+}
+
+pub Hint is Json
+
+pub table stronger(hint: Hint) -> Hint {
+  :unaided          => :nudge
+  :nudge            => :count
+  :count or :answer => :answer
+}
+
+table weaker(hint: Hint) -> Hint {
+  :answer            => :count
+  :count             => :nudge
+  :nudge or :unaided => :unaided
+}
+
+// How the first try at a site went. A slip is a miss that no habit explains.
+pub type Outcome = unaided | hinted | missed(Habit) | slipped
+pub Outcome is Json
+
+pub const sites_to_learn = 2
+const habit_count = Habit.all.size
+
+pub type Credits = Int where 0 <= it <= sites_to_learn
+
+// `hint` is the one that's already open when a site for this skill begins.
+pub data Skill { credits: Credits = 0, hint: Hint = :unaided }
+
+pub fn Skill.is_learned(self) -> Bool { @credits == sites_to_learn }
+
+pub type Progress { skills: List<Skill> } where skills.size == habit_count
+pub Progress is Json
+
+pub fn Progress.new() -> Progress {
+  claim every habit: Habit { result.skill(habit).credits == 0 }
+
+  Progress { skills: List.filled(habit_count, Skill {}) }
+}
+
+pub fn Progress.skill(self, habit: Habit) -> Skill { @skills[Int(habit)] }
+pub fn Progress.learned_count(self) -> Int { @skills.count(skill => skill.is_learned()) }
+pub fn Progress.is_complete(self) -> Bool { @learned_count() == habit_count }
+
+// Takes in the first try at a site that was built against `focus`.
+pub fn Progress.record(edit self, focus: Habit, outcome: Outcome) {
+  claim every habit: Habit {
+    @skill(habit).credits
+      == if outcome == :unaided and habit == focus {
+        min(old @skill(habit).credits + 1, sites_to_learn)
+      } else if outcome == :missed(habit) {
+        0
+      } else {
+        old @skill(habit).credits
+      }
+  }
+
+  // Hints recede a step with each success, and a habit that's caught brings them back.
+  claim if outcome is :unaided | :hinted {
+    @skill(focus).hint.level == max(old @skill(focus).hint.level - 1, 0)
+  }
+
+  claim if outcome is :missed(habit) { @skill(habit).hint.level >= Hint.count.level }
+
+  edit skill = @skills[Int(if outcome is :missed(habit) { habit } else { focus })]
+  skill = match outcome {
+    :unaided => Skill { credits: min(skill.credits + 1, sites_to_learn), hint: weaker(skill.hint) }
+    :hinted => Skill { ..skill, hint: weaker(skill.hint) }
+    :slipped => Skill { ..skill, hint: stronger(skill.hint) }
+    :missed(_) => Skill { hint: if skill.hint == :unaided { :count } else { stronger(skill.hint) } }
+  }
+}
+
+// The habit to build the next site against. The drill stays with one until she beats it unaided.
+pub fn Progress.next_focus(self, focus: Habit, outcome: Outcome) -> Habit {
+  match outcome {
+    :missed(habit) => habit
+    :hinted | :slipped => focus
+    :unaided => @next_unlearned(focus)
+  }
+}
+
+// Skills take turns, so a second success comes after other work. Once they're all learned, they go
+// on taking turns as review.
+fn Progress.next_unlearned(self, focus: Habit) -> Habit {
+  in_turn = List.filled_by(habit_count, step => Habit.all[(Int(focus) + 1 + step) % habit_count])
+  in_turn.first_where(habit => not @skill(habit).is_learned()) else in_turn[0]
+}
