@@ -1,0 +1,146 @@
+// The whole state of the drill. Only the methods here can change it, and the claims on the type
+// bind every one of them, including any that's added later.
+import json { Json }
+import ./bank { Band }
+import ./builder { build_site }
+import ./diagnosis { diagnose }
+import ./habit { Habit }
+import ./progress { Hint, Outcome, Progress, stronger }
+import ./site { Plan, Site, Slot, order_count }
+
+// A band for each order that has been given one so far.
+pub type Draft = List<Band?> where it.size == order_count
+
+// A line of the notebook, for the first try at a site.
+pub data Entry { key number: Int, site_name: Text, focus: Habit, outcome: Outcome }
+
+pub type Drill {
+  seed: Int,
+  pub readonly number: Int,
+  pub readonly site: Site,
+  pub readonly focus: Habit,
+  pub readonly hint: Hint,
+  pub readonly bands: Draft = [none, none, none],
+  // How many times the season has been run at this site, and whether that's so of these bands.
+  pub readonly runs: Size = 0,
+  pub readonly is_marked: Bool = false,
+  pub readonly progress: Progress,
+  pub readonly next_focus: Habit,
+  pub readonly notebook: List<Entry> = [],
+}
+  claim if @is_marked { @runs > 0 }
+  claim every method { credit_is_earned(old self, self) }
+  claim every method { nothing_is_unseen(old self, self) }
+
+pub Drill is Json
+
+// A skill rises only by one, when the first run at a site built for it holds with no hint.
+spec fn credit_is_earned(was: Drill, now: Drill) -> Bool {
+  every habit: Habit {
+    if now.progress.skill(habit).credits > was.progress.skill(habit).credits {
+      now.progress.skill(habit).credits == was.progress.skill(habit).credits + 1
+        and habit == was.focus
+        and was.hint == :unaided
+        and was.runs == 0
+        and now.runs == 1
+        and was.plan() is some(plan)
+        and was.site.accepts(plan)
+    }
+  }
+}
+
+// A site can't be made fresh again. Its hints and runs stay with it, and its number never returns.
+spec fn nothing_is_unseen(was: Drill, now: Drill) -> Bool {
+  now.number > was.number
+    or (now.number == was.number
+      and identical(now.site, was.site)
+      and now.runs >= was.runs
+      and now.hint.level >= was.hint.level)
+}
+
+pub fn Drill.new(seed: Int) -> Drill {
+  claim every habit: Habit { result.progress.skill(habit).credits == 0 }
+
+  focus = Habit.average
+  site = build_site(seed, 1, focus)
+  Drill { seed, number: 1, site, focus, hint: :unaided, progress: Progress(), next_focus: focus }
+}
+
+// This is none until every order has a band.
+pub fn Drill.plan(self) -> Plan? {
+  [some(first), some(second), some(third)] = @bands else return none
+  Plan.of([first, second, third])
+}
+
+// Whether the bands were drawn after she'd seen this site's season run.
+pub fn Drill.is_replay(self) -> Bool {
+  @runs > if @is_marked { 1 } else { 0 }
+}
+
+// How the bands did, once they've been marked.
+pub fn Drill.outcome(self) -> Outcome? {
+  if @is_marked { judge(@site, try @plan(), @hint) } else { none }
+}
+
+fn judge(site: Site, plan: Plan, hint: Hint) -> Outcome {
+  if site.accepts(plan) {
+    return if hint == :unaided { :unaided } else { :hinted }
+  }
+
+  if diagnose(site, plan) is some(habit) { :missed(habit) } else { :slipped }
+}
+
+// Does nothing if the band is narrower than its order, or the season has been run.
+pub fn Drill.place(edit self, slot: Slot, band: Band) {
+  if @is_marked or band.width() < @site.orders[slot].width { return }
+  @bands[slot] = band
+}
+
+pub fn Drill.take_hint(edit self) {
+  if not @is_marked { @hint = stronger(@hint) }
+}
+
+pub fn Drill.run_season(edit self) {
+  claim if old @runs > 0 { identical(@progress, old @progress) }
+
+  // An unaided success on a fresh site is never left uncounted.
+  claim if old @runs == 0 and @hint == :unaided and @plan() is some(plan) and @site.accepts(plan) {
+    @progress.skill(@focus).credits == min(old @progress.skill(@focus).credits + 1, 2)
+  }
+
+  claim if old @runs == 0 and @plan() is some(plan) and diagnose(@site, plan) is some(habit) {
+    @next_focus == habit
+  }
+
+  plan = @plan() else return
+  if @is_marked { return }
+  if @runs == 0 {
+    outcome = judge(@site, plan, @hint)
+    @progress.record(@focus, outcome)
+    @next_focus = @progress.next_focus(@focus, outcome)
+    @notebook.push(Entry { number: @number, site_name: @site.name, focus: @focus, outcome })
+  }
+
+  @runs += 1
+  @is_marked = true
+}
+
+// Lets her move her bands and run the same season again, for practice.
+pub fn Drill.replant(edit self) { @is_marked = false }
+
+// A site can't be skipped, or she could wait for an easy one.
+pub fn Drill.move_on(edit self) {
+  claim if old @runs == 0 { identical(self, old self) }
+  claim if old @runs > 0 {
+    @focus == old @next_focus and @focus.fails_at(@site) and @hint == @progress.skill(@focus).hint
+  }
+
+  if @runs == 0 { return }
+  @number += 1
+  @focus = @next_focus
+  @site = build_site(@seed, @number, @focus)
+  @hint = @progress.skill(@focus).hint
+  @bands = [none, none, none]
+  @runs = 0
+  @is_marked = false
+}

@@ -1,0 +1,64 @@
+import ./builder { habitual_plan }
+
+fn play(edit drill: Drill, take plan: Plan) {
+  for slot, band in plan { drill.place(slot, band) }
+  drill.run_season()
+}
+
+fn credits(drill: Drill) -> Int {
+  Habit.all.sum(habit => Int(drill.progress.skill(habit).credits))
+}
+
+test "someone who reads every site rightly learns all five skills in ten sites" {
+  var drill = Drill(3)
+  for _ in 0..10 {
+    expect not drill.progress.is_complete()
+    play(edit drill, drill.site.answer)
+    drill.move_on()
+  }
+
+  expect drill.progress.is_complete()
+}
+
+test "someone with one habit is caught, kept on it, and never credited with that skill" {
+  habit = Habit.all[each(0..5)]
+  var drill = Drill(each(1, 2, 3))
+  for _ in 0..12 {
+    play(edit drill, habitual_plan(habit, drill.site))
+    drill.move_on()
+  }
+
+  expect drill.focus == habit and drill.hint == :answer
+  expect drill.progress.skill(habit).credits == 0
+}
+
+test "a replay, a second press and a hinted answer earn nothing" {
+  var drill = Drill(3)
+  play(edit drill, habitual_plan(:average, drill.site))
+  drill.replant()
+  play(edit drill, drill.site.answer)
+  drill.run_season()
+  expect drill.is_replay() and drill.runs == 2
+  drill.move_on()
+  play(edit drill, drill.site.answer)
+  expect credits(drill) == 0
+  expect drill.notebook.map(entry => entry.outcome) == [:missed(:average), :hinted]
+}
+
+test "an unfinished plan can't be run or skipped, and a narrow band is refused" {
+  var drill = Drill(3)
+  drill.place(0, drill.site.answer[0])
+  drill.place(1, drill.site.answer[1])
+  drill.place(2, Band { first: 5, last: 5 })
+  drill.run_season()
+  drill.move_on()
+  expect drill.number == 1 and drill.runs == 0
+}
+
+test "bands and hints are fixed once the season has run" {
+  var drill = Drill(3)
+  play(edit drill, drill.site.answer)
+  drill.place(0, Band { first: 0, last: 59 })
+  drill.take_hint()
+  expect drill.outcome() == Outcome.unaided and credits(drill) == 1
+}
