@@ -1,0 +1,16 @@
+.plant-card {
+  position: relative;
+  display: flex;
+  flex-direction: column;
+  gap: 0.45rem;
+  padding: 0.65rem 0.8rem;
+  font-size: 0.8rem;
+}
+
+header { display: flex; align-items: center; gap: 0.6rem }
+header svg { width: 1.4rem; color: var(--plant) }
+h3, p { margin: 0 }
+h3 { font-size: 1.25rem; line-height: 1.15 }
+dl { display: grid; grid-template-columns: auto auto; gap: 0.1rem 0.4rem; margin: 0 }
+dt { color: var(--soft-ink); font: inherit }
+dd { margin: 0; font-weight: 600; text-align: end }

@@ -1,0 +1,57 @@
+// The season's water record, with a step for each week.
+import ../rules/bank { Bank, Height }
+import ../rules/habit { average_level }
+import ./gauge { Gauge }
+import ./scale { base_y, chart_width, drawing_height, height_y, margin, week_x }
+import ./units { Month }
+
+pub view Chart(bank: Bank) {
+  live average = average_level(bank.river)
+
+  <svg
+    class="drawing chart"
+    viewBox="0 0 {chart_width} {drawing_height}"
+    role="img"
+    aria-label="Water record"
+  >
+    <text class="eyebrow" x={margin} y="20">"Water record, one step a week"</text>
+    <Gauge width={chart_width}/>
+    <Calendar/>
+    <path class="river-fill" d="{steps(bank.river)} V{base_y} H{margin} Z"/>
+    for week, level in bank.river key week {
+      <path class="week-line" d="M{week_x(week)} {base_y} V{height_y(level)}"/>
+    }
+    if bank.hollow is some(hollow) { <path class="pond record" d={steps(hollow.levels)}/> }
+    <path class="river record" d={steps(bank.river)}/>
+    <path class="average record" d="M{margin} {height_y(@average)} H{chart_width}"/>
+    <Legend average={@average} has_hollow={bank.hollow is not none}/>
+  </svg>
+}
+
+fn steps(levels: [Height]) -> Text {
+  var path = "M{margin} {height_y(levels[0])}"
+  for week, level in levels { path.add(" V{height_y(level)} H{week_x(week + 1)}") }
+  path
+}
+
+view Calendar() {
+  for month in Month.all {
+    x = week_x(month.first_week)
+    <path class="axis" d="M{x} {base_y} v18"/>
+    <text x={x + 5.0} y={base_y + 15.0}>{month.label.first_bytes(3)}</text>
+  }
+  <path class="axis" d="M{margin} {base_y} H{chart_width}"/>
+}
+
+view Legend(average: Height, has_hollow: Bool) {
+  <g class="legend" transform="translate({margin} {base_y + 48.0})">
+    <path class="river" d="M0 0 h22"/>
+    <text x="28">"River"</text>
+    <path class="average" d="M78 0 h22"/>
+    <text x="106">"River’s average, {average} cm"</text>
+    if has_hollow {
+      <path class="pond" d="M272 0 h22"/>
+      <text x="300">"Hollow"</text>
+    }
+  </g>
+}

@@ -1,0 +1,10 @@
+.tick { stroke: var(--soft-ink); stroke-width: 0.6 }
+
+@media (width < 68rem) {
+  .section { --lettering: 13px }
+}
+
+@media (width < 32rem) {
+  .section { --lettering: 18px }
+  .eyebrow { font-size: var(--lettering) }
+}

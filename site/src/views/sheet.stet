@@ -1,0 +1,18 @@
+// The survey sheet, which has the site's two drawings side by side.
+import ../session
+import ./chart { Chart }
+import ./section { Section }
+
+pub view Sheet() {
+  live site = session.current.site
+
+  <section class="panel sheet">
+    <header>
+      <h2><span class="eyebrow">"Site {session.current.number} "</span>{@site.name}</h2>
+    </header>
+    <div class="drawings">
+      <Chart bank={@site.bank}/>
+      <Section site={@site}/>
+    </div>
+  </section>
+}
