@@ -1,3 +1,4 @@
+import ./rules/site { order_count }
 import ./session
 import ./views/card { PlantCard }
 import ./views/sheet { Sheet }
@@ -10,9 +11,7 @@ view Page() {
     <main>
       <Sheet/>
       <div class="bench">
-        for slot, order in session.current.site.orders key slot {
-          <PlantCard slot={slot} order={order}/>
-        }
+        for slot in 0..order_count { <PlantCard site={session.current.site} slot={slot}/> }
       </div>
     </main>
     <footer>

@@ -33,8 +33,10 @@ pub Bank is Json
 pub type Stress = flood | drought
 pub data Loss { cause: Stress, week: Size }
 
-pub fn Bank.is_in_hollow(self, spot: Spot) -> Bool {
-  @hollow is some(hollow) and hollow.extent.has(spot)
+// The lowest and the highest ground that a band's plants stand on.
+pub fn Bank.ground_range(self, band: Band) -> (Height, Height) {
+  heights = @ground[band.first..=band.last].sorted()
+  (heights[0], heights[heights.size - 1])
 }
 
 pub fn Bank.water_at(self, spot: Spot) -> [Height] {

@@ -14,3 +14,14 @@ h3 { font-size: 1.25rem; line-height: 1.15 }
 dl { display: grid; grid-template-columns: auto auto; gap: 0.1rem 0.4rem; margin: 0 }
 dt { color: var(--soft-ink); font: inherit }
 dd { margin: 0; font-weight: 600; text-align: end }
+
+.chosen { border-color: var(--plant); box-shadow: 0 0 0 1px var(--plant) }
+.plant-card:hover { border-color: var(--plant) }
+.plant-card:has(:focus-visible) { outline: 2px solid var(--ring); outline-offset: 2px }
+
+/* The name's button covers the whole card. */
+button { all: unset; cursor: pointer }
+button::after { content: ""; position: absolute; inset: 0 }
+
+.notes { display: grid; gap: 0.1rem; padding-top: 0.4rem; border-top: 1px solid var(--rule) }
+.placement { color: var(--soft-ink) }

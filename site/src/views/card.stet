@@ -1,16 +1,22 @@
 // An order's card, with the tolerances that it's marked by.
-import ../rules/site { Order, Slot }
+import ../pencil
+import ../rules/site { Site, Slot }
 import ./sprig { Sprig }
-import ./units { meters }
+import ./units { extent_text, ground_text, meters }
 
-pub view PlantCard(slot: Slot, order: Order) {
+pub view PlantCard(site: Site, slot: Slot) {
+  order = site.orders[slot]
   species = order.species
 
-  <article class="panel plant-card slot-{slot}">
+  <article class="panel plant-card slot-{slot}" class.chosen={slot == pencil.slot}>
     <header>
       <svg viewBox="-11 -41 22 42" aria-hidden="true"><Sprig form={species.form}/></svg>
       <div>
-        <h3 class="species-name">{species.label}</h3>
+        <h3 class="species-name">
+          <button class="plain" aria-pressed={slot == pencil.slot} on.click={pencil.choose(slot)}>
+            {species.label}
+          </button>
+        </h3>
         <p class="eyebrow">"Practice species"</p>
       </div>
     </header>
@@ -24,6 +30,15 @@ pub view PlantCard(slot: Slot, order: Order) {
       <dt>"Needs a band"</dt>
       <dd>"{meters(order.width)} m or wider"</dd>
     </dl>
+    <div class="notes">
+      <p class="placement" aria-live="polite">
+        if pencil.bands[slot] is some(band) {
+          "{extent_text(band)}, {ground_text(site.bank, band)}"
+        } else {
+          "No band yet"
+        }
+      </p>
+    </div>
   </article>
 }
 

@@ -4,6 +4,7 @@
 .pond { stroke: var(--pond); stroke-width: 1.6; stroke-dasharray: 3 3 }
 .average { stroke: var(--soft-ink); stroke-width: 0.8; stroke-dasharray: 9 3 1 3 }
 .axis { stroke: var(--soft-ink); stroke-width: 0.6 }
+.ground-label { fill: var(--plant); text-anchor: end }
 .legend text { dominant-baseline: central }
 
 @media (width < 68rem) {

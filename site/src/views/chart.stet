@@ -1,15 +1,17 @@
 // The season's water record, with a step for each week.
+import ../pencil
 import ../rules/bank { Bank, Height }
 import ../rules/habit { average_level }
 import ./gauge { Gauge }
 import ./scale { base_y, chart_width, drawing_height, height_y, margin, week_x }
-import ./units { Month }
+import ./straightedge { Straightedge }
+import ./units { Month, ground_text }
 
 pub view Chart(bank: Bank) {
   live average = average_level(bank.river)
 
   <svg
-    class="drawing chart"
+    class="drawing chart slot-{pencil.slot}"
     viewBox="0 0 {chart_width} {drawing_height}"
     role="img"
     aria-label="Water record"
@@ -24,6 +26,13 @@ pub view Chart(bank: Bank) {
     if bank.hollow is some(hollow) { <path class="pond record" d={steps(hollow.levels)}/> }
     <path class="river record" d={steps(bank.river)}/>
     <path class="average record" d="M{margin} {height_y(@average)} H{chart_width}"/>
+    if pencil.band is some(band) {
+      (_, high) = bank.ground_range(band)
+      <Straightedge bank={bank} band={band} right={chart_width}/>
+      <text class="ground-label rimmed" x={chart_width - 4.0} y={height_y(high) - 5.0}>
+        {ground_text(bank, band)}
+      </text>
+    }
     <Legend average={@average} has_hollow={bank.hollow is not none}/>
   </svg>
 }

@@ -1,6 +1,7 @@
 // Where things go in the two drawings. They share one vertical scale, so that a level can be
 // followed straight across from the record to the bank.
-import ../rules/bank { season_weeks, spot_count }
+import ../rules/bank { Spot, season_weeks, spot_count }
+import ../rules/site { Slot, order_count }
 
 pub const drawing_height = 436.0
 
@@ -22,3 +23,16 @@ pub fn week_x(week: Int) -> F64 { margin + F64(week) * week_width }
 pub fn spot_x(spot: Int) -> F64 { margin + F64(spot) * spot_width }
 
 pub fn plant_x(spot: Int) -> F64 { spot_x(spot) + spot_width / 2.0 }
+
+// The nearest spot, even if x is off the bank.
+pub fn spot_at(x: F64) -> Spot {
+  ((x - margin) / spot_width).floor().to_int_clamped(0, spot_count - 1)
+}
+
+pub const lane_height = 20.0
+
+pub fn lane_y(slot: Slot) -> F64 { base_y + 4.0 + F64(slot) * lane_height }
+
+pub fn lane_at(y: F64) -> Slot? {
+  Slot.of(((y - lane_y(0)) / lane_height).floor().to_int_clamped(-1, order_count))
+}

@@ -1,3 +1,6 @@
+/* A finger can still scroll the page up and down, which cancels its stroke. */
+.section { cursor: crosshair; touch-action: pan-y pinch-zoom }
+.section:focus:not(:focus-visible) { outline: none }
 .tick { stroke: var(--soft-ink); stroke-width: 0.6 }
 
 @media (width < 68rem) {

@@ -1,23 +1,64 @@
-// The cross section of the bank.
-import ../rules/bank { spot_count }
+// The cross section of the bank, where bands are drawn.
+import ../pencil
+import ../rules/bank { Spot, spot_count }
+import ../rules/gesture { Nudge }
 import ../rules/site { Site }
 import ./gauge { Gauge }
 import ./ground { Ground }
-import ./scale { drawing_height, margin, section_width, spot_x }
+import ./lanes { Lane }
+import ./planting { Plantings }
+import ./scale { drawing_height, lane_at, margin, section_width, spot_at, spot_x }
+import ./straightedge { Straightedge }
 import ./units { meters }
 
 pub view Section(site: Site) {
   <svg
-    class="drawing section"
+    id="section"
+    class="drawing section slot-{pencil.slot}"
     viewBox="0 0 {section_width} {drawing_height}"
-    role="img"
-    aria-label="Cross section"
+    role="application"
+    tabindex="0"
+    aria-label="Cross section. Left and Right move the chosen band, and Up and Down change its width."
+    on.pointerdown={press(event)}
+    on.pointermove={pencil.move_to(event.id, spot_under(event))}
+    on.pointerup={pencil.release(event.id)}
+    on.pointercancel={pencil.cancel()}
+    on.keydown={press_key(event)}
   >
     <text class="eyebrow" x={margin} y="20">"Cross section, on the same gauge"</text>
     <Gauge width={section_width}/>
+    if pencil.band is some(band) {
+      <Straightedge bank={site.bank} band={band} right={spot_x(band.last + 1)}/>
+    }
     <Ground bank={site.bank} week={0}/>
+    for slot, band in pencil.bands key slot {
+      <Lane site={site} slot={slot} band={band} is_chosen={slot == pencil.slot}/>
+    }
+    <Plantings site={site} bands={pencil.bands} chosen={pencil.slot}/>
     <Tape/>
   </svg>
+}
+
+fn spot_under(event: PointerEvent) -> Spot { spot_at(event.x * section_width / event.width) }
+
+fn press(event: PointerEvent) {
+  if event.button != 0 { return }
+  pencil.press(event.id, spot_under(event), lane_at(event.y * drawing_height / event.height))
+}
+
+fn press_key(event: KeyEvent) {
+  if event.key == "Escape" { return pencil.cancel() }
+  if event.alt or event.ctrl or event.meta { return }
+  pencil.nudge(nudge_for(event.key) else return)
+  event.prevent_default()
+}
+
+table nudge_for(key: Str) -> Nudge? {
+  "ArrowLeft"  => :riverward
+  "ArrowRight" => :inland
+  "ArrowDown"  => :narrower
+  "ArrowUp"    => :wider
+  else         => none
 }
 
 // The distance from the middle of the river.

@@ -1,18 +1,18 @@
 // The survey sheet, which has the site's two drawings side by side.
 import ../session
 import ./chart { Chart }
+import ./nudges { Nudges }
 import ./section { Section }
 
 pub view Sheet() {
   live site = session.current.site
 
   <section class="panel sheet">
-    <header>
-      <h2><span class="eyebrow">"Site {session.current.number} "</span>{@site.name}</h2>
-    </header>
+    <h2><span class="eyebrow">"Site {session.current.number} "</span>{@site.name}</h2>
     <div class="drawings">
       <Chart bank={@site.bank}/>
       <Section site={@site}/>
     </div>
+    <div class="tools"><Nudges/></div>
   </section>
 }

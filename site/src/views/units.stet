@@ -1,5 +1,5 @@
 // How weeks and spots are put into words.
-import ../rules/bank { Band }
+import ../rules/bank { Band, Bank }
 import ../rules/habit { july_starts, june_starts }
 
 pub table Month | label: Str  | first_week: Int {
@@ -22,6 +22,11 @@ pub fn meters(spots: Int) -> Text {
 }
 
 pub fn extent_text(band: Band) -> Text { "{meters(band.first)}–{meters(band.last + 1)} m" }
+
+pub fn ground_text(bank: Bank, band: Band) -> Text {
+  (low, high) = bank.ground_range(band)
+  if low == high { "ground at {low} cm" } else { "ground at {low}–{high} cm" }
+}
 
 expect extent_text(Band { first: 21, last: 25 }) == "10.5–13 m"
 expect month_of(3) == :march and month_of(4) == :april and month_of(29) == :september

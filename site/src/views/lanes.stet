@@ -1,0 +1,40 @@
+// Under the bank, each plant has a lane, so that bands that overlap can be told apart and moved.
+import ../rules/bank { Band }
+import ../rules/site { Site, Slot }
+import ./scale { height_y, lane_height, lane_y, margin, plant_x, section_width, spot_width, spot_x }
+
+pub view Lane(site: Site, slot: Slot, band: Band?, is_chosen: Bool) {
+  (top, name) = (lane_y(slot), site.orders[slot].species.label)
+  middle = top + lane_height / 2.0
+
+  <g class="lane slot-{slot}" class.chosen={is_chosen}>
+    <rect
+      class="track"
+      x={margin}
+      y={top + 1.0}
+      width={section_width - margin}
+      height={lane_height - 2.0}
+    />
+    if band is some(placed) {
+      (left, right) = (spot_x(placed.first), spot_x(placed.last + 1))
+      (near, far) = (site.bank.ground[placed.first], site.bank.ground[placed.last])
+      <path
+        class="stakes"
+        d="M{left} {middle} V{height_y(near)} M{right} {middle} V{height_y(far)}"
+      />
+      <rect
+        class="band"
+        x={left}
+        y={middle - 2.0}
+        width={F64(placed.width()) * spot_width}
+        height="4"
+      />
+      <circle cx={plant_x(placed.first)} cy={middle} r="5"/>
+      <circle cx={plant_x(placed.last)} cy={middle} r="5"/>
+    } else {
+      <text x={margin + 6.0} y={middle}>
+        if is_chosen { "Drag along the bank to plant {name}" } else { {name} }
+      </text>
+    }
+  </g>
+}

@@ -1,0 +1,43 @@
+// The plants on the slope, and their names.
+import ../rules/bank { Band, Bank, Spot }
+import ../rules/drill { Draft }
+import ../rules/site { Site, Slot }
+import ../rules/species { Species }
+import ./labels { Label, place_labels }
+import ./scale { height_y, plant_x, units_per_cm }
+import ./sprig { Sprig }
+
+pub view Plantings(site: Site, bands: Draft, chosen: Slot) {
+  for label in place_labels(site, bands) key label.slot {
+    band = bands[label.slot] else continue
+    <g class="planting slot-{label.slot}" class.chosen={label.slot == chosen}>
+      species = site.orders[label.slot].species
+      for spot in band.spots() {
+        <Plant bank={site.bank} species={species} spot={spot}/>
+      }
+      <Name label={label} species={species}/>
+    </g>
+  }
+}
+
+// Roots are drawn to the gauge's scale, but stems aren't.
+view Plant(bank: Bank, species: Species, spot: Spot) {
+  ground = bank.ground[spot]
+
+  <g class="plant" transform="translate({plant_x(spot)} {height_y(ground)})">
+    <path class="roots" d={roots(F64(min(species.root_cm, ground)) * units_per_cm)}/>
+    // Neighbors differ a little, so that a band looks grown and not stamped.
+    <g transform="scale({if spot % 2 == 0 { 1 } else { -1 }} {0.8 + F64(spot * 7 % 5) * 0.05})">
+      <g class="top"><Sprig form={species.form}/></g>
+    </g>
+  </g>
+}
+
+fn roots(depth: F64) -> Text {
+  "M0 0 q2 {depth / 4.0} 0 {depth / 2.0} t0 {depth / 2.0} M1 {depth / 4.0} l-4 {depth / 8.0} M0 {depth / 2.0} l3 {depth / 8.0}"
+}
+
+view Name(label: Label, species: Species) {
+  <path class="leader" d="M{label.foot_x} {label.y + 6.0} V{label.foot_y}"/>
+  <text class="species-name rimmed" x={label.x} y={label.y}>{species.label}</text>
+}
