@@ -1,6 +1,7 @@
 import ./rules/site { order_count }
 import ./session
 import ./views/card { PlantCard }
+import ./views/coach { Coach }
 import ./views/sheet { Sheet }
 
 view Page() {
@@ -12,6 +13,7 @@ view Page() {
       <Sheet/>
       <div class="bench">
         for slot in 0..order_count { <PlantCard site={session.current.site} slot={slot}/> }
+        <Coach/>
       </div>
     </main>
     <footer>

@@ -1,6 +1,7 @@
 // Steps that the page tests share.
 import json
 import test_tabs { BrowserTab, css, open_tab }
+import ./rules/bank { Band }
 import ./rules/drill { Drill }
 import ./rules/site { Site }
 
@@ -29,3 +30,25 @@ pub fn draw(tab: BrowserTab, from: Int, to: Int) {
   point_at_spot(tab, to)
   tab.pointer_up()
 }
+
+pub fn saved_drill(tab: BrowserTab) -> Drill {
+  json.try_decode<Drill>(tab.stored(:local, "waterline") else "") else panic("no drill is saved")
+}
+
+// Draws a band in each plant's lane, at a site that has none yet.
+pub fn plant(tab: BrowserTab, plan: [Band]) {
+  for slot, band in plan {
+    lane = 366.0 + 20.0 * F64(slot)
+    tab.point_at(css("#section"), x_of(band.first), lane)
+    tab.pointer_down()
+    tab.point_at(css("#section"), x_of(band.last), lane)
+    tab.pointer_up()
+  }
+}
+
+pub fn run_to_end(tab: BrowserTab) {
+  tab.click("Run the season")
+  tab.click("Skip to the end")
+}
+
+pub fn coach_says(tab: BrowserTab) -> List<Text> { tab.texts(css(".coach h3, .coach p")) }

@@ -12,3 +12,6 @@ pub live current = @saved.value
 fn new_drill() -> Drill { Drill(Random.below(1_000_000_000)) }
 
 pub fn place(slot: Slot, band: Band) { @saved.change(it => it.place(slot, band)) }
+pub fn run_season() { @saved.change(it => it.run_season()) }
+pub fn replant() { @saved.change(it => it.replant()) }
+pub fn move_on() { @saved.change(it => it.move_on()) }

@@ -80,6 +80,11 @@ pub fn Bank.losses(self, species: Species, band: Band) -> List<Loss> {
   band.spots().filter_map(spot => @loss(species, spot))
 }
 
+// The spots in a band whose plants are dead by the end of this week.
+pub fn Bank.lost_by(self, species: Species, band: Band, week: Size) -> List<Spot> {
+  band.spots().filter(spot => @loss(species, spot) is some(loss) and loss.week <= week)
+}
+
 // Each unbroken stretch of ground where the species lives, from the river inland.
 pub fn Bank.living_ground(self, species: Species) -> List<Band> {
   var stretches = List<Band>()

@@ -25,3 +25,5 @@ button::after { content: ""; position: absolute; inset: 0 }
 
 .notes { display: grid; gap: 0.1rem; padding-top: 0.4rem; border-top: 1px solid var(--rule) }
 .placement { color: var(--soft-ink) }
+.fate { color: var(--good); font-weight: 600 }
+.missed { color: var(--bad) }

@@ -1,6 +1,8 @@
 // An order's card, with the tolerances that it's marked by.
 import ../pencil
+import ../rules/bank { Loss }
 import ../rules/site { Site, Slot }
+import ../season
 import ./sprig { Sprig }
 import ./units { extent_text, ground_text, meters }
 
@@ -38,8 +40,21 @@ pub view PlantCard(site: Site, slot: Slot) {
           "No band yet"
         }
       </p>
+      if season.is_revealed and pencil.bands[slot] is some(band) {
+        losses = site.bank.losses(species, band)
+        <p class="fate" class.missed={not losses.is_empty()}>{fate_text(losses, band.width())}</p>
+      }
     </div>
   </article>
 }
 
 fn limit_text(weeks: Int) -> Text { "{weeks.with_noun("week", "weeks")} in a row" }
+
+fn fate_text(losses: [Loss], planted: Int) -> Text {
+  if losses.is_empty() { return "All {planted} lived" }
+  drowned = losses.count(loss => loss.cause == :flood)
+  var text = "{planted - losses.size} of {planted} lived"
+  if drowned > 0 { text.add(", {drowned} drowned") }
+  if drowned < losses.size { text.add(", {losses.size - drowned} dried out") }
+  text
+}

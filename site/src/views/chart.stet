@@ -2,8 +2,11 @@
 import ../pencil
 import ../rules/bank { Bank, Height }
 import ../rules/habit { average_level }
+import ../season
 import ./gauge { Gauge }
-import ./scale { base_y, chart_width, drawing_height, height_y, margin, week_x }
+import ./scale {
+  base_y, chart_width, drawing_height, height_y, margin, week_at, week_width, week_x,
+}
 import ./straightedge { Straightedge }
 import ./units { Month, ground_text }
 
@@ -15,6 +18,8 @@ pub view Chart(bank: Bank) {
     viewBox="0 0 {chart_width} {drawing_height}"
     role="img"
     aria-label="Water record"
+    on.pointermove={season.point_at(week_at(event.x * chart_width / event.width))}
+    on.pointerleave={season.point_at(none)}
   >
     <text class="eyebrow" x={margin} y="20">"Water record, one step a week"</text>
     <Gauge width={chart_width}/>
@@ -33,6 +38,7 @@ pub view Chart(bank: Bank) {
         {ground_text(bank, band)}
       </text>
     }
+    <Cursor bank={bank} week={season.week}/>
     <Legend average={@average} has_hollow={bank.hollow is not none}/>
   </svg>
 }
@@ -41,6 +47,17 @@ fn steps(levels: [Height]) -> Text {
   var path = "M{margin} {height_y(levels[0])}"
   for week, level in levels { path.add(" V{height_y(level)} H{week_x(week + 1)}") }
   path
+}
+
+// Marks the week whose water is on the cross section.
+view Cursor(bank: Bank, week: Size) {
+  top = height_y(bank.river[week])
+  in_hollow = bank.hollow.map(hollow => ", hollow {hollow.levels[week]} cm") else ""
+
+  <rect class="cursor" x={week_x(week)} y={top} width={week_width} height={base_y - top}/>
+  <text class="reading" x={margin} y="40">
+    "Week {week + 1}: river {bank.river[week]} cm{in_hollow}"
+  </text>
 }
 
 view Calendar() {

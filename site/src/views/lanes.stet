@@ -3,7 +3,7 @@ import ../rules/bank { Band }
 import ../rules/site { Site, Slot }
 import ./scale { height_y, lane_height, lane_y, margin, plant_x, section_width, spot_width, spot_x }
 
-pub view Lane(site: Site, slot: Slot, band: Band?, is_chosen: Bool) {
+pub view Lane(site: Site, slot: Slot, band: Band?, is_chosen: Bool, shows_answer: Bool) {
   (top, name) = (lane_y(slot), site.orders[slot].species.label)
   middle = top + lane_height / 2.0
 
@@ -15,6 +15,17 @@ pub view Lane(site: Site, slot: Slot, band: Band?, is_chosen: Bool) {
       width={section_width - margin}
       height={lane_height - 2.0}
     />
+    if shows_answer {
+      for ground in site.bank.living_ground(site.orders[slot].species) key ground.first {
+        <rect
+          class="living"
+          x={spot_x(ground.first)}
+          y={top + 1.0}
+          width={F64(ground.width()) * spot_width}
+          height={lane_height - 2.0}
+        />
+      }
+    }
     if band is some(placed) {
       (left, right) = (spot_x(placed.first), spot_x(placed.last + 1))
       (near, far) = (site.bank.ground[placed.first], site.bank.ground[placed.last])
@@ -31,7 +42,7 @@ pub view Lane(site: Site, slot: Slot, band: Band?, is_chosen: Bool) {
       />
       <circle cx={plant_x(placed.first)} cy={middle} r="5"/>
       <circle cx={plant_x(placed.last)} cy={middle} r="5"/>
-    } else {
+    } else if not shows_answer {
       <text x={margin + 6.0} y={middle}>
         if is_chosen { "Drag along the bank to plant {name}" } else { {name} }
       </text>

@@ -29,6 +29,10 @@ pub fn spot_at(x: F64) -> Spot {
   ((x - margin) / spot_width).floor().to_int_clamped(0, spot_count - 1)
 }
 
+pub fn week_at(x: F64) -> Size {
+  ((x - margin) / week_width).floor().to_int_clamped(0, season_weeks - 1)
+}
+
 pub const lane_height = 20.0
 
 pub fn lane_y(slot: Slot) -> F64 { base_y + 4.0 + F64(slot) * lane_height }

@@ -3,11 +3,13 @@ import ../pencil
 import ../rules/bank { Spot, spot_count }
 import ../rules/gesture { Nudge }
 import ../rules/site { Site }
+import ../season
+import ../session
 import ./gauge { Gauge }
 import ./ground { Ground }
 import ./lanes { Lane }
 import ./planting { Plantings }
-import ./scale { drawing_height, lane_at, margin, section_width, spot_at, spot_x }
+import ./scale { base_y, drawing_height, lane_at, margin, section_width, spot_at, spot_x }
 import ./straightedge { Straightedge }
 import ./units { meters }
 
@@ -16,6 +18,7 @@ pub view Section(site: Site) {
     id="section"
     class="drawing section slot-{pencil.slot}"
     viewBox="0 0 {section_width} {drawing_height}"
+    class.marked={session.current.is_marked}
     role="application"
     tabindex="0"
     aria-label="Cross section. Left and Right move the chosen band, and Up and Down change its width."
@@ -30,12 +33,28 @@ pub view Section(site: Site) {
     if pencil.band is some(band) {
       <Straightedge bank={site.bank} band={band} right={spot_x(band.last + 1)}/>
     }
-    <Ground bank={site.bank} week={0}/>
+    <Ground bank={site.bank} week={season.week}/>
     for slot, band in pencil.bands key slot {
-      <Lane site={site} slot={slot} band={band} is_chosen={slot == pencil.slot}/>
+      <Lane
+        site={site}
+        slot={slot}
+        band={band}
+        is_chosen={slot == pencil.slot}
+        shows_answer={season.is_revealed}
+      />
     }
-    <Plantings site={site} bands={pencil.bands} chosen={pencil.slot}/>
+    <Plantings
+      site={site}
+      bands={pencil.bands}
+      chosen={pencil.slot}
+      week={if session.current.is_marked { season.week } else { none }}
+    />
     <Tape/>
+    if season.is_revealed {
+      <text class="key" x={section_width - 6.0} y={base_y - 7.0}>
+        "Boxes below show where each plant can live"
+      </text>
+    }
   </svg>
 }
 

@@ -3,6 +3,7 @@ import ../session
 import ./chart { Chart }
 import ./nudges { Nudges }
 import ./section { Section }
+import ./transport { Transport }
 
 pub view Sheet() {
   live site = session.current.site
@@ -13,6 +14,8 @@ pub view Sheet() {
       <Chart bank={@site.bank}/>
       <Section site={@site}/>
     </div>
-    <div class="tools"><Nudges/></div>
+    <div class="tools">
+      if session.current.is_marked { <Transport/> } else { <Nudges/> }
+    </div>
   </section>
 }

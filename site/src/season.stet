@@ -1,0 +1,62 @@
+// Plays the season back. The marking is saved before the first week shows, so stopping or reloading
+// partway can't take back a miss.
+import ./rules/bank { season_weeks }
+import ./rules/drill { Drill }
+import ./session
+
+pub const last_week = season_weeks - 1
+const week_time = 280ms
+
+pub type Week = Int where 0 <= it <= last_week
+
+var playhead: Week = last_week
+var pointed_at: Week? = none
+
+// The drill as it was before this run, for as long as the ending hasn't been seen.
+var before_run: Drill? = none
+
+// The week that the drawings show. While she's planting, pointing at the record previews its water.
+pub live week = if session.current.is_marked { @playhead } else { @pointed_at else 0 }
+pub live is_playing = play.running
+pub live is_revealed = session.current.is_marked and @before_run is none
+
+// Her skills are drawn from this, so that they don't give the ending away.
+pub live standing = @before_run else session.current
+
+pub fn run() {
+  if session.current.is_marked { return }
+  @before_run = session.current
+  session.run_season()
+  if Window.matches_media("(prefers-reduced-motion: reduce)") { return seek(last_week) }
+  @playhead = 0
+  play()
+}
+
+pub action play() {
+  restart if running
+
+  if @playhead == last_week { @playhead = 0 }
+  while @playhead < last_week {
+    await sleep(week_time)
+    @playhead += 1
+  }
+
+  @before_run = none
+}
+
+pub fn pause() { play.stop() }
+
+pub fn seek(to: Week) {
+  pause()
+  @playhead = to
+  if to == last_week { @before_run = none }
+}
+
+pub fn point_at(pointed: Week?) { @pointed_at = pointed }
+
+// Replanting or moving on ends the playback, whichever tab does it.
+task stop_once_unmarked {
+  run while not session.current.is_marked
+
+  seek(last_week)
+}

@@ -1,0 +1,89 @@
+import test_tabs { css, open_tab, wait }
+import ./driver { coach_says, draw, open_at, plant, run_to_end }
+import ./rules/samples { band, flood_site, hollow_site }
+
+with test_tabs
+
+// Two rushes are too high, and dry out in week 26. All of the Snipebell drowns in week 7.
+const mixed_plan = [band(22, 27), band(22, 27), band(29, 31)]
+const right_plan = [band(21, 24), band(22, 27), band(37, 39)]
+
+test "the season can't be run until every plant has a band" {
+  tab = open_at(flood_site())
+  for _ in 0..2 {
+    expect tab.is_disabled("Run the season")
+    draw(tab, 20, 25)
+    tab.click("Next plant")
+  }
+
+  draw(tab, 37, 39)
+  expect not tab.is_disabled("Run the season")
+}
+
+test "the water moves, and each name fades in the week that its plants die" {
+  tab = open_at(flood_site())
+  plant(tab, mixed_plan)
+  expect tab.count(css(".lost, .living, .fate")) == 0
+  tab.click("Run the season")
+  tab.type("Week", "6")
+  expect tab.attribute(css(".water"), "y") == "187" and tab.count(css(".faded")) == 0
+  tab.type("Week", "7")
+  expect tab.texts(css(".date, .faded")) == ["Snipebell", "Week 7, April"]
+  tab.type("Week", "26")
+  expect tab.attribute(css(".water"), "y") == "307"
+  expect tab.texts(css(".faded")) == ["Pewter Rush", "Snipebell"] and tab.count(css(".lost")) == 5
+  expect tab.count(css(".living, .fate")) == 0
+
+  tab.click("Play")
+  wait(2s)
+  expect tab.texts(css(".fate"))
+    == ["4 of 6 lived, 2 dried out", "All 6 lived", "0 of 3 lived, 3 drowned"]
+  expect tab.attribute(css(".lane.slot-2 .living"), "x") == "480"
+  expect tab.attribute(css(".lane.slot-2 .living"), "width") == "48"
+}
+
+test "pointing at the record shows that week's water, with the hollow still full" {
+  tab = open_at(hollow_site())
+  tab.point_at(css(".chart"), 36.0 + 13.0 * 18.5, 100.0)
+  expect tab.texts(css(".reading")) == ["Week 19: river 60 cm, hollow 90 cm"]
+  expect tab.attribute(css(`.water[x="36"]`), "y") == "262"
+  expect tab.attribute(css(`.water[x="444"]`), "y") == "217"
+}
+
+test "a miss is explained by its habit, naming only the plants that it explains" {
+  tab = open_at(flood_site())
+  plant(tab, [band(0, 3), band(22, 27), band(21, 23)])
+  run_to_end(tab)
+  expect coach_says(tab)[0] == "This looks like overlooking the spring flood"
+  expect coach_says(tab)[1].starts_with("Snipebell would have held if spring had been no wetter")
+}
+
+test "a reload partway through doesn't take back a miss, and the bands stay fixed" {
+  tab = open_at(flood_site())
+  plant(tab, mixed_plan)
+  tab.click("Run the season")
+  wait(3s)
+  tab.reload()
+  draw(tab, 10, 15)
+  expect tab.texts(css(".fate"))[0] == "4 of 6 lived, 2 dried out"
+}
+
+test "a double click neither skips the season nor the debrief" {
+  tab = open_at(flood_site())
+  is_still = each(false, true)
+  tab.set_reduced_motion(is_still)
+  plant(tab, right_plan)
+  tab.double_click("Run the season")
+  expect coach_says(tab)[0] == if is_still { "Every name held" } else { "Watch the names" }
+}
+
+test "a second tab that moves on stops the first tab's playback" {
+  tab = open_at(flood_site())
+  plant(tab, right_plan)
+  other = open_tab("/")
+  tab.click("Run the season")
+  other.click("Next site")
+  wait(10s)
+  expect tab.has_text(css(".sheet h2"), "Site 2") and tab.is_disabled("Run the season")
+  expect tab.count(css(".plant-card.slot-0.chosen")) == 1
+}

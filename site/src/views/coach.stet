@@ -1,0 +1,98 @@
+// Says what to do next, and has the buttons that do it.
+import ../pencil
+import ../season
+import ../session
+import ./debrief { Debrief }
+
+pub view Coach() {
+  <section id="coach" class="panel coach" tabindex="-1" aria-label="Coach">
+    <div class="words" aria-live="polite">
+      if season.is_revealed and session.current.outcome() is some(outcome) {
+        <Debrief drill={session.current} outcome={outcome}/>
+      } else if session.current.is_marked {
+        <h3>"Watch the names"</h3>
+        <p>"A name holds while all of its plants live, and fades as they’re lost."</p>
+      } else {
+        <Briefing/>
+      }
+    </div>
+    <div class="actions">
+      if season.is_revealed {
+        <button on.click={if is_single(event) { replant() }}>
+          "Replant for practice"
+        </button>
+        <button class="primary" on.click={if is_single(event) { move_on() }}>
+          "Next site"
+        </button>
+      } else if session.current.is_marked {
+        <button on.click={if is_single(event) { season.seek(season.last_week) }}>
+          "Skip to the end"
+        </button>
+      } else {
+        <PlantingActions/>
+      }
+    </div>
+  </section>
+}
+
+view Briefing() {
+  <h3>
+    if session.current.is_replay() { "Practice run" } else { "Where will each plant live?" }
+  </h3>
+  <p>
+    "Choose a plant, and drag along the bank to mark its band. Water above its ground is a "
+    <b class="flood">"flood"</b>
+    ". Water below the tips of its roots is a "
+    <b class="drought">"drought"</b>
+    ". Every plant in the band has to last the season."
+  </p>
+}
+
+view PlantingActions() {
+  live unplaced = session.current.bands.find_where(band => band is none)
+
+  if session.current.is_replay() {
+    <button on.click={if is_single(event) { move_on() }}>
+      "Next site"
+    </button>
+  }
+  if @unplaced is some(slot) and session.current.bands[pencil.slot] is not none {
+    <button
+      class="primary"
+      on.click={
+        pencil.choose(slot)
+        return_to_bank()
+      }
+    >
+      "Next plant"
+    </button>
+  } else {
+    <button
+      class="primary"
+      disabled={@unplaced is not none}
+      on.click={if is_single(event) { run() }}
+    >
+      "Run the season"
+    </button>
+  }
+}
+
+// These buttons take each other's places, so a double click would otherwise press two of them.
+fn is_single(event: PointerEvent) -> Bool { event.click_count <= 1 }
+
+fn run() {
+  season.run()
+  Window.scroll_into_view("section")
+}
+
+fn replant() {
+  session.replant()
+  return_to_bank()
+}
+
+fn move_on() {
+  session.move_on()
+  return_to_bank()
+}
+
+fn return_to_bank() { Window.focus("section") }
