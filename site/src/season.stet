@@ -1,5 +1,6 @@
 // Plays the season back. The marking is saved before the first week shows, so stopping or reloading
 // partway can't take back a miss.
+import ./pencil
 import ./rules/bank { season_weeks }
 import ./rules/drill { Drill }
 import ./session
@@ -41,7 +42,7 @@ pub action play() {
     @playhead += 1
   }
 
-  @before_run = none
+  show_ending()
 }
 
 pub fn pause() { play.stop() }
@@ -49,7 +50,16 @@ pub fn pause() { play.stop() }
 pub fn seek(to: Week) {
   pause()
   @playhead = to
-  if to == last_week { @before_run = none }
+  if to == last_week { show_ending() }
+}
+
+// The first plant that missed is chosen, so that the record shows what went wrong for it.
+fn show_ending() {
+  if @before_run is none { return }
+  @before_run = none
+  drill = session.current
+  plan = drill.plan() else return
+  if drill.site.first_miss(plan) is some(slot) { pencil.choose(slot) }
 }
 
 pub fn point_at(pointed: Week?) { @pointed_at = pointed }

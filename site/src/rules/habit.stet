@@ -18,7 +18,7 @@ pub fn average_level(levels: Record) -> Height {
 pub fn peak_level(levels: Record) -> Height { levels.max() else panic("a record is never empty") }
 
 // The level that a visit in June would suggest, with the spring flood gone and the drought to come.
-fn june_level(levels: Record) -> Height {
+pub fn june_level(levels: Record) -> Height {
   levels[june_starts..july_starts].min() else panic("June has four weeks")
 }
 

@@ -51,6 +51,14 @@ pub fn Site.accepts(self, plan: Plan) -> Bool {
   every slot in 0..order_count { @orders[slot].is_met(@bank, plan[slot]) }
 }
 
+pub fn Site.first_miss(self, plan: Plan) -> Slot? {
+  for slot in 0..order_count {
+    if not @orders[slot].is_met(@bank, plan[slot]) { return slot }
+  }
+
+  none
+}
+
 pub proof fn every_site_has_a_workable_answer(site: Site) { claim site.accepts(site.answer) }
 
 // The middle of the widest living ground, if that has room for the order.

@@ -1,13 +1,16 @@
 // The season's water record, with a step for each week.
+import ../help
 import ../pencil
 import ../rules/bank { Bank, Height }
 import ../rules/habit { average_level }
 import ../season
 import ./gauge { Gauge }
 import ./scale {
-  base_y, chart_width, drawing_height, height_y, margin, week_at, week_width, week_x,
+  base_y, chart_width, drawing_height, height_y, margin, steps, week_at, week_width, week_x,
 }
+import ./spotlight { Spotlight }
 import ./straightedge { Straightedge }
+import ./tally { Tally }
 import ./units { Month, ground_text }
 
 pub view Chart(bank: Bank) {
@@ -28,9 +31,12 @@ pub view Chart(bank: Bank) {
     for week, level in bank.river key week {
       <path class="week-line" d="M{week_x(week)} {base_y} V{height_y(level)}"/>
     }
+    <Cursor bank={bank} week={season.week}/>
+    if help.spotlight is some(habit) { <Spotlight bank={bank} habit={habit}/> }
     if bank.hollow is some(hollow) { <path class="pond record" d={steps(hollow.levels)}/> }
     <path class="river record" d={steps(bank.river)}/>
     <path class="average record" d="M{margin} {height_y(@average)} H{chart_width}"/>
+    for strain in help.counts key strain.stress { <Tally bank={bank} strain={strain}/> }
     if pencil.band is some(band) {
       (_, high) = bank.ground_range(band)
       <Straightedge bank={bank} band={band} right={chart_width}/>
@@ -38,15 +44,8 @@ pub view Chart(bank: Bank) {
         {ground_text(bank, band)}
       </text>
     }
-    <Cursor bank={bank} week={season.week}/>
     <Legend average={@average} has_hollow={bank.hollow is not none}/>
   </svg>
-}
-
-fn steps(levels: [Height]) -> Text {
-  var path = "M{margin} {height_y(levels[0])}"
-  for week, level in levels { path.add(" V{height_y(level)} H{week_x(week + 1)}") }
-  path
 }
 
 // Marks the week whose water is on the cross section.
@@ -70,7 +69,7 @@ view Calendar() {
 }
 
 view Legend(average: Height, has_hollow: Bool) {
-  <g class="legend" transform="translate({margin} {base_y + 48.0})">
+  <g class="legend" transform="translate({margin} {base_y + 36.0})">
     <path class="river" d="M0 0 h22"/>
     <text x="28">"River"</text>
     <path class="average" d="M78 0 h22"/>

@@ -11,7 +11,7 @@
 
 .words { display: grid; gap: 0.3rem }
 .words :global(h3) { margin: 0; font-size: 1.25rem; line-height: 1.2 }
-.words :global(p) { margin: 0 }
+.words :global(p) { margin: 0; font-size: inherit }
 .flood { color: var(--water) }
 .drought { color: var(--dry) }
 .actions { display: flex; flex-wrap: wrap; justify-content: end; gap: 0.4rem }

@@ -1,8 +1,10 @@
 // Says what to do next, and has the buttons that do it.
 import ../pencil
+import ../rules/progress { Hint }
 import ../season
 import ../session
 import ./debrief { Debrief }
+import ./lessons { lesson, skill_name }
 
 pub view Coach() {
   <section id="coach" class="panel coach" tabindex="-1" aria-label="Coach">
@@ -35,22 +37,46 @@ pub view Coach() {
   </section>
 }
 
+// The site's skill is only named along with a hint, since its name says where to look.
 view Briefing() {
-  <h3>
-    if session.current.is_replay() { "Practice run" } else { "Where will each plant live?" }
-  </h3>
-  <p>
-    "Choose a plant, and drag along the bank to mark its band. Water above its ground is a "
-    <b class="flood">"flood"</b>
-    ". Water below the tips of its roots is a "
-    <b class="drought">"drought"</b>
-    ". Every plant in the band has to last the season."
-  </p>
+  drill = session.current
+
+  if drill.hint == :unaided {
+    <h3>"Where will each plant live?"</h3>
+    <p>
+      "Choose a plant, and drag along the bank to mark its band. Water above its ground is a "
+      <b class="flood">"flood"</b>
+      ". Water below the tips of its roots is a "
+      <b class="drought">"drought"</b>
+      ". Every plant in the band has to last the season."
+    </p>
+  } else {
+    <h3>"Hint: {skill_name(drill.focus)}"</h3>
+    <p>"{lesson(drill.focus)} {hint_guide(drill.hint)}"</p>
+  }
+  <p class="muted">{stakes(drill.is_replay(), drill.hint)}</p>
+}
+
+table hint_guide(hint: Hint) -> Str {
+  :unaided or :nudge => ""
+  :count             => "Draw a band, and the record will count its hard weeks for you."
+  :answer            => "The boxes under the bank show the living ground. Try a band in and out of one."
+}
+
+table stakes(is_replay: Bool, hint: Hint) -> Str {
+  true  | _        => "You’ve seen this season, so this is just practice."
+  false | :unaided => "This site is fresh, so it counts if you take no hint."
+  false | _        => "With a hint, this site won’t count toward the skill."
 }
 
 view PlantingActions() {
   live unplaced = session.current.bands.find_where(band => band is none)
 
+  if session.current.hint != :answer {
+    <button on.click={if is_single(event) { session.take_hint() }}>
+      if session.current.hint == :unaided { "Take a hint" } else { "More help" }
+    </button>
+  }
   if session.current.is_replay() {
     <button on.click={if is_single(event) { move_on() }}>
       "Next site"

@@ -1,6 +1,6 @@
 // What the drill says about each habit.
 import ../rules/bank { Bank }
-import ../rules/habit { Habit, peak_level }
+import ../rules/habit { Habit, june_level, peak_level }
 
 pub table skill_name(habit: Habit) -> Str {
   :average  => "Look past the average"
@@ -22,8 +22,8 @@ pub table habit_name(habit: Habit) -> Str {
 pub fn explanation(habit: Habit, bank: Bank, bands: Str) -> Text {
   belief = match habit {
     :average => "the water had stayed at its average all season"
-    :spring => "spring had been no wetter than June"
-    :drawdown => "late summer had been no drier than June"
+    :spring => "spring had been no wetter than June’s {june_level(bank.river)} cm"
+    :drawdown => "late summer had been no drier than June’s {june_level(bank.river)} cm"
     :peak => "the water had stayed at its peak of {peak_level(bank.river)} cm"
     :hollow => "the hollow had drained with the river"
   }

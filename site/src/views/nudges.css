@@ -1,4 +1,4 @@
 .nudges { display: flex; align-items: center; gap: 0.3rem }
 .species-name { margin-right: auto; padding-right: 0.4rem; font-size: 1.1rem }
-button { background: transparent; touch-action: manipulation }
+button { border: 1px solid var(--rule); background: transparent; touch-action: manipulation }
 button:hover { background: var(--desk) }

@@ -1,4 +1,9 @@
 .planting { color: var(--plant) }
+
+/* Species that share a spot stand a little apart. */
+.slot-0 { translate: -3px }
+.slot-2 { translate: 3px }
+
 .roots { stroke: currentColor; stroke-width: 0.6; opacity: 0.4 }
 .chosen .roots { opacity: 0.85 }
 .leader { stroke: var(--plant); stroke-width: 0.5 }

@@ -1,6 +1,6 @@
 // Where things go in the two drawings. They share one vertical scale, so that a level can be
 // followed straight across from the record to the bank.
-import ../rules/bank { Spot, season_weeks, spot_count }
+import ../rules/bank { Record, Spot, season_weeks, spot_count }
 import ../rules/site { Slot, order_count }
 
 pub const drawing_height = 436.0
@@ -31,6 +31,13 @@ pub fn spot_at(x: F64) -> Spot {
 
 pub fn week_at(x: F64) -> Size {
   ((x - margin) / week_width).floor().to_int_clamped(0, season_weeks - 1)
+}
+
+// An SVG path along a record, with a level step for each week.
+pub fn steps(levels: Record, from: Int = 0, to: Int = season_weeks) -> Text {
+  var path = "M{week_x(from)} {height_y(levels[from])}"
+  for week in from..to { path.add(" V{height_y(levels[week])} H{week_x(week + 1)}") }
+  path
 }
 
 pub const lane_height = 20.0

@@ -1,4 +1,5 @@
 // The cross section of the bank, where bands are drawn.
+import ../help
 import ../pencil
 import ../rules/bank { Spot, spot_count }
 import ../rules/gesture { Nudge }
@@ -40,7 +41,7 @@ pub view Section(site: Site) {
         slot={slot}
         band={band}
         is_chosen={slot == pencil.slot}
-        shows_answer={season.is_revealed}
+        shows_answer={help.shows_answer}
       />
     }
     <Plantings
@@ -50,7 +51,7 @@ pub view Section(site: Site) {
       week={if session.current.is_marked { season.week } else { none }}
     />
     <Tape/>
-    if season.is_revealed {
+    if help.shows_answer {
       <text class="key" x={section_width - 6.0} y={base_y - 7.0}>
         "Boxes below show where each plant can live"
       </text>

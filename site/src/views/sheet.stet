@@ -1,8 +1,10 @@
 // The survey sheet, which has the site's two drawings side by side.
+import ../help
 import ../session
 import ./chart { Chart }
 import ./nudges { Nudges }
 import ./section { Section }
+import ./tally { tally_text }
 import ./transport { Transport }
 
 pub view Sheet() {
@@ -17,5 +19,6 @@ pub view Sheet() {
     <div class="tools">
       if session.current.is_marked { <Transport/> } else { <Nudges/> }
     </div>
+    <p class="sr-only" aria-live="polite">{help.counts.map(tally_text).join(". ")}</p>
   </section>
 }

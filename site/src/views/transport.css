@@ -1,4 +1,4 @@
 .transport { display: flex; align-items: center; gap: 0.75rem }
-button { background: transparent }
+button { border: 1px solid var(--rule); background: transparent }
 input { flex: 1; width: 16rem; min-width: 0 }
 .date { width: 8.5rem; font-size: 0.85rem; font-variant-numeric: tabular-nums; white-space: nowrap }

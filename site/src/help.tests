@@ -1,0 +1,72 @@
+import test_tabs { BrowserTab, css, open_tab }
+import ./driver { coach_says, draw, open_at, plant, run_to_end, saved_drill }
+import ./rules/samples { band, flood_site }
+
+with test_tabs
+
+// Whether the nudge, the counts and the answer are each on show.
+fn help_shown(tab: BrowserTab) -> List<Bool> {
+  [".spotlight", ".tally", ".living"].map(selector => tab.count(css(selector)) > 0)
+}
+
+test "nothing helps until she asks, and then each hint adds to the last" {
+  tab = open_at(flood_site())
+  draw(tab, 22, 27)
+  expect help_shown(tab) == [false, false, false]
+  tab.click("Take a hint")
+  expect help_shown(tab) == [true, false, false]
+  expect coach_says(tab)[0] == "Hint: Look past the average"
+  tab.click("More help")
+  expect help_shown(tab) == [true, true, false]
+  tab.click("More help")
+  expect help_shown(tab) == [true, true, true]
+}
+
+test "the counts are those of the band's worst plants" {
+  tab = open_at(flood_site())
+  tab.click("Take a hint")
+  tab.click("More help")
+  draw(tab, 22, 27)
+  expect tab.texts(css(".tally .total")) == [
+    "Longest flood: 8 weeks, within its limit of 12",
+    "Longest drought: 6 weeks, over its limit of 3",
+  ]
+  expect tab.texts(css(".root-label")) == ["roots end at 36 cm"]
+  expect tab.count(css(`.flood .hard-week[y="187"][height="66"]`)) == 8
+  expect tab.attribute(css(".drought .hard-week:first-child"), "x") == "323"
+}
+
+test "the debrief counts the weeks for the first plant that missed" {
+  tab = open_at(flood_site())
+  plant(tab, [band(21, 24), band(27, 32), band(37, 39)])
+  run_to_end(tab)
+  expect tab.texts(css(".fatal .total")) == ["Longest drought: 6 weeks, over its limit of 2"]
+}
+
+test "a hint can't be hidden by taking it in another tab, or by reloading" {
+  tab = open_at(flood_site())
+  other = open_tab("/")
+  other.click("Take a hint")
+  other.close()
+  if each(false, true) { tab.reload() }
+  plant(tab, flood_site().answer)
+  run_to_end(tab)
+  expect coach_says(tab)[2] == "With a hint, it doesn’t count yet. The next site has none."
+}
+
+test "a miss leads to sites built against its habit, with less help each time" {
+  set_time_limit(120s)
+  tab = open_at(flood_site())
+  plant(tab, [band(21, 24), band(22, 27), band(29, 31)])
+  run_to_end(tab)
+  for expected in [[true, true, false], [true, false, false], [false, false, false]] {
+    tab.click("Next site")
+    site = saved_drill(tab).site
+    expect Habit.spring.fails_at(site)
+    plant(tab, site.answer)
+    expect help_shown(tab) == expected
+    run_to_end(tab)
+  }
+
+  expect coach_says(tab)[2] == "That’s 1 of 2 unaided sites for “Count the spring flood”."
+}
