@@ -1,6 +1,6 @@
 import test_tabs { css, open_tab }
-import ./driver { open_at }
-import ./rules/samples { flood_site, hollow_site }
+import ./driver { coach_says, open_at, plant, run_to_end, saved_drill }
+import ./rules/samples { band, flood_site, hollow_site }
 
 with test_tabs
 
@@ -29,4 +29,78 @@ test "the record and the bank are drawn on one gauge" {
   expect surface.contains("L282 262 ") and surface.contains("L438 203.5 L450 247 ")
   expect tab.attribute(css(".average.record"), "d") == "M36 247 H426"
   expect tab.texts(css(".legend text")) == ["River", "River’s average, 70 cm", "Hollow"]
+}
+
+test "an unaided success is credited, but not until the season has played out" {
+  tab = open_at(flood_site())
+  plant(tab, flood_site().answer)
+  tab.click("Run the season")
+  expect tab.texts(css(".credits")) == ["0 of 2"; 5]
+  tab.click("Skip to the end")
+  expect tab.texts(css(".credits")) == ["1 of 2", "0 of 2", "0 of 2", "0 of 2", "0 of 2"]
+  expect tab.texts(css(".notebook tbody tr > *"))
+    == ["1", "Sample Bank", "Look past the average", "Held, unaided"]
+}
+
+test "a replay that holds changes neither the skills nor the notebook" {
+  tab = open_at(flood_site())
+  plant(tab, [band(21, 24), band(22, 27), band(35, 37)])
+  run_to_end(tab)
+  tab.click("Replant for practice")
+  tab.click("Inland")
+  tab.click("Inland")
+  run_to_end(tab)
+  expect coach_says(tab)[0] == "Every name held"
+  expect coach_says(tab)[2] == "That was practice, so your skills haven’t changed."
+  expect tab.texts(css(".credits")) == ["0 of 2"; 5]
+  expect tab.texts(css(".skills li:nth-child(2) small")) == ["1 miss"]
+  expect tab.texts(css(".notebook tbody td:last-child"))
+    == ["Missed by overlooking the spring flood"]
+}
+
+test "ten sites read rightly finish the drill, which then goes on as review" {
+  set_time_limit(240s)
+  tab = open_at(flood_site())
+  for number in 1..=10 {
+    expect not tab.is_visible("You’re ready for planting season")
+    plant(tab, saved_drill(tab).site.answer)
+    run_to_end(tab)
+    expect tab.texts(css(".standing")) == ["{max(number - 5, 0)} of 5 skills learned"]
+    tab.click("Next site")
+  }
+
+  expect tab.is_visible("You’re ready for planting season")
+  expect tab.texts(css(".credits")) == ["Learned"; 5]
+}
+
+test "starting over asks first, and works in the middle of a season" {
+  tab = open_at(flood_site())
+  plant(tab, flood_site().answer)
+  tab.click("Run the season")
+  tab.click("Start over")
+  tab.click("Cancel")
+  expect saved_drill(tab).notebook.size == 1
+  tab.click("Start over")
+  tab.click("Erase")
+  expect saved_drill(tab).notebook.is_empty() and tab.is_disabled("Run the season")
+}
+
+test "the drill still runs if what's saved is damaged, or nothing more can be saved" {
+  tab = open_at(flood_site())
+  if each(true, false) {
+    tab.store(:local, "waterline", "damaged")
+  } else {
+    tab.set_storage_full(true)
+  }
+
+  tab.reload()
+  plant(tab, [band(0, 11), band(0, 11), band(0, 11)])
+  run_to_end(tab)
+  tab.click("Next site")
+  expect tab.has_text(css(".sheet h2"), "Site 2")
+}
+
+test "nothing that's pressed at random breaks the page" {
+  set_time_limit(120s)
+  open_tab("/").run_random_steps(80)
 }

@@ -16,3 +16,4 @@ pub fn run_season() { @saved.change(it => it.run_season()) }
 pub fn replant() { @saved.change(it => it.replant()) }
 pub fn move_on() { @saved.change(it => it.move_on()) }
 pub fn take_hint() { @saved.change(it => it.take_hint()) }
+pub fn start_over() { @saved.set(new_drill()) }
