@@ -32,3 +32,16 @@ test "at least a tenth of the tries make a site, for every habit" {
 
   expect made >= 10
 }
+
+test "a habit is recognized even at sites that were built against another" {
+  (habit, focus) = (Habit.all[each(0..5)], Habit.all[each(0..5)])
+  for number in 1..=6 {
+    site = build_site(11, number, focus)
+
+    // Where the habit sees no room, the plan has a right band, which is fair evidence against it.
+    is_all_habit = site.orders.all(order => habit.choice(site.bank, order) is not none)
+    if is_all_habit and habit.fails_at(site) {
+      expect diagnose(site, habitual_plan(habit, site)) == habit
+    }
+  }
+}

@@ -108,7 +108,7 @@ fn hollow_bank(edit rng: Rng, river: Record) -> Bank {
   ])
 
   extent = Band { first: lip.at + 1, last: shore.at - 1 }
-  levels = ponded(river, lip.height, rng.between(2, 3))
+  levels = ponded(river, lip.height, rng.between(1, 2))
   Bank { ground, river, hollow: Hollow { extent, levels } }
 }
 
