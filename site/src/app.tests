@@ -104,3 +104,10 @@ test "nothing that's pressed at random breaks the page" {
   set_time_limit(120s)
   open_tab("/").run_random_steps(80)
 }
+
+test "a screen reader is given the drawings' figures" {
+  figures = open_at(hollow_site()).texts(css(".figures p"))
+  expect figures[0].starts_with("The river. Week 1: 60. Week 2: 60. Week 3: 110.")
+  expect figures[1].starts_with("The hollow, at 17–24 m.") and figures[1].ends_with("Week 30: 65.")
+  expect figures[2].contains("From 16.5 m: 99. From 17 m: 70.")
+}

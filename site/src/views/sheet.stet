@@ -2,6 +2,7 @@
 import ../help
 import ../session
 import ./chart { Chart }
+import ./figures { Figures }
 import ./nudges { Nudges }
 import ./section { Section }
 import ./tally { tally_text }
@@ -19,6 +20,7 @@ pub view Sheet() {
     <div class="tools">
       if session.current.is_marked { <Transport/> } else { <Nudges/> }
     </div>
+    <Figures bank={@site.bank}/>
     <p class="sr-only" aria-live="polite">{help.counts.map(tally_text).join(". ")}</p>
   </section>
 }
