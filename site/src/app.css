@@ -1,4 +1,5 @@
-.page { max-width: 86rem; margin-inline: auto; padding: 0.6rem 1.5rem 2rem }
+/* The drawings grow taller with the page's width, so a short window gets a narrower page. */
+.page { max-width: clamp(76rem, 160vh, 96rem); margin-inline: auto; padding: 0.6rem 1.5rem 2rem }
 
 header {
   display: flex;
@@ -8,7 +9,7 @@ header {
   margin-bottom: 0.6rem;
 }
 
-h1 { margin-inline-end: auto; font-size: 1.6rem }
+h1 { margin: 0 auto 0 0; font-size: 1.6rem }
 main { display: grid; grid-template-columns: minmax(0, 1fr); gap: 0.75rem }
 
 footer {
@@ -23,7 +24,7 @@ footer p { margin: 0; color: var(--soft-ink); font-size: 0.8rem }
 footer button { flex: none }
 
 .records { display: grid; grid-template-columns: 1fr minmax(0, 2fr); gap: 2.5rem; margin-top: 1.5rem }
-.bench { display: grid; grid-template-columns: 1fr 1fr 1fr 1.65fr; gap: 0.75rem }
+.bench { display: grid; grid-template-columns: repeat(3, minmax(15.25rem, 1fr)) 1.65fr; gap: 0.75rem }
 
 @media (width < 68rem) {
   .bench { grid-template-columns: 1fr 1fr 1fr }
@@ -32,5 +33,6 @@ footer button { flex: none }
 
 @media (width < 46rem) {
   .page { padding-inline: 0.5rem }
-  .bench { grid-template-columns: 1fr }
+  .bench { grid-template-columns: 1fr; gap: 0.5rem }
+  .records, footer { padding-inline: 0.5rem }
 }

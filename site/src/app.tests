@@ -111,3 +111,13 @@ test "a screen reader is given the drawings' figures" {
   expect figures[1].starts_with("The hollow, at 17–24 m.") and figures[1].ends_with("Week 30: 65.")
   expect figures[2].contains("From 16.5 m: 99. From 17 m: 70.")
 }
+
+test "a debrief fits a phone and a tablet" {
+  tab = open_at(hollow_site())
+  plant(tab, [band(39, 42), band(22, 27), band(37, 44)])
+  run_to_end(tab)
+  for width in [340, 390, 768, 1100] {
+    tab.resize(width, 800)
+    expect not tab.overflows_horizontally(css("html"))
+  }
+}

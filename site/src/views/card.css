@@ -27,3 +27,12 @@ button::after { content: ""; position: absolute; inset: 0 }
 .placement { color: var(--soft-ink) }
 .fate { color: var(--good); font-weight: 600 }
 .missed { color: var(--bad) }
+
+/* On a phone only the chosen card is open, which keeps the coach near the drawings. */
+@media (width < 46rem) {
+  .plant-card { gap: 0.2rem; padding-block: 0.4rem }
+  .plant-card:not(.chosen) dl { display: none }
+  .plant-card:not(.chosen) .notes { padding-top: 0; border-top: none }
+  header svg { width: 0.9rem }
+  header div { display: flex; flex: 1; align-items: baseline; justify-content: space-between }
+}

@@ -1,8 +1,8 @@
 // The season's water record, with a step for each week.
 import ../help
 import ../pencil
-import ../rules/bank { Bank, Height }
-import ../rules/habit { average_level }
+import ../rules/bank { Band, Bank, Height }
+import ../rules/habit { average_level, july_starts }
 import ../season
 import ./gauge { Gauge }
 import ./scale {
@@ -38,14 +38,26 @@ pub view Chart(bank: Bank) {
     <path class="average record" d="M{margin} {height_y(@average)} H{chart_width}"/>
     for strain in help.counts key strain.stress { <Tally bank={bank} strain={strain}/> }
     if pencil.band is some(band) {
-      (_, high) = bank.ground_range(band)
       <Straightedge bank={bank} band={band} right={chart_width}/>
-      <text class="ground-label rimmed" x={chart_width - 4.0} y={height_y(high) - 5.0}>
-        {ground_text(bank, band)}
-      </text>
+      <GroundLabel bank={bank} band={band}/>
     }
     <Legend average={@average} has_hollow={bank.hollow is not none}/>
   </svg>
+}
+
+// The label sits above the band's ground, or higher if it would hide the record there.
+view GroundLabel(bank: Bank, band: Band) {
+  (_, ground) = bank.ground_range(band)
+  levels = bank.hollow?.levels else bank.river
+  water = levels[july_starts + 2..].max() else 0
+
+  <text
+    class="ground-label rimmed"
+    x={chart_width - 4.0}
+    y={height_y(max(ground, water + 6)) - 5.0}
+  >
+    {ground_text(bank, band)}
+  </text>
 }
 
 // Marks the week whose water is on the cross section.

@@ -8,7 +8,7 @@ pub view Debrief(drill: Drill, outcome: Outcome) {
   match outcome {
     :unaided | :hinted => {
       <h3>"Every name held"</h3>
-      <p>"This site was built to catch {habit_name(drill.focus)}."</p>
+      <p>"This site was built to catch the habit of {habit_name(drill.focus)}."</p>
     }
     :missed(habit) => {
       <h3>"This looks like {habit_name(habit)}"</h3>

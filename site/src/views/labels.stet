@@ -17,9 +17,11 @@ pub fn place_labels(site: Site, bands: Draft) -> List<Label> {
     band = bands[slot] else continue
     var label = above_band(site.bank, band, slot, order.species.label)
 
-    // Near the top of the drawing there's no room to stack upward.
-    step = if label.y > 6.0 * line_height { -2.0 } else { 2.0 }
-    while placed.any(other => overlap(label, other)) { label.y += step }
+    // Names stack upward, and toward the river once they reach the top of the drawing.
+    while placed.any(other => overlap(label, other)) {
+      if label.y >= line_height + 2.0 { label.y -= 2.0 } else { label.x -= 2.0 }
+    }
+
     placed.push(label)
   }
 

@@ -1,3 +1,3 @@
-.notebook { --background: var(--desk); --card: var(--desk); --border: var(--rule) }
+.panel { --background: var(--paper); margin-top: 0.5rem; padding: 0.25rem 1rem 0.75rem }
 h2 { margin: 0 0 0.25rem; font-size: 1.35rem }
 p { margin: 0; font-size: 0.85rem }

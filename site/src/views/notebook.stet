@@ -22,8 +22,10 @@ pub view Notebook(entries: List<Entry>) {
     if entries.is_empty() {
       <p class="muted">"Run your first season, and it will be noted here."</p>
     } else {
-      <data_table.Table table={@table} label="Field notebook"/>
-      if @table.page_count > 1 { <data_table.Footer table={@table}/> }
+      <div class="panel">
+        <data_table.Table table={@table} label="Field notebook"/>
+        if @table.page_count > 1 { <data_table.Footer table={@table}/> }
+      </div>
     }
   </section>
 }

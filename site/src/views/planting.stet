@@ -46,7 +46,7 @@ view Name(label: Label, species: Species, lost_share: F64) {
     class.faded={lost_share > 0.0}
     opacity={if lost_share > 0.0 { 0.6 - 0.35 * lost_share } else { 1.0 }}
   >
-    <path class="leader" d="M{label.foot_x} {label.y + 6.0} V{label.foot_y}"/>
+    <path class="leader" d="M{label.x} {label.y + 6.0} L{label.foot_x} {label.foot_y}"/>
     <text class="species-name rimmed" x={label.x} y={label.y}>{species.label}</text>
   </g>
 }

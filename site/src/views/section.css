@@ -11,5 +11,5 @@
 
 @media (width < 32rem) {
   .section { --lettering: 18px }
-  .eyebrow { font-size: var(--lettering) }
+  .eyebrow { font-size: 19px }
 }

@@ -15,5 +15,5 @@ h2 .eyebrow { margin-right: 0.4rem; font-family: var(--font-sans) }
 @media (width < 46rem) {
   .sheet { grid-template: "title" "drawings" "tools" / minmax(0, 1fr); padding-inline: 0 0.5rem }
   .tools { margin: 0.5rem 0 0 0.5rem }
-  .drawings { grid-template-columns: minmax(0, 1fr) }
+  .drawings { grid-template-columns: minmax(0, 1fr); gap: 0.75rem }
 }

@@ -16,8 +16,8 @@ pub view Skills(drill: Drill) {
   <section class="skills">
     <h2>"Skills"</h2>
     <p class="muted">
-      "A skill is learned after {sites_to_learn} fresh sites with no hint. It starts again if its "
-      "habit explains a miss. Replays change nothing."
+      "A skill is learned once you’ve held {sites_to_learn} fresh sites with no hint. It starts "
+      "again if its habit explains a miss. Replays change nothing."
     </p>
     <ul>
       for habit in Habit.all {

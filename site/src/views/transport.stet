@@ -6,7 +6,6 @@ import ./units { month_of }
 pub view Transport() {
   <div class="transport">
     <button
-      id="play"
       class="small"
       aria-label={if season.is_playing { "Pause" } else { "Play" }}
       on.click={if season.is_playing { season.pause() } else { season.play() }}
