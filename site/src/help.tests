@@ -13,7 +13,7 @@ test "nothing helps until she asks, and then each hint adds to the last" {
   tab = open_at(flood_site())
   draw(tab, 22, 27)
   expect help_shown(tab) == [false, false, false]
-  tab.click("Take a hint")
+  tab.double_click("Take a hint")
   expect help_shown(tab) == [true, false, false]
   expect coach_says(tab)[0] == "Hint: Look past the average"
   tab.click("More help")

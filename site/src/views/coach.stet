@@ -7,7 +7,7 @@ import ./debrief { Debrief }
 import ./lessons { lesson, skill_name }
 
 pub view Coach() {
-  <section id="coach" class="panel coach" tabindex="-1" aria-label="Coach">
+  <section class="panel coach" tabindex="-1" aria-label="Coach">
     <div class="words" aria-live="polite">
       if season.is_revealed and session.current.outcome() is some(outcome) {
         <Debrief drill={session.current} outcome={outcome}/>
@@ -20,16 +20,10 @@ pub view Coach() {
     </div>
     <div class="actions">
       if season.is_revealed {
-        <button on.click={if is_single(event) { replant() }}>
-          "Replant for practice"
-        </button>
-        <button class="primary" on.click={if is_single(event) { move_on() }}>
-          "Next site"
-        </button>
+        <button on.click={replant()}>"Replant for practice"</button>
+        <button class="primary" on.click={move_on()}>"Next site"</button>
       } else if session.current.is_marked {
-        <button on.click={if is_single(event) { season.seek(season.last_week) }}>
-          "Skip to the end"
-        </button>
+        <button on.click={season.seek(season.last_week)}>"Skip to the end"</button>
       } else {
         <PlantingActions/>
       }
@@ -73,14 +67,13 @@ view PlantingActions() {
   live unplaced = session.current.bands.find_where(band => band is none)
 
   if session.current.hint != :answer {
-    <button on.click={if is_single(event) { session.take_hint() }}>
+    // A double click takes just one hint.
+    <button on.click={if event.click_count <= 1 { session.take_hint() }}>
       if session.current.hint == :unaided { "Take a hint" } else { "More help" }
     </button>
   }
   if session.current.is_replay() {
-    <button on.click={if is_single(event) { move_on() }}>
-      "Next site"
-    </button>
+    <button on.click={move_on()}>"Next site"</button>
   }
   if @unplaced is some(slot) and session.current.bands[pencil.slot] is not none {
     <button
@@ -93,18 +86,11 @@ view PlantingActions() {
       "Next plant"
     </button>
   } else {
-    <button
-      class="primary"
-      disabled={@unplaced is not none}
-      on.click={if is_single(event) { run() }}
-    >
+    <button class="primary" disabled={@unplaced is not none} on.click={run()}>
       "Run the season"
     </button>
   }
 }
-
-// These buttons take each other's places, so a double click would otherwise press two of them.
-fn is_single(event: PointerEvent) -> Bool { event.click_count <= 1 }
 
 fn run() {
   season.run()
