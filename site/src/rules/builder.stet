@@ -14,6 +14,7 @@ const widest_order = 10
 // The same seed, number and habit always give the same site.
 pub fn build_site(seed: Int, number: Int, habit: Habit) -> Site {
   claim habit.fails_at(result)
+  claim not result.accepts(habitual_plan(habit, result))
 
   var rng = random.stream(seed, number)
   loop {

@@ -68,6 +68,11 @@ pub fn Drill.new(seed: Int) -> Drill {
 
 // This is none until every order has a band.
 pub fn Drill.plan(self) -> Plan? {
+  claim (result is none) == any slot in 0..order_count { @bands[slot] is none }
+  claim if result is some(plan) {
+    every slot in 0..order_count { @bands[slot] == plan[slot] }
+  }
+
   [some(first), some(second), some(third)] = @bands else return none
   Plan.of([first, second, third])
 }
@@ -83,6 +88,8 @@ pub fn Drill.outcome(self) -> Outcome? {
 }
 
 fn judge(site: Site, plan: Plan, hint: Hint) -> Outcome {
+  claim (result is :unaided | :hinted) == site.accepts(plan)
+
   if site.accepts(plan) {
     return if hint == :unaided { :unaided } else { :hinted }
   }
@@ -109,7 +116,7 @@ pub fn Drill.run_season(edit self) {
   }
 
   claim if old @runs == 0 and @plan() is some(plan) and diagnose(@site, plan) is some(habit) {
-    @next_focus == habit
+    @next_focus == habit and @progress.skill(habit).hint != :unaided
   }
 
   plan = @plan() else return
