@@ -38,6 +38,7 @@ test "an unaided success is credited, but not until the season has played out" {
   expect tab.texts(css(".credits")) == ["0 of 2"; 5]
   tab.click("Skip to the end")
   expect tab.texts(css(".credits")) == ["1 of 2", "0 of 2", "0 of 2", "0 of 2", "0 of 2"]
+  expect tab.attribute(css(".standing .growth:first-child .grown"), "style") == "height: 50%;"
   expect tab.texts(css(".notebook tbody tr > *"))
     == ["1", "Sample Bank", "Look past the average", "Held, unaided"]
 }

@@ -18,6 +18,18 @@ test "a drag plants the chosen species, and the band outlasts a reload" {
   expect placements(tab) == ["No band yet", "10–14 m, ground at 60–81 cm", "No band yet"]
 }
 
+test "plants stand on the ground with roots to scale, and their band lines up with the tape" {
+  tab = open_at(flood_site())
+  draw(tab, 20, 29)
+  expect tab.attribute(css(".plant:first-child"), "transform") == "translate(282 262)"
+
+  // The root is two curves, which together go down 45 cm, or 67.5 units.
+  roots = tab.attribute(css(".plant:first-child .roots"), "d") else ""
+  expect roots.starts_with("M0 0 q2 16.875 0 33.75 t0 33.75 ")
+  expect tab.count(css(`.band[x="276"][width="120"]`)) == 1
+  expect tab.texts(css(`.section > text[x="280"]`)) == ["10 m"]
+}
+
 test "a band across a hollow reports its floor, and not just its ends" {
   tab = open_at(hollow_site())
   draw(tab, 32, 48)

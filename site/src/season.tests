@@ -29,6 +29,8 @@ test "the water moves, and each name fades in the week that its plants die" {
   expect tab.attribute(css(".water"), "y") == "187" and tab.count(css(".faded")) == 0
   tab.type("Week", "7")
   expect tab.texts(css(".date, .faded")) == ["Snipebell", "Week 7, April"]
+  expect tab.attribute(css(".planting.slot-2 .name"), "opacity") == "0.25"
+  expect tab.attribute(css(".planting.slot-0 .name"), "opacity") == "1"
   tab.type("Week", "26")
   expect tab.attribute(css(".water"), "y") == "307"
   expect tab.texts(css(".faded")) == ["Pewter Rush", "Snipebell"] and tab.count(css(".lost")) == 5
@@ -40,6 +42,20 @@ test "the water moves, and each name fades in the week that its plants die" {
     == ["4 of 6 lived, 2 dried out", "All 6 lived", "0 of 3 lived, 3 drowned"]
   expect tab.attribute(css(".lane.slot-2 .living"), "x") == "480"
   expect tab.attribute(css(".lane.slot-2 .living"), "width") == "48"
+}
+
+test "Pause holds the week, and Play goes on from it" {
+  tab = open_at(flood_site())
+  plant(tab, right_plan)
+  tab.click("Run the season")
+  wait(1s)
+  tab.click("Pause")
+  paused_at = tab.value("Week")
+  wait(20s)
+  expect tab.value("Week") == paused_at and paused_at != "1"
+  tab.click("Play")
+  wait(8s)
+  expect tab.texts(css(".date")) == ["Week 30, September"]
 }
 
 test "pointing at the record shows that week's water, with the hollow still full" {
