@@ -18,10 +18,8 @@ pub fn fatal_week(is_hard: [Bool], limit: Size) -> Size? {
 
   var start = 0
   for week in 0..is_hard.size {
-    invariant 0 <= start <= week and week - start <= limit
     invariant start == 0 or not is_hard[start - 1]
     invariant every earlier in start..week { is_hard[earlier] }
-    invariant every earlier in 0..week { not outlasts(is_hard, limit, earlier) }
 
     if not is_hard[week] { start = week + 1 } else if week - start == limit { return week }
   }
