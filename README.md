@@ -29,7 +29,7 @@ The plants are invented, and are labeled as practice species. The sites are inve
 - A skill rises only when the first run at a site built for it is accepted with no hint. Such a run is always counted, a replay changes no skill, and a site's hints and runs are never forgotten while she's on it (`drill.stet`).
 - A plan that works is never blamed on a habit, and nobody is blamed for a hollow that isn't there (`diagnosis.stet`).
 - After a habit is caught on a first try, the next site comes with a hint, and refuses the plan that the drill's model of that habit would make (`drill.stet`, `builder.stet`). That plan takes the middle of the ground that the habit thinks is best, so a real person with the habit could still get lucky.
-- Each success lowers that skill's opening hint by a level, down to none (`progress.stet`).
+- Each success on a first try lowers that skill's opening hint by a level, down to none (`drill.stet`).
 - "Start over" erases nothing until it's confirmed (`app.stet`).
 
 The builder proposes random sites, and the workable answer and the habit's failure are checked on every one. That its search ends is only tested: for each habit, at least a tenth of the tries pass.

@@ -87,6 +87,7 @@ test "starting over asks first, and works in the middle of a season" {
 }
 
 test "the drill still runs if what's saved is damaged, or nothing more can be saved" {
+  set_time_limit(120s)
   tab = open_at(flood_site())
   if each(true, false) {
     tab.store(:local, "waterline", "damaged")

@@ -115,6 +115,10 @@ pub fn Drill.run_season(edit self) {
     @progress.skill(@focus).credits == min(old @progress.skill(@focus).credits + 1, 2)
   }
 
+  claim if old @runs == 0 and @plan() is some(plan) and @site.accepts(plan) {
+    @progress.skill(@focus).hint.level == max(old @progress.skill(@focus).hint.level - 1, 0)
+  }
+
   claim if old @runs == 0 and @plan() is some(plan) and diagnose(@site, plan) is some(habit) {
     @next_focus == habit and @progress.skill(habit).hint != :unaided
   }
