@@ -22,7 +22,16 @@ pub data Band { first: Spot, last: Spot } where first <= last
 
 pub fn Band.width(self) -> Int { @last - @first + 1 }
 pub fn Band.has(self, spot: Int) -> Bool { @first <= spot <= @last }
-pub fn Band.spots(self) -> List<Spot> { List.filled_by(@width(), i => Spot(@first + i)) }
+
+pub fn Band.spots(self) -> List<Spot> {
+  claim result.size == @last - @first + 1
+  claim every i, spot in result { spot == @first + i }
+  claim every spot in 0..spot_count { result.has(spot) == (@first <= spot <= @last) }
+
+  spots = List.filled_by(@width(), i => Spot(@first + i))
+  prove every spot in @first..=@last { spots[spot - @first] == spot }
+  spots
+}
 
 // A hollow holds water after the river has dropped, so it has a record of its own.
 pub data Hollow { extent: Band, levels: Record }
@@ -57,6 +66,9 @@ pub fn Bank.loss(self, species: Species, spot: Spot) -> Loss? {
   claim (result is none) == survives(self, species, spot)
   claim if result is some(Loss { cause: :flood, week }) { drowns(self, species, spot, week) }
   claim if result is some(Loss { cause: :drought, week }) { dries_out(self, species, spot, week) }
+  claim every week: Size {
+    (result is some(loss) and loss.week <= week) == is_dead_by(self, species, spot, week)
+  }
 
   drowned = fatal_week(@hard_weeks(species, spot, :flood), species.flood_weeks)
   dried = fatal_week(@hard_weeks(species, spot, :drought), species.dry_weeks)
@@ -76,17 +88,38 @@ pub fn Bank.holds(self, species: Species, band: Band) -> Bool {
   every spot in band.first..=band.last { @supports(species, spot) }
 }
 
+// A loss for each plant in the band that dies.
 pub fn Bank.losses(self, species: Species, band: Band) -> List<Loss> {
+  claim result.size == dead_count(self, species, band)
+  claim result.is_empty() == @holds(species, band)
+
   band.spots().filter_map(spot => @loss(species, spot))
 }
 
 // The spots in a band whose plants are dead by the end of this week.
 pub fn Bank.lost_by(self, species: Species, band: Band, week: Size) -> List<Spot> {
+  claim every spot in 0..spot_count {
+    result.has(spot) == (band.first <= spot <= band.last and is_dead_by(self, species, spot, week))
+  }
+
+  // No name fades in a band that holds, and by the last week every other name has.
+  claim if @holds(species, band) { result.is_empty() }
+  claim if week >= season_weeks - 1 { result.size == dead_count(self, species, band) }
+
   band.spots().filter(spot => @loss(species, spot) is some(loss) and loss.week <= week)
 }
 
 // Each unbroken stretch of ground where the species lives, from the river inland.
 pub fn Bank.living_ground(self, species: Species) -> List<Band> {
+  claim every spot in 0..spot_count {
+    survives(self, species, spot) == any stretch in result { stretch.first <= spot <= stretch.last }
+  }
+
+  // Stretches never touch, so a band that holds is never split between two of them.
+  claim every later in 0..result.size {
+    every earlier in 0..later { result[earlier].last + 1 < result[later].first }
+  }
+
   var stretches = List<Band>()
   for spot in 0..spot_count {
     if not @supports(species, spot) { continue }
@@ -100,6 +133,18 @@ pub fn Bank.living_ground(self, species: Species) -> List<Band> {
   stretches
 }
 
+// Planting inside one of the boxes that she's shown always works, and nothing else does.
+pub proof fn a_band_holds_just_on_living_ground(bank: Bank, species: Species, band: Band) {
+  claim bank.holds(species, band) == any stretch in bank.living_ground(species) {
+    stretch.first <= band.first and band.last <= stretch.last
+  }
+
+  // A band that ran past the end of a stretch would lose the plant on the next spot.
+  prove every stretch in bank.living_ground(species) {
+    stretch.last + 1 == spot_count or not survives(bank, species, stretch.last + 1)
+  }
+}
+
 pub fn Bank.widest_living_ground(self, species: Species) -> Band? {
   @living_ground(species).max_by(stretch => stretch.width())
 }
@@ -110,6 +155,18 @@ pub spec fn survives(bank: Bank, species: Species, spot: Spot) -> Bool {
   every week in 0..season_weeks {
     not drowns(bank, species, spot, week) and not dries_out(bank, species, spot, week)
   }
+}
+
+spec fn is_dead_by(bank: Bank, species: Species, spot: Spot, week: Int) -> Bool {
+  opaque
+
+  any fatal in 0..=week {
+    drowns(bank, species, spot, fatal) or dries_out(bank, species, spot, fatal)
+  }
+}
+
+pub spec fn dead_count(bank: Bank, species: Species, band: Band) -> Int {
+  band.spots().count(spot => not survives(bank, species, spot))
 }
 
 spec fn drowns(bank: Bank, species: Species, spot: Spot, week: Int) -> Bool {

@@ -30,3 +30,17 @@ test "ground in a hollow follows the hollow's record" {
   expect hollow_bank().living_ground(:ottertongue) == [band(34, 47)]
   expect even_bank().widest_living_ground(:ottertongue) is none
 }
+
+test "plants are lost from the week that they die, and stay lost" {
+  // Snipebell drowns on spot 36 in week 6, and lives from spot 37.
+  expect even_bank().lost_by(:snipebell, band(36, 38), 5).is_empty()
+  expect even_bank().lost_by(:snipebell, band(36, 38), each(6, 29)) == [36]
+}
+
+test "a plant can be lost in the very last week" {
+  river: Record = List.filled_by(season_weeks, week => Height(if week < 25 { 60 } else { 100 }))
+  bank = Bank { ..even_bank(), river }
+  expect bank.lost_by(:snipebell, band(33, 34), 28).is_empty()
+  expect bank.lost_by(:snipebell, band(33, 34), 29) == [33]
+  expect bank.living_ground(:snipebell) == [band(34, 40)]
+}

@@ -52,6 +52,10 @@ pub fn Site.accepts(self, plan: Plan) -> Bool {
 }
 
 pub fn Site.first_miss(self, plan: Plan) -> Slot? {
+  claim (result is none) == @accepts(plan)
+  claim if result is some(slot) { not @orders[slot].is_met(@bank, plan[slot]) }
+  claim every slot in 0..(result else order_count) { @orders[slot].is_met(@bank, plan[slot]) }
+
   for slot in 0..order_count {
     if not @orders[slot].is_met(@bank, plan[slot]) { return slot }
   }
