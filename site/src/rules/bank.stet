@@ -157,6 +157,15 @@ pub spec fn survives(bank: Bank, species: Species, spot: Spot) -> Bool {
   }
 }
 
+pub spec fn succumbs(bank: Bank, species: Species, spot: Spot, stress: Stress) -> Bool {
+  any week in 0..season_weeks {
+    match stress {
+      :flood => drowns(bank, species, spot, week)
+      :drought => dries_out(bank, species, spot, week)
+    }
+  }
+}
+
 spec fn is_dead_by(bank: Bank, species: Species, spot: Spot, week: Int) -> Bool {
   opaque
 

@@ -29,8 +29,20 @@ pub fn fatal_week(is_hard: [Bool], limit: Size) -> Size? {
 
 // The earliest of the longest spells, which is empty if no week was hard.
 pub fn longest_spell(is_hard: [Bool]) -> Spell {
+  claim result.end <= is_hard.size
+  claim every week in result.start..result.end { is_hard[week] }
+  claim every limit: Size {
+    (result.weeks() > limit) == any week in 0..is_hard.size { outlasts(is_hard, limit, week) }
+  }
+
   var longest = Spell { start: 0, end: 0 }, start = 0
   for week in 0..is_hard.size {
+    invariant start == 0 or not is_hard[start - 1]
+    invariant every earlier in start..week { is_hard[earlier] }
+    invariant week - start <= longest.weeks() and longest.end <= week
+    invariant every earlier in longest.start..longest.end { is_hard[earlier] }
+    invariant every earlier in 0..week { not outlasts(is_hard, longest.weeks(), earlier) }
+
     if not is_hard[week] {
       start = week + 1
     } else if week + 1 - start > longest.weeks() {
@@ -38,5 +50,6 @@ pub fn longest_spell(is_hard: [Bool]) -> Spell {
     }
   }
 
+  prove every limit in 0..longest.weeks() { outlasts(is_hard, limit, longest.end - 1) }
   longest
 }
