@@ -1,7 +1,7 @@
 // The mistakes that the drill knows. Each is a way of misreading the record, so it's modeled as the
 // bank that someone with that habit believes she's looking at.
 import json { Json }
-import ./bank { Band, Bank, Height, Hollow, Record, season_weeks }
+import ./bank { Band, Bank, Height, Hollow, Record, dead_count, season_weeks, spot_count, survives }
 import ./site { Order, Site }
 
 // They're in the order in which the drill first tries them. Avoiding each one is a skill.
@@ -12,17 +12,29 @@ pub const june_starts = 13
 pub const july_starts = 17
 
 pub fn average_level(levels: Record) -> Height {
+  // It's the mean, to the nearest centimeter.
+  claim (result * season_weeks - levels.sum(level => Int(level))).abs() * 2 <= season_weeks
+
   (levels.sum(level => Int(level)) + season_weeks / 2) / season_weeks
 }
 
-pub fn peak_level(levels: Record) -> Height { levels.max() else panic("a record is never empty") }
+pub fn peak_level(levels: Record) -> Height {
+  claim levels.has(result) and every level in levels { level <= result }
+
+  levels.max() else panic("a record is never empty")
+}
 
 // The level that a visit in June would suggest, with the spring flood gone and the drought to come.
 pub fn june_level(levels: Record) -> Height {
+  claim any week in 13..=16 { levels[week] == result }
+  claim every week in 13..=16 { levels[week] >= result }
+
   levels[june_starts..july_starts].min() else panic("June has four weeks")
 }
 
 fn Habit.misread_record(self, levels: Record) -> Record {
+  claim every week in 0..season_weeks { result[week] == believed_level(self, levels, week) }
+
   june = june_level(levels)
   match self {
     :average => List.filled(season_weeks, average_level(levels))
@@ -39,6 +51,13 @@ fn Habit.misread_record(self, levels: Record) -> Record {
 
 // The bank as someone with this habit sees it.
 pub fn Habit.misread(self, bank: Bank) -> Bank {
+  claim result.ground == bank.ground
+  claim every spot in 0..spot_count {
+    every week in 0..season_weeks {
+      result.water_at(spot)[week] == believed_level(self, record_consulted(self, bank, spot), week)
+    }
+  }
+
   if self == :hollow { return Bank { ..bank, hollow: none } }
   Bank {
     ground: bank.ground,
@@ -52,6 +71,18 @@ pub const telling_losses = 2
 
 // Whether the band lost plants that it would have kept, had the habit's view been right.
 pub fn Habit.explains(self, bank: Bank, order: Order, band: Band) -> Bool {
+  claim result
+    == (dead_count(bank, order.species, band) >= 2
+      and every spot in band.first..=band.last { survives(@misread(bank), order.species, spot) })
+
+  // Nobody is blamed for a band that held, or for forgetting a hollow that she didn't plant in.
+  claim if bank.holds(order.species, band) { not result }
+  claim if result and self == :hollow {
+    bank.hollow is some(hollow)
+      and hollow.extent.first <= band.last
+      and band.first <= hollow.extent.last
+  }
+
   bank.losses(order.species, band).size >= telling_losses
     and @misread(bank).holds(order.species, band)
 }
@@ -65,4 +96,24 @@ pub fn Habit.misplaces(self, bank: Bank, order: Order) -> Bool {
 
 pub fn Habit.fails_at(self, site: Site) -> Bool {
   site.orders.any(order => @misplaces(site.bank, order))
+}
+
+// The rest of this file says what each habit believes about one week's water.
+spec fn record_consulted(habit: Habit, bank: Bank, spot: Int) -> Record {
+  match bank.hollow {
+    some(hollow) if habit != :hollow and hollow.extent.first <= spot <= hollow.extent.last =>
+      hollow.levels
+    else => bank.river
+  }
+}
+
+// June is weeks 13 to 16, counting from 0.
+spec fn believed_level(habit: Habit, levels: Record, week: Int) -> Int {
+  match habit {
+    :average => average_level(levels)
+    :peak => peak_level(levels)
+    :spring if week < 13 and levels[week] > june_level(levels) => june_level(levels)
+    :drawdown if week > 16 and levels[week] < june_level(levels) => june_level(levels)
+    else => levels[week]
+  }
 }

@@ -24,3 +24,11 @@ test "a habit misplaces an order only where its choice loses plants" {
   expect not Habit.hollow.misplaces(even_bank(), rush)
   expect not Habit.spring.misplaces(even_bank(), rush)
 }
+
+test "a habit explains two lost plants but not one, and only if it would have saved them all" {
+  // Snipebell lives on spots 37 to 40, and without the spring flood it would live from 20.
+  snipebell = Order { species: :snipebell, width: 3 }
+  expect not Habit.spring.explains(even_bank(), snipebell, band(36, 40))
+  expect Habit.spring.explains(even_bank(), snipebell, band(35, 40))
+  expect not Habit.spring.explains(even_bank(), snipebell, band(35, 41))
+}
