@@ -10,6 +10,13 @@ pub fn diagnose(site: Site, plan: Plan) -> Habit? {
     every habit: Habit { not is_suspect(habit, site, plan) }
   }
 
+  claim (result is none) == every habit: Habit { bands_explained(habit, site, plan) == 0 }
+  claim if result is some(named) {
+    every other: Habit {
+      bands_explained(other, site, plan) <= bands_explained(named, site, plan)
+    }
+  }
+
   // Nobody is blamed for a plan that worked, or for forgetting a hollow that isn't there.
   claim if site.accepts(plan) { result is none }
   claim if site.bank.hollow is none { result != Habit.hollow }
@@ -18,7 +25,13 @@ pub fn diagnose(site: Site, plan: Plan) -> Habit? {
   suspects.max_by(habit => evidence(habit, site, plan))
 }
 
+pub spec fn bands_explained(habit: Habit, site: Site, plan: Plan) -> Int {
+  range_list(0, order_count).count(slot => habit.explains(site.bank, site.orders[slot], plan[slot]))
+}
+
 fn is_suspect(habit: Habit, site: Site, plan: Plan) -> Bool {
+  claim result == (bands_explained(habit, site, plan) > 0)
+
   any slot in 0..order_count { habit.explains(site.bank, site.orders[slot], plan[slot]) }
 }
 
@@ -28,6 +41,8 @@ data Evidence { misses_explained: Int = 0, bands_allowed: Int = 0, closeness: In
 Evidence is Ordered
 
 fn evidence(habit: Habit, site: Site, plan: Plan) -> Evidence {
+  claim result.misses_explained == bands_explained(habit, site, plan)
+
   believed = habit.misread(site.bank)
   var found = Evidence {}
   for slot, order in site.orders {

@@ -16,3 +16,13 @@ test "one lost plant is a slip, and not a habit" {
 test "a miss that no habit would make isn't pinned on one" {
   expect diagnose(flood_site(), [band(0, 3), band(22, 27), band(37, 39)]) is none
 }
+
+test "the habit that explains three bands is named over one that explains a single band" {
+  (site, plan) = (flood_site(), [band(29, 32), band(31, 36), band(32, 34)])
+  for slot, order in site.orders {
+    expect Habit.average.explains(site.bank, order, plan[slot])
+    expect Habit.spring.explains(site.bank, order, plan[slot]) == (slot == 2)
+  }
+
+  expect diagnose(site, plan) == Habit.average
+}
