@@ -1,6 +1,6 @@
 // Builds a site where a given habit fails, by trying random banks until one passes the checks.
 import random { Rng }
-import ./bank { Bank }
+import ./bank { Bank, Record }
 import ./diagnosis { diagnose }
 import ./habit { Habit }
 import ./landscape { invent_bank }
@@ -11,14 +11,16 @@ import ./species { Species }
 const least_living_ground = 6
 const widest_order = 10
 
-// The same seed, number and habit always give the same site.
-pub fn build_site(seed: Int, number: Int, habit: Habit) -> Site {
+// The same arguments always give the same site. `seen` has the river records that it must not have.
+pub fn build_site(seed: Int, number: Int, habit: Habit, seen: [Record] = []) -> Site {
+  claim not seen.has(result.bank.river)
   claim habit.fails_at(result)
   claim not result.accepts(habitual_plan(habit, result))
 
   var rng = random.stream(seed, number)
   loop {
     site = propose_site(edit rng, habit) else continue
+    if seen.has(site.bank.river) { continue }
     if habit.fails_at(site) and diagnose(site, habitual_plan(habit, site)) == habit { return site }
   }
 }

@@ -21,6 +21,13 @@ test "each number gives a new bank, and the same one every time" {
   expect build_site(7, 1, :spring).bank != build_site(8, 1, :spring).bank
 }
 
+test "a season that she has seen is passed over, even if the dice give it again" {
+  first = build_site(7, 1, :spring).bank.river
+  second = build_site(7, 1, :spring, seen: [first]).bank.river
+  third = build_site(7, 1, :spring, seen: [first, second]).bank.river
+  expect Set.of([first, second, third]).size == 3
+}
+
 // Nothing proves that the search ends, so this shows that it never has far to go.
 test "at least a tenth of the tries make a site, for every habit" {
   habit = Habit.all[each(0..5)]

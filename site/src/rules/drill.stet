@@ -1,7 +1,7 @@
 // The whole state of the drill. Only the methods here can change it, and the claims on the type
 // bind every one of them, including any that's added later.
 import json { Json }
-import ./bank { Band }
+import ./bank { Band, Record }
 import ./builder { build_site }
 import ./diagnosis { diagnose }
 import ./habit { Habit }
@@ -27,10 +27,14 @@ pub type Drill {
   pub readonly progress: Progress,
   pub readonly next_focus: Habit,
   pub readonly notebook: List<Entry> = [],
+  // The river's record at each site that she has left, so that none is set again.
+  past_rivers: List<Record> = [],
 }
   claim if @is_marked { @runs > 0 }
   claim every method { credit_is_earned(old self, self) }
-  claim every method { nothing_is_unseen(old self, self) }
+  claim every method {
+    stays_on_site(old self, self) or moves_to_fresh_site(old self, self)
+  }
 
 pub Drill is Json
 
@@ -49,13 +53,23 @@ spec fn credit_is_earned(was: Drill, now: Drill) -> Bool {
   }
 }
 
-// A site can't be made fresh again. Its hints and runs stay with it, and its number never returns.
-spec fn nothing_is_unseen(was: Drill, now: Drill) -> Bool {
-  now.number > was.number
-    or (now.number == was.number
-      and identical(now.site, was.site)
-      and now.runs >= was.runs
-      and now.hint.level >= was.hint.level)
+// A site can't be made fresh again, since its hints and runs stay with it.
+spec fn stays_on_site(was: Drill, now: Drill) -> Bool {
+  now.number == was.number
+    and identical(now.site, was.site)
+    and now.past_rivers == was.past_rivers
+    and now.runs >= was.runs
+    and now.hint.level >= was.hint.level
+}
+
+// She leaves a site only after a run, and only for a season that this drill has never shown her.
+spec fn moves_to_fresh_site(was: Drill, now: Drill) -> Bool {
+  was.runs > 0
+    and now.number == was.number + 1
+    and now.past_rivers == was.past_rivers + [was.site.bank.river]
+    and not now.past_rivers.has(now.site.bank.river)
+    and now.runs == 0
+    and every band in now.bands { band is none }
 }
 
 pub fn Drill.new(seed: Int) -> Drill {
@@ -149,7 +163,8 @@ pub fn Drill.move_on(edit self) {
   if @runs == 0 { return }
   @number += 1
   @focus = @next_focus
-  @site = build_site(@seed, @number, @focus)
+  @past_rivers.push(@site.bank.river)
+  @site = build_site(@seed, @number, @focus, seen: @past_rivers)
   @hint = @progress.skill(@focus).hint
   @bands = [none, none, none]
   @runs = 0

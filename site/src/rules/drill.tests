@@ -62,3 +62,15 @@ test "bands and hints are fixed once the season has run" {
   drill.take_hint()
   expect drill.outcome() == Outcome.unaided and credits(drill) == 1
 }
+
+test "the seasons that she has seen are saved, and a drill that was saved without them goes on" {
+  var drill = Drill(3)
+  play(edit drill, drill.site.answer)
+  older = json.encode(drill).replace(`,"past_rivers":[]`, "")
+  expect not older.contains("past_rivers")
+
+  var loaded = json.decode<Drill>(older)
+  expect loaded == drill
+  loaded.move_on()
+  expect json.decode<Drill>(json.encode(loaded)).past_rivers == [drill.site.bank.river]
+}
