@@ -16,6 +16,7 @@ pub fn build_site(seed: Int, number: Int, habit: Habit, seen: [Record] = []) -> 
   claim not seen.has(result.bank.river)
   claim habit.fails_at(result)
   claim not result.accepts(habitual_plan(habit, result))
+  claim diagnose(result, habitual_plan(habit, result)) == habit
 
   var rng = random.stream(seed, number)
   loop {

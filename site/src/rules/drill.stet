@@ -31,6 +31,7 @@ pub type Drill {
   past_rivers: List<Record> = [],
 }
   claim if @is_marked { @runs > 0 }
+  claim @focus.fails_at(@site)
   claim every method { credit_is_earned(old self, self) }
   claim every method {
     stays_on_site(old self, self) or moves_to_fresh_site(old self, self)
@@ -53,10 +54,11 @@ spec fn credit_is_earned(was: Drill, now: Drill) -> Bool {
   }
 }
 
-// A site can't be made fresh again, since its hints and runs stay with it.
+// A site can't be made fresh again, since its focus, hints and runs stay with it.
 spec fn stays_on_site(was: Drill, now: Drill) -> Bool {
   now.number == was.number
     and identical(now.site, was.site)
+    and now.focus == was.focus
     and now.past_rivers == was.past_rivers
     and now.runs >= was.runs
     and now.hint.level >= was.hint.level
@@ -68,12 +70,16 @@ spec fn moves_to_fresh_site(was: Drill, now: Drill) -> Bool {
     and now.number == was.number + 1
     and now.past_rivers == was.past_rivers + [was.site.bank.river]
     and not now.past_rivers.has(now.site.bank.river)
+    and now.focus == was.next_focus
+    and identical(now.site, build_site(now.seed, now.number, now.focus, seen: now.past_rivers))
+    and now.hint == now.progress.skill(now.focus).hint
     and now.runs == 0
     and every band in now.bands { band is none }
 }
 
 pub fn Drill.new(seed: Int) -> Drill {
   claim every habit: Habit { result.progress.skill(habit).credits == 0 }
+  claim identical(result.site, build_site(seed, 1, result.focus))
 
   focus = Habit.average
   site = build_site(seed, 1, focus)

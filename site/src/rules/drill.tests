@@ -1,4 +1,5 @@
 import ./builder { habitual_plan }
+import ./samples { flood_site }
 
 fn play(edit drill: Drill, take plan: Plan) {
   for slot, band in plan { drill.place(slot, band) }
@@ -73,4 +74,11 @@ test "the seasons that she has seen are saved, and a drill that was saved withou
   expect loaded == drill
   loaded.move_on()
   expect json.decode<Drill>(json.encode(loaded)).past_rivers == [drill.site.bank.river]
+}
+
+test "a saved drill is refused if its site doesn't test its focus" {
+  drill = Drill(3)
+  saved = json.encode(drill).replace(json.encode(drill.site), json.encode(flood_site()))
+  expect json.try_decode<Drill>(saved.replace("average", "spring")) is not none
+  expect json.try_decode<Drill>(saved.replace("average", "hollow")) is none
 }
