@@ -36,6 +36,10 @@ pub type Drill {
   claim every method {
     stays_on_site(old self, self) or moves_to_fresh_site(old self, self)
   }
+  claim every method except [place] {
+    if @number == old @number { @bands == old @bands }
+  }
+  claim every method { verdict_stands(old self, self) }
 
 pub Drill is Json
 
@@ -75,6 +79,15 @@ spec fn moves_to_fresh_site(was: Drill, now: Drill) -> Bool {
     and now.hint == now.progress.skill(now.focus).hint
     and now.runs == 0
     and every band in now.bands { band is none }
+}
+
+// A verdict is only shown for a run that was counted, and what it's about can't change under it.
+spec fn verdict_stands(was: Drill, now: Drill) -> Bool {
+  if now.is_marked {
+    now.bands == was.bands
+      and now.hint == was.hint
+      and now.runs == was.runs + if was.is_marked { 0 } else { 1 }
+  }
 }
 
 pub fn Drill.new(seed: Int) -> Drill {
@@ -119,15 +132,25 @@ fn judge(site: Site, plan: Plan, hint: Hint) -> Outcome {
 
 // Does nothing if the band is narrower than its order, or the season has been run.
 pub fn Drill.place(edit self, slot: Slot, band: Band) {
+  spec is_allowed =
+    not old @is_marked and band.last - band.first + 1 >= old @site.orders[slot].width
+  claim @bands[slot] == if is_allowed { some(band) } else { old @bands[slot] }
+  claim every other in 0..order_count { other == slot or @bands[other] == old @bands[other] }
+  claim identical(self, Drill { ..old self, bands: @bands })
+
   if @is_marked or band.width() < @site.orders[slot].width { return }
   @bands[slot] = band
 }
 
 pub fn Drill.take_hint(edit self) {
+  claim if not @is_marked { @hint.level == min(old @hint.level + 1, 3) }
+  claim identical(self, Drill { ..old self, hint: @hint })
+
   if not @is_marked { @hint = stronger(@hint) }
 }
 
 pub fn Drill.run_season(edit self) {
+  claim if old @plan() is none { identical(self, old self) } else { @is_marked }
   claim if old @runs > 0 { identical(@progress, old @progress) }
 
   // An unaided success on a fresh site is never left uncounted.
@@ -157,7 +180,11 @@ pub fn Drill.run_season(edit self) {
 }
 
 // Lets her move her bands and run the same season again, for practice.
-pub fn Drill.replant(edit self) { @is_marked = false }
+pub fn Drill.replant(edit self) {
+  claim identical(self, Drill { ..old self, is_marked: false })
+
+  @is_marked = false
+}
 
 // A site can't be skipped, or she could wait for an easy one.
 pub fn Drill.move_on(edit self) {
