@@ -18,9 +18,9 @@ The plants are invented, and are labeled as practice species. The sites are inve
 ## The rules
 
 - **Marking.** A week is a flood if the water is above a plant's ground, and a drought if it's below the tips of its roots. A plant dies if either goes on for more weeks in a row than its card allows. A hollow has its own record, which is always shown. A site is held if every plant in all three bands lives. Bands may overlap, and can't be drawn narrower than the card asks.
-- **Diagnosis.** A habit explains a band that lost two or more plants, and would have lost none if the water had been as that habit sees it. A miss that no habit explains isn't pinned on one.
+- **Diagnosis.** A habit explains a band that lost two or more plants, and would have lost none if the water had been as that habit sees it. The drill names a habit that explains the most bands. A miss that no habit explains isn't pinned on one.
 - **Hints** have three levels: where to look, a count of the band's hard weeks, and the living ground itself. After a habit is caught, its next site opens with at least the second. Each success takes one level away. She can ask for more at any time.
-- **Skills.** A skill is learned after two fresh sites that were built for it are held with no hint. It goes back to nothing if its habit explains a later first try. The drill stays with a skill until a site is held unaided or another habit shows, and otherwise the unlearned skills take turns. A site can't be skipped.
+- **Skills.** A skill is learned after two fresh sites that were built for it are held with no hint. It goes back to nothing if its habit is the one named for a later first try. Another habit that also explains that miss keeps its skill. The drill stays with a skill until a site is held unaided or another habit shows, and otherwise the unlearned skills take turns. A site can't be skipped.
 
 ## What's proved
 

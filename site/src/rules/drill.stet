@@ -3,9 +3,9 @@
 import json { Json }
 import ./bank { Band, Record }
 import ./builder { build_site }
-import ./diagnosis { diagnose }
+import ./diagnosis { bands_explained, diagnose }
 import ./habit { Habit }
-import ./progress { Hint, Outcome, Progress, stronger }
+import ./progress { Hint, Outcome, Progress, stronger, takes_in }
 import ./site { Plan, Site, Slot, order_count }
 
 // A band for each order that has been given one so far.
@@ -33,6 +33,14 @@ pub type Drill {
   claim if @is_marked { @runs > 0 }
   claim @focus.fails_at(@site)
   claim every method { credit_is_earned(old self, self) }
+  claim every method { credit_is_lost_fairly(old self, self) }
+  claim every method {
+    if old @runs == 0 and @runs > 0 {
+      is_counted(old self, self)
+    } else {
+      counts_for_nothing(old self, self)
+    }
+  }
   claim every method {
     stays_on_site(old self, self) or moves_to_fresh_site(old self, self)
   }
@@ -56,6 +64,36 @@ spec fn credit_is_earned(was: Drill, now: Drill) -> Bool {
         and was.site.accepts(plan)
     }
   }
+}
+
+// A skill falls only on a first try that its own habit explains, and no other explains better.
+spec fn credit_is_lost_fairly(was: Drill, now: Drill) -> Bool {
+  every habit: Habit {
+    if now.progress.skill(habit).credits < was.progress.skill(habit).credits {
+      was.runs == 0
+        and now.runs == 1
+        and was.plan() is some(plan)
+        and not was.site.accepts(plan)
+        and diagnose(was.site, plan) == habit
+        and bands_explained(habit, was.site, plan) > 0
+    }
+  }
+}
+
+// The outcome that she's shown for a first try is the one that her skills, her notebook and her
+// next site go by.
+spec fn is_counted(was: Drill, now: Drill) -> Bool {
+  outcome = now.outcome() else return false
+  entry = Entry { number: was.number, site_name: was.site.name, focus: was.focus, outcome }
+  now.notebook == was.notebook + [entry]
+    and now.next_focus == now.progress.next_focus(was.focus, outcome)
+    and takes_in(was.progress, now.progress, was.focus, outcome)
+}
+
+spec fn counts_for_nothing(was: Drill, now: Drill) -> Bool {
+  identical(now.progress, was.progress)
+    and now.notebook == was.notebook
+    and now.next_focus == was.next_focus
 }
 
 // A site can't be made fresh again, since its focus, hints and runs stay with it.
@@ -117,11 +155,18 @@ pub fn Drill.is_replay(self) -> Bool {
 
 // How the bands did, once they've been marked.
 pub fn Drill.outcome(self) -> Outcome? {
+  claim if not @is_marked { result is none }
+  claim if @is_marked and @plan() is some(plan) { result == judge(@site, plan, @hint) }
+
   if @is_marked { judge(@site, try @plan(), @hint) } else { none }
 }
 
 fn judge(site: Site, plan: Plan, hint: Hint) -> Outcome {
   claim (result is :unaided | :hinted) == site.accepts(plan)
+  claim (result == :unaided) == (site.accepts(plan) and hint == :unaided)
+  claim every habit: Habit {
+    (result == :missed(habit)) == (diagnose(site, plan) == habit)
+  }
 
   if site.accepts(plan) {
     return if hint == :unaided { :unaided } else { :hinted }
@@ -163,7 +208,7 @@ pub fn Drill.run_season(edit self) {
   }
 
   claim if old @runs == 0 and @plan() is some(plan) and diagnose(@site, plan) is some(habit) {
-    @next_focus == habit and @progress.skill(habit).hint != :unaided
+    @next_focus == habit and @progress.skill(habit).hint.level >= 2
   }
 
   plan = @plan() else return

@@ -1,5 +1,5 @@
 import ./builder { habitual_plan }
-import ./samples { flood_site }
+import ./samples { band, flood_site }
 
 fn play(edit drill: Drill, take plan: Plan) {
   for slot, band in plan { drill.place(slot, band) }
@@ -81,4 +81,17 @@ test "a saved drill is refused if its site doesn't test its focus" {
   saved = json.encode(drill).replace(json.encode(drill.site), json.encode(flood_site()))
   expect json.try_decode<Drill>(saved.replace("average", "spring")) is not none
   expect json.try_decode<Drill>(saved.replace("average", "hollow")) is none
+}
+
+test "a miss that two habits explain resets only the one that's named, and a replay resets neither" {
+  var drill = Drill { ..Drill(3), site: flood_site() }
+  for habit in Habit.all { drill.progress.record(habit, :unaided) }
+
+  // The average explains all three of these bands, and the spring flood explains the last.
+  play(edit drill, [band(29, 32), band(31, 36), band(32, 34)])
+  expect Habit.all.map(habit => drill.progress.skill(habit).credits) == [0, 1, 1, 1, 1]
+
+  drill.replant()
+  play(edit drill, [band(21, 24), band(22, 27), band(29, 31)])
+  expect drill.outcome() == Outcome.missed(:spring) and credits(drill) == 4
 }

@@ -52,6 +52,23 @@ pub fn Progress.skill(self, habit: Habit) -> Skill { @skills[Int(habit)] }
 pub fn Progress.learned_count(self) -> Int { @skills.count(skill => skill.is_learned()) }
 pub fn Progress.is_complete(self) -> Bool { @learned_count() == habit_count }
 
+// What a first try does to each skill. It touches only the focus, or else the habit that it caught.
+pub spec fn takes_in(was: Progress, now: Progress, focus: Habit, outcome: Outcome) -> Bool {
+  every habit: Habit {
+    (before, after) = (was.skill(habit), now.skill(habit))
+    (lower, higher) = (max(before.hint.level - 1, 0), min(before.hint.level + 1, 3))
+    match outcome {
+      :unaided if habit == focus =>
+        after.credits == min(before.credits + 1, 2) and after.hint.level == lower
+      :hinted if habit == focus => after.credits == before.credits and after.hint.level == lower
+      :slipped if habit == focus => after.credits == before.credits and after.hint.level == higher
+      :missed(caught) if habit == caught =>
+        after.credits == 0 and after.hint.level == max(higher, 2)
+      else => after == before
+    }
+  }
+}
+
 // Takes in the first try at a site that was built against `focus`.
 pub fn Progress.record(edit self, focus: Habit, outcome: Outcome) {
   claim every habit: Habit {
@@ -71,6 +88,7 @@ pub fn Progress.record(edit self, focus: Habit, outcome: Outcome) {
   }
 
   claim if outcome is :missed(habit) { @skill(habit).hint.level >= Hint.count.level }
+  claim takes_in(old self, self, focus, outcome)
 
   edit skill = @skills[Int(if outcome is :missed(habit) { habit } else { focus })]
   skill = match outcome {

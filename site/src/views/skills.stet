@@ -17,7 +17,7 @@ pub view Skills(drill: Drill) {
     <h2>"Skills"</h2>
     <p class="muted">
       "A skill is learned once you’ve held {sites_to_learn} fresh sites with no hint. It starts "
-      "again if its habit explains a miss. Replays change nothing."
+      "again if its habit best explains a miss. Replays change nothing."
     </p>
     <ul>
       for habit in Habit.all {
