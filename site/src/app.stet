@@ -10,6 +10,16 @@ import ./views/skills { Ready, Skills, Standing }
 
 claim before session.start_over() { dialog.confirm returned true }
 
+// Drill's claims only bind its methods, so nothing else may write over the saved drill.
+claim never uses Storage.set except [
+  session.place,
+  session.take_hint,
+  session.run_season,
+  session.replant,
+  session.move_on,
+  session.start_over,
+]
+
 view Page() {
   <div class="page">
     <header>

@@ -37,7 +37,11 @@ pub type Credits = Int where 0 <= it <= sites_to_learn
 // `hint` is the one that's already open when a site for this skill begins.
 pub data Skill { credits: Credits = 0, hint: Hint = :unaided }
 
-pub fn Skill.is_learned(self) -> Bool { @credits == sites_to_learn }
+pub fn Skill.is_learned(self) -> Bool {
+  claim result == (@credits == 2)
+
+  @credits == sites_to_learn
+}
 
 pub type Progress { skills: List<Skill> } where skills.size == habit_count
 pub Progress is Json
@@ -50,7 +54,12 @@ pub fn Progress.new() -> Progress {
 
 pub fn Progress.skill(self, habit: Habit) -> Skill { @skills[Int(habit)] }
 pub fn Progress.learned_count(self) -> Int { @skills.count(skill => skill.is_learned()) }
-pub fn Progress.is_complete(self) -> Bool { @learned_count() == habit_count }
+
+pub fn Progress.is_complete(self) -> Bool {
+  claim result == every habit in Habit.all { @skill(habit).credits == 2 }
+
+  @learned_count() == habit_count
+}
 
 // What a first try does to each skill. It touches only the focus, or else the habit that it caught.
 pub spec fn takes_in(was: Progress, now: Progress, focus: Habit, outcome: Outcome) -> Bool {
@@ -101,6 +110,16 @@ pub fn Progress.record(edit self, focus: Habit, outcome: Outcome) {
 
 // The habit to build the next site against. The drill stays with one until she beats it unaided.
 pub fn Progress.next_focus(self, focus: Habit, outcome: Outcome) -> Habit {
+  claim if outcome is :missed(habit) { result == habit }
+  claim if outcome is :hinted | :slipped { result == focus }
+
+  // After an unaided success, she isn't sent to review, or kept on that skill, while another waits.
+  claim every waiting: Habit {
+    if outcome == :unaided and not @skill(waiting).is_learned() {
+      not @skill(result).is_learned() and (result != focus or waiting == focus)
+    }
+  }
+
   match outcome {
     :missed(habit) => habit
     :hinted | :slipped => focus
