@@ -12,9 +12,13 @@ var stroke: Stroke? = none
 
 pub live order = session.current.site.orders[@slot]
 
-// The bands to show. One that's being drawn isn't saved until the pointer lets go.
-pub live bands =
+// The bands to show. One that's being drawn isn't saved until the pointer lets go, so if the season
+// is run before that, it wasn't marked and mustn't show.
+pub live bands = if session.current.is_marked {
+  session.current.bands
+} else {
   with_stroke(session.current.bands, @slot, @stroke.map(it => it.drag.band(@order.width)))
+}
 
 pub live band = @bands[@slot]
 

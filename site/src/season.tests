@@ -1,5 +1,5 @@
 import test_tabs { css, open_tab, wait }
-import ./driver { coach_says, draw, open_at, plant, run_to_end }
+import ./driver { coach_says, draw, open_at, plant, point_at_spot, run_to_end }
 import ./rules/samples { band, flood_site, hollow_site }
 
 with test_tabs
@@ -102,4 +102,17 @@ test "a second tab that moves on stops the first tab's playback" {
   wait(10s)
   expect tab.has_text(css(".sheet h2"), "Site 2") and tab.is_disabled("Run the season")
   expect tab.count(css(".plant-card.slot-0.chosen")) == 1
+}
+
+test "a stroke that's still held when the season is run isn't shown as the band that was marked" {
+  tab = open_at(flood_site())
+  plant(tab, right_plan)
+  point_at_spot(tab, 0)
+  tab.pointer_down()
+  point_at_spot(tab, 9)
+  tab.press_in("Run the season", "enter")
+  wait(10s)
+  expect coach_says(tab)[0] == "Every name held"
+  expect tab.texts(css(".fate")) == ["All 4 lived", "All 6 lived", "All 3 lived"]
+  expect tab.count(css(".lost, .faded")) == 0
 }
