@@ -1,5 +1,5 @@
 // What the drill says about each habit.
-import ../rules/bank { Bank }
+import ../rules/bank { Bank, Height, Record }
 import ../rules/habit { Habit, june_level, peak_level }
 
 pub table skill_name(habit: Habit) -> Str {
@@ -22,13 +22,20 @@ pub table habit_name(habit: Habit) -> Str {
 pub fn explanation(habit: Habit, bank: Bank, bands: Str) -> Text {
   belief = match habit {
     :average => "the water had stayed at its average all season"
-    :spring => "spring had been no wetter than June’s {june_level(bank.river)} cm"
-    :drawdown => "late summer had been no drier than June’s {june_level(bank.river)} cm"
-    :peak => "the water had stayed at its peak of {peak_level(bank.river)} cm"
+    :spring => "spring had been no wetter than June’s {level_text(bank, june_level)}"
+    :drawdown => "late summer had been no drier than June’s {level_text(bank, june_level)}"
+    :peak => "the water had stayed at its peak of {level_text(bank, peak_level)}"
     :hollow => "the hollow had drained with the river"
   }
 
   "{bands} would have held if {belief}. {lesson(habit)}"
+}
+
+// A habit misreads a hollow by the hollow's own record, so the river's figure may not apply there.
+fn level_text(bank: Bank, level_of: fn(Record) -> Height) -> Text {
+  level = level_of(bank.river)
+  in_hollow = bank.hollow.map(hollow => level_of(hollow.levels)) else level
+  if in_hollow == level { "{level} cm" } else { "{level} cm ({in_hollow} in the hollow)" }
 }
 
 pub table lesson(habit: Habit) -> Str {

@@ -1,0 +1,21 @@
+import ../rules/samples { even_bank, hollow_bank }
+
+// In June the river falls to 60 cm, and the hollow only to 90. Both peak at 140.
+test "an explanation quotes each level that the diagnosis went by" {
+  (habit, bank, belief) = each(
+    (Habit.spring, even_bank(), "spring had been no wetter than June’s 60 cm."),
+    (
+      Habit.spring,
+      hollow_bank(),
+      "spring had been no wetter than June’s 60 cm (90 in the hollow).",
+    ),
+    (
+      Habit.drawdown,
+      hollow_bank(),
+      "late summer had been no drier than June’s 60 cm (90 in the hollow).",
+    ),
+    (Habit.peak, hollow_bank(), "the water had stayed at its peak of 140 cm."),
+  )
+
+  expect explanation(habit, bank, "Snipebell").starts_with("Snipebell would have held if {belief}")
+}
