@@ -1,6 +1,6 @@
 import test_tabs { BrowserTab, css, open_tab }
 import ./driver { coach_says, draw, open_at, plant, run_to_end, saved_drill }
-import ./rules/samples { band, flood_site }
+import ./rules/samples { band, dipped_site, flood_site }
 
 with test_tabs
 
@@ -20,6 +20,23 @@ test "nothing helps until she asks, and then each hint adds to the last" {
   expect help_shown(tab) == [true, true, false]
   tab.click("More help")
   expect help_shown(tab) == [true, true, true]
+}
+
+test "the last hint and the debrief box all of each plant's living ground, and no more" {
+  tab = open_at(dipped_site())
+  if each(true, false) {
+    for label in ["Take a hint", "More help", "More help"] { tab.click(label) }
+  } else {
+    plant(tab, [band(0, 11), band(0, 11), band(0, 11)])
+    run_to_end(tab)
+  }
+
+  boxes = [(0, 20, 25), (0, 50, 52), (1, 20, 30), (1, 50, 52), (2, 37, 40)]
+  expect tab.count(css(".living")) == boxes.size
+  for (slot, first, last) in boxes {
+    (x, width) = (36 + 12 * first, 12 * (last - first + 1))
+    expect tab.count(css(".lane.slot-{slot} .living[x='{x}'][width='{width}']")) == 1
+  }
 }
 
 test "the counts are those of the band's worst plants" {

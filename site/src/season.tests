@@ -44,6 +44,32 @@ test "the water moves, and each name fades in the week that its plants die" {
   expect tab.attribute(css(".lane.slot-2 .living"), "width") == "48"
 }
 
+test "just the plants that have died are faded, whichever way she scrubs" {
+  tab = open_at(flood_site())
+  plant(tab, mixed_plan)
+  tab.click("Run the season")
+
+  // Each is a slot, a spot and the week in which that plant dies.
+  deaths = [(2, 29, 7), (2, 30, 7), (2, 31, 7), (0, 26, 26), (0, 27, 26)]
+  for week in [25, 30, 26, 7, 6] {
+    tab.type("Week", "{week}")
+    dead = deaths.filter(death => death.2 <= week)
+    expect tab.count(css(".lost")) == dead.size
+    for (slot, spot, _) in dead {
+      place = "translate({42 + 12 * spot} "
+      expect tab.count(css(".planting.slot-{slot} .lost[transform^='{place}']")) == 1
+    }
+  }
+}
+
+test "pointing at a late week before the run gives no deaths away" {
+  tab = open_at(flood_site())
+  plant(tab, mixed_plan)
+  tab.point_at(css(".chart"), 36.0 + 13.0 * 29.5, 100.0)
+  expect tab.texts(css(".reading")) == ["Week 30: river 60 cm"]
+  expect tab.count(css(".plant")) == 15 and tab.count(css(".lost, .faded")) == 0
+}
+
 test "Pause holds the week, and Play goes on from it" {
   tab = open_at(flood_site())
   plant(tab, right_plan)

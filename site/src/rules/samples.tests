@@ -49,3 +49,10 @@ pub fn flood_site() -> Site {
 pub fn hollow_site() -> Site {
   site_with(hollow_bank(), Order { species: :ottertongue, width: 8 })
 }
+
+// Spots 50 to 52 dip to 66 cm but drain with the river, so the rush and the sedge live there too.
+pub fn dipped_site() -> Site {
+  var bank = even_bank()
+  for spot in 50..=52 { bank.ground[spot] = 66 }
+  site_with(bank, Order { species: :snipebell, width: 3 })
+}
