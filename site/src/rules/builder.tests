@@ -15,6 +15,20 @@ test "a site has room to spare for three species, and no ties to judge by eye" {
   }
 }
 
+test "any seed gives a site whose hollow can be drawn and read" (
+  seed: Int,
+  number: Size,
+  habit: Habit,
+) {
+  bank = build_site(seed, number, habit).bank
+  expect habit != :hollow or bank.hollow is not none
+  if bank.hollow is some(hollow) {
+    // The cross section draws the river's water on both sides of a hollow.
+    expect 0 < hollow.extent.first and hollow.extent.last < 59
+    expect hollow.levels.all(level => level % reading_step == 0 and not bank.ground.has(level))
+  }
+}
+
 test "each number gives a new bank, and the same one every time" {
   expect build_site(7, 1, :spring) == build_site(7, 1, :spring)
   expect build_site(7, 1, :spring).bank != build_site(7, 2, :spring).bank

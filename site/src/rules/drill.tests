@@ -95,3 +95,41 @@ test "a miss that two habits explain resets only the one that's named, and a rep
   play(edit drill, [band(21, 24), band(22, 27), band(29, 31)])
   expect drill.outcome() == Outcome.missed(:spring) and credits(drill) == 4
 }
+
+type Step = plant_rightly | plant_by_habit | take_hint | replant | move_on
+type Steps = List<Step> where it.size <= 24
+
+// Going back through the notebook, it's the unaided sites since the habit was last caught.
+fn credits_in_notebook(entries: [Entry], habit: Habit) -> Int {
+  var found = 0
+  for entry in reverse entries {
+    if entry.outcome == :missed(habit) { break }
+    if entry.outcome == :unaided and entry.focus == habit { found += 1 }
+  }
+
+  min(found, 2)
+}
+
+test "whatever she does, her skills match her notebook and the drill reloads" (
+  seed: u32,
+  steps: Steps,
+) {
+  var drill = Drill(seed), has_replanted = false
+  for step in steps {
+    (number, was_marked) = (drill.number, drill.is_marked)
+    match step {
+      :plant_rightly => play(edit drill, drill.site.answer)
+      :plant_by_habit => play(edit drill, habitual_plan(drill.focus, drill.site))
+      :take_hint => drill.take_hint()
+      :replant => drill.replant()
+      :move_on => drill.move_on()
+    }
+
+    has_replanted = drill.number == number and (has_replanted or (was_marked and step == :replant))
+    expect drill.is_replay() == has_replanted
+    expect json.try_decode<Drill>(json.encode(drill)) == drill
+    for habit in Habit.all {
+      expect drill.progress.skill(habit).credits == credits_in_notebook(drill.notebook, habit)
+    }
+  }
+}
