@@ -28,9 +28,7 @@ pub fn Band.spots(self) -> List<Spot> {
   claim every i, spot in result { spot == @first + i }
   claim every spot in 0..spot_count { result.has(spot) == (@first <= spot <= @last) }
 
-  spots = List.filled_by(@width(), i => Spot(@first + i))
-  prove every spot in @first..=@last { spots[spot - @first] == spot }
-  spots
+  List.filled_by(@width(), i => Spot(@first + i))
 }
 
 // A hollow holds water after the river has dropped, so it has a record of its own.

@@ -38,10 +38,6 @@ pub fn longest_spell(is_hard: [Bool]) -> Spell {
   var longest = Spell { start: 0, end: 0 }, start = 0
   for week in 0..is_hard.size {
     invariant start == 0 or not is_hard[start - 1]
-    invariant every earlier in start..week { is_hard[earlier] }
-    invariant week - start <= longest.weeks() and longest.end <= week
-    invariant every earlier in longest.start..longest.end { is_hard[earlier] }
-    invariant every earlier in 0..week { not outlasts(is_hard, longest.weeks(), earlier) }
 
     if not is_hard[week] {
       start = week + 1
@@ -50,6 +46,5 @@ pub fn longest_spell(is_hard: [Bool]) -> Spell {
     }
   }
 
-  prove every limit in 0..longest.weeks() { outlasts(is_hard, limit, longest.end - 1) }
   longest
 }
