@@ -19,29 +19,63 @@ The plants are invented, and are labeled as practice species. The sites are inve
 
 - **Marking.** A week is a flood if the water is above a plant's ground, and a drought if it's below the tips of its roots. A plant dies if either goes on for more weeks in a row than its card allows. A hollow has its own record, which is always shown. A site is held if every plant in all three bands lives. Bands may overlap, and can't be drawn narrower than the card asks.
 - **Diagnosis.** A habit explains a band that lost two or more plants, and would have lost none if the water had been as that habit sees it. The drill names a habit that explains the most bands. A miss that no habit explains isn't pinned on one.
+- **Habits.** Trusting the average sees the water at its mean all season, and fearing the highest water sees it at its peak. Overlooking the spring flood sees no week before June above June's lowest reading, and missing the summer low sees no week after June below it. These four misread a hollow's record by its own figures. Forgetting the hollow sees the river's record there.
 - **Hints** have three levels: where to look, a count of the band's hard weeks, and the living ground itself. After a habit is caught, its next site opens with at least the second. Each success takes one level away. She can ask for more at any time.
 - **Skills.** A skill is learned after two fresh sites that were built for it are held with no hint. It goes back to nothing if its habit is the one named for a later first try. Another habit that also explains that miss keeps its skill. The drill stays with a skill until a site is held unaided or another habit shows, and otherwise the unlearned skills take turns. A site can't be skipped.
 
 ## What's proved
 
-- Every site has a plan that the marking accepts (`site.stet`).
-- A plan is accepted exactly when each band is wide enough and all of its plants survive by the rule above, on that site's own record and tolerances (`bank.stet`, `site.stet`).
-- A skill rises only when the first run at a site built for it is accepted with no hint. Such a run is always counted, a replay changes no skill, and a site's hints and runs are never forgotten while she's on it (`drill.stet`).
-- A plan that works is never blamed on a habit, and nobody is blamed for a hollow that isn't there (`diagnosis.stet`).
-- After a habit is caught on a first try, the next site comes with a hint, and refuses the plan that the drill's model of that habit would make (`drill.stet`, `builder.stet`). That plan takes the middle of the ground that the habit thinks is best, so a real person with the habit could still get lucky.
-- Each success on a first try lowers that skill's opening hint by a level, down to none (`drill.stet`).
-- "Start over" erases nothing until it's confirmed (`app.stet`).
+**Marking** (`bank.stet`, `site.stet`, `strain.stet`)
 
-The builder proposes random sites, and the workable answer and the habit's failure are checked on every one. That its search ends is only tested: for each habit, at least a tenth of the tries pass.
+- Every site has a plan that the marking accepts.
+- A plan is accepted exactly when each band is wide enough and all of its plants survive by the rule above, on that site's own record and tolerances.
+- The living ground is exactly the ground where a plant survives. A band holds just when it lies inside one stretch of it.
+- The plants that have faded by a given week are exactly those in the band that have died by then. None fades in a band that holds, and by the last week every dead one has.
+- A count is of the longest flood or drought that any plant in the band meets. The band holds just when both counts are within their limits.
+
+**Diagnosis** (`habit.stet`, `diagnosis.stet`)
+
+- A habit explains a band exactly when the band lost two or more plants, and would have lost none on the same ground with the water as that habit sees it.
+- No habit explains more bands than the one that's named, and none is named just when none explains any.
+- A plan that works is never blamed on a habit, and nobody is blamed for a hollow that she didn't plant in.
+
+**The drill** (`drill.stet`, `builder.stet`, `progress.stet`). These hold for every method of `Drill`, including any that's added later.
+
+- A skill rises only when the first run at a site built for it is accepted with no hint. It falls only when its own habit is named for a first try.
+- Every first try is counted, in her skills, her opening hints, her notebook and the choice of her next site. Nothing else changes those, so a replay doesn't.
+- Each success on a first try lowers that skill's opening hint by a level, down to none. After a habit is caught, the next site is built for it, and opens with at least the second hint. After a hinted success or a miss that no habit explains, the drill stays with the skill. After an unaided success, it goes to another unlearned skill if there is one.
+- While she's on a site, the site and the skill that it tests stay the same, and its hints and runs are never forgotten. She can't leave before a run.
+- A new site comes from the builder with no bands on it, and its river record differs from that of every earlier site in the drill.
+- The builder's site refuses the plan that the drill's model of its habit would make, and names that habit for it.
+- Placing a band keeps it as given and changes nothing else, unless it's too narrow or a verdict is showing, when nothing changes. No other method moves a band on a site, and the bands and the hint can't change under a verdict.
+
+**The page** (`app.stet`, `progress.stet`, `gesture.stet`)
+
+- A skill is learned just when it has two credits, and the drill is complete just when all five are learned.
+- No drag or key makes a band narrower than its card asks.
+- "Start over" erases nothing until it's confirmed, and only six named functions of `session.stet` write to the browser's storage.
+
+### Where the proofs stop
+
+- They're about the values that the views are given, and not about what's drawn.
+- A fresh record differs in at least one reading. Nothing says how different a site looks, or that its answer lies elsewhere. "Start over" forgets the earlier records, and a drill that was saved before they were kept knows only those from its current site on.
+- A habit's plan takes the middle of the ground that the habit thinks is best, so a real person with the habit could still get lucky.
+- The drill's claims don't bind code that replaces the whole drill, or a plain function added to `drill.stet`. That each function of `session.stet` just calls its method is only tested.
+- They take what's saved on trust. Someone who edits the browser's storage can read a site's answer or change her own skills. If the browser can't save, a reload goes back to the last save, and forgets any hint or run since.
+
+## What's checked at run time
+
+- The builder proposes random sites, and checks each for a workable answer, the habit's failure and an unseen record.
+- A saved drill is checked as it loads, for a workable answer and for a site where its habit fails. If it's refused, the drill starts over.
 
 ## What's only tested
 
-- That the drawings, cards, counts and words show the same figures that the marking uses, and that no help shows without a saved hint.
-- That the diagnosis picks the right habit among several. It's tried on plans worked by hand and on simulated learners, and hasn't been tried on real ones.
-- That a new site differs from the last, has room to spare, and has no ground exactly level with a reading.
-- The order of the skills, dragging, touch, keys, playback, reloads, two tabs, damaged or full storage, and fitting a phone.
-
-Someone who edits the browser's storage can read a site's answer or change her own skills.
+- That the builder's search ends. It does on generated seeds, and for each habit at least a tenth of the tries pass.
+- That the drawings, boxes, fading plants, cards, counts and words show the values that the rules give, and that no help shows without a saved hint.
+- Which habit is named when several explain equally many bands. It's tried on plans worked by hand and on simulated learners, and hasn't been tried on real ones.
+- That a site has room to spare, and has no ground exactly level with a reading.
+- The order in which unlearned skills take turns, the count of learned skills, and when the page calls a run practice.
+- Dragging, touch, keys, playback, reloads, two tabs, damaged or full storage, and fitting a phone.
 
 ## The code
 
@@ -49,4 +83,4 @@ Someone who edits the browser's storage can read a site's answer or change her o
 
 The page uses Stet's look, icons, dialog and data table. It leaves out `widgets/range_slider`, because a band can be absent, has a least width, slides as a whole and is drawn on the slope itself. It leaves out `widgets/tabs` for choosing a plant, because the three cards are meant to be compared side by side.
 
-A saved site names its species, and is checked against their tolerances as it loads. So changing a tolerance in `species.stet` can make a saved drill unreadable, which starts it over. Add a new species instead.
+A saved site names its species, and is checked against their tolerances as it loads. So changing a tolerance in `species.stet` can make a saved drill unreadable, which starts it over. Add a new species instead. The site is also checked against its habit, so the same goes for a change to what a habit sees or explains, which `stet check` stops until it's accepted.
