@@ -44,7 +44,7 @@ The plants are invented, and are labeled as practice species. The sites are inve
 - A skill rises only when the first run at a site built for it is accepted with no hint. It falls only when its own habit is named for a first try.
 - Every first try is counted, in her skills, her opening hints, her notebook and the choice of her next site. Nothing else changes those, so a replay doesn't.
 - Each success on a first try lowers that skill's opening hint by a level, down to none. After a habit is caught, the next site is built for it, and opens with at least the second hint. After a hinted success or a miss that no habit explains, the drill stays with the skill. After an unaided success, it goes to another unlearned skill if there is one.
-- While she's on a site, the site and the skill that it tests stay the same, and its hints and runs are never forgotten. She can't leave before a run.
+- While she's on a site, the site and the skill that it tests stay the same, and its hints and runs are never forgotten. She can't leave before a run, and always can after one.
 - A new site comes from the builder with no bands on it, and its river record differs from that of every earlier site in the drill.
 - The builder's site refuses the plan that the drill's model of its habit would make, and names that habit for it.
 - Placing a band keeps it as given and changes nothing else, unless it's too narrow or a verdict is showing, when nothing changes. No other method moves a band on a site, and the bands and the hint can't change under a verdict.
@@ -52,7 +52,7 @@ The plants are invented, and are labeled as practice species. The sites are inve
 **The page** (`app.stet`, `progress.stet`, `gesture.stet`)
 
 - A skill is learned just when it has two credits, and the drill is complete just when all five are learned.
-- No drag or key makes a band narrower than its card asks.
+- No drag or nudge leaves a band narrower than its card asks.
 - "Start over" erases nothing until it's confirmed, and only six named functions of `session.stet` write to the browser's storage.
 
 ### Where the proofs stop

@@ -234,6 +234,7 @@ pub fn Drill.replant(edit self) {
 // A site can't be skipped, or she could wait for an easy one.
 pub fn Drill.move_on(edit self) {
   claim if old @runs == 0 { identical(self, old self) }
+  claim if old @runs > 0 { @number == old @number + 1 }
   claim if old @runs > 0 {
     @focus == old @next_focus and @focus.fails_at(@site) and @hint == @progress.skill(@focus).hint
   }
