@@ -33,6 +33,31 @@ test "someone with one habit is caught, kept on it, and never credited with that
   expect drill.progress.skill(habit).credits == 0
 }
 
+// She goes by the river's record everywhere, and takes the first ground that seems to have room.
+fn plan_by_the_river_alone(site: Site) -> Plan {
+  believed = Habit.hollow.misread(site.bank)
+  site.orders.map(order => {
+    room = believed.living_ground(order.species).first_where(it => it.width() >= order.width)
+    first = room?.first else 0
+    band(first, first + order.width - 1)
+  })
+}
+
+test "someone who never reads a hollow's record isn't credited with reading it" {
+  var drill = Drill(each(1, 2, 3))
+  for _ in 0..10 {
+    is_hollow_site = drill.focus == :hollow
+    play(
+      edit drill,
+      if is_hollow_site { plan_by_the_river_alone(drill.site) } else { drill.site.answer },
+    )
+    expect drill.progress.skill(:hollow).credits == 0
+    drill.move_on()
+  }
+
+  expect drill.focus == :hollow
+}
+
 test "a replay, a second press and a hinted answer earn nothing" {
   var drill = Drill(3)
   play(edit drill, habitual_plan(:average, drill.site))
