@@ -18,6 +18,15 @@ pub fn build_site(seed: Int, number: Int, habit: Habit, seen: [Record] = []) -> 
   claim not result.accepts(habitual_plan(habit, result))
   claim diagnose(result, habitual_plan(habit, result)) == habit
 
+  // She can't earn the skill while keeping the habit, wherever she likes to put her bands.
+  claim every plan: Plan {
+    if result.accepts(plan) and not habit.has_a_safe_side() {
+      any slot in 0..order_count {
+        not habit.misread(result.bank).holds(result.orders[slot].species, plan[slot])
+      }
+    }
+  }
+
   var rng = random.stream(seed, number)
   loop {
     site = propose_site(edit rng, habit) else continue

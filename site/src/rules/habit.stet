@@ -98,6 +98,10 @@ pub fn Habit.fails_at(self, site: Site) -> Bool {
   site.orders.any(order => @misplaces(site.bank, order))
 }
 
+// These two overlook one limit and read the other rightly. Someone who always plants hard against
+// that other limit is safe on any open slope, so no fair site can be sure to catch her.
+pub fn Habit.has_a_safe_side(self) -> Bool { self is :spring | :drawdown }
+
 // The rest of this file says what each habit believes about one week's water.
 spec fn record_consulted(habit: Habit, bank: Bank, spot: Int) -> Record {
   match bank.hollow {
