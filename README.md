@@ -47,6 +47,7 @@ The plants are invented, and are labeled as practice species. The sites are inve
 - While she's on a site, the site and the skill that it tests stay the same, and its hints and runs are never forgotten. She can't leave before a run, and always can after one.
 - A new site comes from the builder with no bands on it, and its river record differs from that of every earlier site in the drill.
 - The builder's site refuses the plan that the drill's model of its habit would make, and names that habit for it.
+- At a site that's built against the average, the highest water or the hollow, every plan that holds has a band that the habit says would die.
 - Placing a band keeps it as given and changes nothing else, unless it's too narrow or a verdict is showing, when nothing changes. No other method moves a band on a site, and the bands and the hint can't change under a verdict.
 
 **The page** (`app.stet`, `progress.stet`, `gesture.stet`)
@@ -59,7 +60,7 @@ The plants are invented, and are labeled as practice species. The sites are inve
 
 - They're about the values that the views are given, and not about what's drawn.
 - A fresh record differs in at least one reading. Nothing says how different a site looks, or that its answer lies elsewhere. "Start over" forgets the earlier records, and a drill that was saved before they were kept knows only those from its current site on.
-- A habit's plan takes the middle of the ground that the habit thinks is best, so a real person with the habit could still get lucky.
+- A site for the spring flood or the summer low is only sure to refuse the middle of the ground that its habit trusts. Someone who always plants as high as drought allows, or as low as flood allows, can hold it without reading the other limit.
 - The drill's claims don't bind code that replaces the whole drill, or a plain function added to `drill.stet`. That each function of `session.stet` just calls its method is only tested.
 - They take what's saved on trust. Someone who edits the browser's storage can read a site's answer or change her own skills. If the browser can't save, a reload goes back to the last save, and forgets any hint or run since.
 

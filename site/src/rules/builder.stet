@@ -30,9 +30,14 @@ pub fn build_site(seed: Int, number: Int, habit: Habit, seen: [Record] = []) -> 
   var rng = random.stream(seed, number)
   loop {
     site = propose_site(edit rng, habit) else continue
-    if seen.has(site.bank.river) { continue }
-    if habit.fails_at(site) and diagnose(site, habitual_plan(habit, site)) == habit { return site }
+    if not seen.has(site.bank.river) and catches(site, habit) { return site }
   }
+}
+
+fn catches(site: Site, habit: Habit) -> Bool {
+  (habit.has_a_safe_side() or site.orders.any(order => habit.cannot_meet(site.bank, order)))
+    and habit.fails_at(site)
+    and diagnose(site, habitual_plan(habit, site)) == habit
 }
 
 // What someone with this habit would plant. Where she sees no room, she's taken to get it right.
@@ -47,6 +52,9 @@ fn propose_site(edit rng: Rng, habit: Habit) -> Site? {
   bank = invent_bank(edit rng, habit)
   var possible = Species.all.filter_map(species => order_for(bank, species))
   rng.shuffle(edit possible)
+
+  // An order that the habit can't meet even by luck is taken before the others.
+  possible.sort_by(order => not habit.cannot_meet(bank, order))
 
   // Two orders are traps for the habit, and the third belongs on another part of the bank.
   traps = possible.filter(order => habit.misplaces(bank, order))

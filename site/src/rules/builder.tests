@@ -48,7 +48,7 @@ test "at least a tenth of the tries make a site, for every habit" {
   var rng = random.new(1), made = 0
   for _ in 0..100 {
     site = propose_site(edit rng, habit) else continue
-    if diagnose(site, habitual_plan(habit, site)) == habit { made += 1 }
+    if catches(site, habit) { made += 1 }
   }
 
   expect made >= 10

@@ -1,7 +1,10 @@
 // The mistakes that the drill knows. Each is a way of misreading the record, so it's modeled as the
 // bank that someone with that habit believes she's looking at.
 import json { Json }
-import ./bank { Band, Bank, Height, Hollow, Record, dead_count, season_weeks, spot_count, survives }
+import ./bank {
+  Band, Bank, Height, Hollow, Record, a_band_holds_just_on_living_ground, dead_count, season_weeks,
+  spot_count, survives,
+}
 import ./site { Order, Site }
 
 // They're in the order in which the drill first tries them. Avoiding each one is a skill.
@@ -97,6 +100,32 @@ pub fn Habit.misplaces(self, bank: Bank, order: Order) -> Bool {
 pub fn Habit.fails_at(self, site: Site) -> Bool {
   site.orders.any(order => @misplaces(site.bank, order))
 }
+
+// Whether the order can only be met on ground that this habit would never trust.
+pub fn Habit.cannot_meet(self, bank: Bank, order: Order) -> Bool {
+  claim every band: Band {
+    if result and order.is_met(bank, band) { not @misread(bank).holds(order.species, band) }
+  }
+
+  prove every band: Band {
+    if order.is_met(bank, band) and @misread(bank).holds(order.species, band) {
+      any real in bank.living_ground(order.species) {
+        any trusted in @misread(bank).living_ground(order.species) {
+          shared_spots(real, trusted) >= order.width
+        }
+      }
+    }
+  } by {
+    a_band_holds_just_on_living_ground(bank, order.species, band)
+    a_band_holds_just_on_living_ground(@misread(bank), order.species, band)
+  }
+
+  believed = @misread(bank).living_ground(order.species)
+  bank.living_ground(order.species)
+    .all(real => believed.all(trusted => shared_spots(real, trusted) < order.width))
+}
+
+fn shared_spots(a: Band, b: Band) -> Int { max(min(a.last, b.last) - max(a.first, b.first) + 1, 0) }
 
 // These two overlook one limit and read the other rightly. Someone who always plants hard against
 // that other limit is safe on any open slope, so no fair site can be sure to catch her.

@@ -92,11 +92,14 @@ fn open_slope(edit rng: Rng) -> List<Knot> {
   ]
 }
 
-// A slope that rises to a lip, dips, and rises again.
+const weekly_seep_cm = 2
+
+// A slope that rises to a lip, dips, and rises again. The floor is wide, and is usually out of the
+// water by late summer, so that a plant can often live there and nowhere else.
 fn hollow_bank(edit rng: Rng, river: Record) -> Bank {
   lip = knot(rng.between(27, 32), rng.between(19, 24) * reading_step + 2)
-  shore = knot(lip.at + rng.between(15, 18), lip.height)
-  floor = lip.height - rng.between(26, 42)
+  shore = knot(lip.at + rng.between(17, 20), lip.height)
+  floor = lip.height - rng.between(18, 30)
   ground = ground_through([
     knot(0, 2),
     knot(rng.between(7, 10), rng.between(35, 50)),
@@ -108,7 +111,7 @@ fn hollow_bank(edit rng: Rng, river: Record) -> Bank {
   ])
 
   extent = Band { first: lip.at + 1, last: shore.at - 1 }
-  levels = ponded(river, lip.height, rng.between(1, 2))
+  levels = ponded(river, lip.height, weekly_seep_cm)
   Bank { ground, river, hollow: Hollow { extent, levels } }
 }
 
