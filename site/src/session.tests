@@ -10,3 +10,42 @@ test "the first site is still there after a reload, though she hasn't touched it
   tab.reload()
   expect site_shown(tab) == first
 }
+
+type Step = plant_one | take_hint | run | replant | move_on | start_over
+type Steps = List<Step> where it.size <= 4
+
+fn press_if_offered(tab: BrowserTab, label: Str) {
+  if tab.is_visible(css("button", text: label)) { tab.click(label) }
+}
+
+fn take_step(tab: BrowserTab, step: Step) {
+  match step {
+    :plant_one => press_if_offered(tab, "Wider")
+    :take_hint => press_if_offered(tab, "Take a hint")
+    :run => {
+      for slot in 0..3 {
+        tab.click(css(".plant-card.slot-{slot} button"))
+        press_if_offered(tab, "Wider")
+      }
+
+      for label in ["Run the season", "Skip to the end"] { press_if_offered(tab, label) }
+    }
+    :replant => press_if_offered(tab, "Replant for practice")
+    :move_on => press_if_offered(tab, "Next site")
+    :start_over => for label in ["Start over", "Erase"] { tab.click(label) }
+  }
+}
+
+fn work_shown(tab: BrowserTab) -> List<Text> {
+  site_shown(tab) + tab.texts(css(".placement, .coach .words, .records"))
+}
+
+test "whatever she has done, a second tab and a reload show the same work" (steps: Steps) {
+  set_time_limit(120s)
+  tab = open_tab("/")
+  for step in steps { take_step(tab, step) }
+  work = work_shown(tab)
+  expect work_shown(open_tab("/")) == work
+  tab.reload()
+  expect work_shown(tab) == work
+}
