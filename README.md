@@ -54,14 +54,14 @@ The plants are invented, and are labeled as practice species. The sites are inve
 
 - A skill is learned just when it has two credits, and the drill is complete just when all five are learned.
 - No drag or nudge leaves a band narrower than its card asks.
-- "Start over" erases nothing until it's confirmed, and only six named functions of `session.stet` write to the browser's storage.
+- "Start over" erases nothing until it's confirmed, and only seven named functions of `session.stet` write to the browser's storage.
 
 ### Where the proofs stop
 
 - They're about the values that the views are given, and not about what's drawn.
 - A fresh record differs in at least one reading. Nothing says how different a site looks, or that its answer lies elsewhere. "Start over" forgets the earlier records, and a drill that was saved before they were kept knows only those from its current site on.
 - A site for the spring flood or the summer low is only sure to refuse the middle of the ground that its habit trusts. Someone who always plants as high as drought allows, or as low as flood allows, can hold it without reading the other limit.
-- The drill's claims don't bind code that replaces the whole drill, or a plain function added to `drill.stet`. That each function of `session.stet` just calls its method is only tested.
+- The drill's claims don't bind code that replaces the whole drill, or a plain function added to `drill.stet`. That each function of `session.stet` just calls its method, and that opening the page never writes over a saved drill, are only tested.
 - They take what's saved on trust. Someone who edits the browser's storage can read a site's answer or change her own skills. If the browser can't save, a reload goes back to the last save, and forgets any hint or run since.
 
 ## What's checked at run time

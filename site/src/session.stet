@@ -11,6 +11,14 @@ pub live current = @saved.value
 
 fn new_drill() -> Drill { Drill(Random.below(1_000_000_000)) }
 
+// The first site is saved as soon as it shows, or a reload would swap it for another. A save that
+// can't be read is left alone until she begins, since another version of the page may read it.
+task keep_the_first_site { save_if_new() }
+
+pub fn save_if_new() {
+  if @saved.found is none and not @saved.is_unreadable { @saved.set(@first_drill) }
+}
+
 pub fn place(slot: Slot, band: Band) { @saved.change(it => it.place(slot, band)) }
 pub fn run_season() { @saved.change(it => it.run_season()) }
 pub fn replant() { @saved.change(it => it.replant()) }

@@ -11,8 +11,14 @@ test "the first site is still there after a reload, though she hasn't touched it
   expect site_shown(tab) == first
 }
 
-type Step = plant_one | take_hint | run | replant | move_on | start_over
-type Steps = List<Step> where it.size <= 4
+test "opening the page leaves a save that it can't read as it was" {
+  tab = open_tab("/")
+  tab.store(:local, "waterline", "damaged")
+  tab.reload()
+  expect tab.stored(:local, "waterline") == "damaged"
+}
+
+type Step = look | plant_one | take_hint | run | replant | move_on | start_over
 
 fn press_if_offered(tab: BrowserTab, label: Str) {
   if tab.is_visible(css("button", text: label)) { tab.click(label) }
@@ -20,6 +26,7 @@ fn press_if_offered(tab: BrowserTab, label: Str) {
 
 fn take_step(tab: BrowserTab, step: Step) {
   match step {
+    :look => tab.click(css(".plant-card.slot-1 button"))
     :plant_one => press_if_offered(tab, "Wider")
     :take_hint => press_if_offered(tab, "Take a hint")
     :run => {
@@ -40,10 +47,10 @@ fn work_shown(tab: BrowserTab) -> List<Text> {
   site_shown(tab) + tab.texts(css(".placement, .coach .words, .records"))
 }
 
-test "whatever she has done, a second tab and a reload show the same work" (steps: Steps) {
+test "after any two steps, a second tab and a reload show the same work" {
   set_time_limit(120s)
   tab = open_tab("/")
-  for step in steps { take_step(tab, step) }
+  for step in [each(Step.all), each(Step.all)] { take_step(tab, step) }
   work = work_shown(tab)
   expect work_shown(open_tab("/")) == work
   tab.reload()
