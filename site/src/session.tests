@@ -56,3 +56,23 @@ test "after any two steps, a second tab and a reload show the same work" {
   tab.reload()
   expect work_shown(tab) == work
 }
+
+// Runs the season and moves on, and returns the site that she left.
+fn finish_site(tab: BrowserTab) -> List<Text> {
+  site = site_shown(tab)
+  for step in [Step.run, :move_on] { take_step(tab, step) }
+  site
+}
+
+test "a site that she ran while nothing could be saved isn't set again after a reload" {
+  set_time_limit(120s)
+  tab = open_tab("/")
+  tab.set_storage_full(true)
+  _ = finish_site(tab)
+  second = finish_site(tab)
+  tab.reload()
+  tab.set_storage_full(false)
+  _ = finish_site(tab)
+  expect tab.has_text(css(".sheet h2"), "Site 2")
+  expect site_shown(tab) != second
+}
