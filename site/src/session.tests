@@ -76,3 +76,26 @@ test "a site that she ran while nothing could be saved isn't set again after a r
   expect tab.has_text(css(".sheet h2"), "Site 2")
   expect site_shown(tab) != second
 }
+
+type Mishap = rolled_back | damaged | cleared
+
+test "however a save is lost, each site that's set afterward is new to her" {
+  set_time_limit(120s)
+  tab = open_tab("/")
+  first_save = tab.stored(:local, "waterline")
+  seen = [finish_site(tab), finish_site(tab)]
+
+  mishap = each(Mishap.all)
+  tab.store(:local, "waterline", match mishap {
+    :rolled_back => first_save
+    :damaged => "damaged"
+    :cleared => none
+  })
+
+  if each(false, true) { tab.reload() }
+
+  // An older save goes on from its own site.
+  expect tab.has_text(css(".sheet h2"), "Site 1")
+  if mishap == :rolled_back { _ = finish_site(tab) }
+  for _ in 0..2 { expect not seen.has(finish_site(tab)) }
+}
