@@ -75,6 +75,7 @@ The plants are invented, and are labeled as practice species. The sites are inve
 - That the drawings, boxes, fading plants, cards, counts and words show the values that the rules give, and that no help shows without a saved hint.
 - Which habit is named when several explain equally many bands. It's tried on plans worked by hand and on simulated learners, and hasn't been tried on real ones.
 - That a site has room to spare, and has no ground exactly level with a reading.
+- That the sites which follow a lost save are new to her. Each is built from a seed that's drawn when she moves on.
 - The order in which unlearned skills take turns, the count of learned skills, and when the page calls a run practice.
 - Dragging, touch, keys, playback, reloads, two tabs, damaged or full storage, and fitting a phone.
 

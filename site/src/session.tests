@@ -92,10 +92,12 @@ test "however a save is lost, each site that's set afterward is new to her" {
     :cleared => none
   })
 
-  if each(false, true) { tab.reload() }
+  reloads = each(false, true)
+  if reloads { tab.reload() }
 
-  // An older save goes on from its own site.
-  expect tab.has_text(css(".sheet h2"), "Site 1")
+  // An open page ignores a save that it can't read, and an older save goes on from its own site.
+  number = if mishap == :damaged and not reloads { 3 } else { 1 }
+  expect tab.has_text(css(".sheet h2"), "Site {number}")
   if mishap == :rolled_back { _ = finish_site(tab) }
   for _ in 0..2 { expect not seen.has(finish_site(tab)) }
 }

@@ -15,6 +15,7 @@ pub type Draft = List<Band?> where it.size == order_count
 pub data Entry { key number: Int, site_name: Text, focus: Habit, outcome: Outcome }
 
 pub type Drill {
+  // What this site was built from.
   seed: Int,
   pub readonly number: Int,
   pub readonly site: Site,
@@ -231,15 +232,17 @@ pub fn Drill.replant(edit self) {
   @is_marked = false
 }
 
-// A site can't be skipped, or she could wait for an easy one.
-pub fn Drill.move_on(edit self) {
+// A site can't be skipped, or she could wait for an easy one. Each takes a new seed, so that a
+// drill which falls back to an older save doesn't set the same sites again.
+pub fn Drill.move_on(edit self, seed: Int) {
   claim if old @runs == 0 { identical(self, old self) }
-  claim if old @runs > 0 { @number == old @number + 1 }
+  claim if old @runs > 0 { @number == old @number + 1 and @seed == seed }
   claim if old @runs > 0 {
     @focus == old @next_focus and @focus.fails_at(@site) and @hint == @progress.skill(@focus).hint
   }
 
   if @runs == 0 { return }
+  @seed = seed
   @number += 1
   @focus = @next_focus
   @past_rivers.push(@site.bank.river)

@@ -15,7 +15,7 @@ test "someone who reads every site rightly learns all five skills in ten sites" 
   for _ in 0..10 {
     expect not drill.progress.is_complete()
     play(edit drill, drill.site.answer)
-    drill.move_on()
+    drill.move_on(drill.seed)
   }
 
   expect drill.progress.is_complete()
@@ -26,7 +26,7 @@ test "someone with one habit is caught, kept on it, and never credited with that
   var drill = Drill(each(1, 2, 3))
   for _ in 0..12 {
     play(edit drill, habitual_plan(habit, drill.site))
-    drill.move_on()
+    drill.move_on(drill.seed)
   }
 
   expect drill.focus == habit and drill.hint == :answer
@@ -52,7 +52,7 @@ test "someone who never reads a hollow's record isn't credited with reading it" 
       if is_hollow_site { plan_by_the_river_alone(drill.site) } else { drill.site.answer },
     )
     expect drill.progress.skill(:hollow).credits == 0
-    drill.move_on()
+    drill.move_on(drill.seed)
   }
 
   expect drill.focus == :hollow
@@ -65,7 +65,7 @@ test "a replay, a second press and a hinted answer earn nothing" {
   play(edit drill, drill.site.answer)
   drill.run_season()
   expect drill.is_replay() and drill.runs == 2
-  drill.move_on()
+  drill.move_on(drill.seed)
   play(edit drill, drill.site.answer)
   expect credits(drill) == 0
   expect drill.notebook.map(entry => entry.outcome) == [:missed(:average), :hinted]
@@ -77,7 +77,7 @@ test "an unfinished plan can't be run or skipped, and a narrow band is refused" 
   drill.place(1, drill.site.answer[1])
   drill.place(2, Band { first: 5, last: 5 })
   drill.run_season()
-  drill.move_on()
+  drill.move_on(drill.seed)
   expect drill.number == 1 and drill.runs == 0
 }
 
@@ -97,7 +97,7 @@ test "the seasons that she has seen are saved, and a drill that was saved withou
 
   var loaded = json.decode<Drill>(older)
   expect loaded == drill
-  loaded.move_on()
+  loaded.move_on(loaded.seed)
   expect json.decode<Drill>(json.encode(loaded)).past_rivers == [drill.site.bank.river]
 }
 
@@ -147,7 +147,7 @@ test "whatever she does, her skills match her notebook and the drill reloads" (
       :plant_by_habit => play(edit drill, habitual_plan(drill.focus, drill.site))
       :take_hint => drill.take_hint()
       :replant => drill.replant()
-      :move_on => drill.move_on()
+      :move_on => drill.move_on(drill.seed)
     }
 
     has_replanted = drill.number == number and (has_replanted or (was_marked and step == :replant))
