@@ -101,3 +101,19 @@ test "however a save is lost, each site that's set afterward is new to her" {
   if mishap == :rolled_back { _ = finish_site(tab) }
   for _ in 0..2 { expect not seen.has(finish_site(tab)) }
 }
+
+test "she's told if her saved progress can't be read, until she begins again" {
+  tab = open_tab("/")
+  expect tab.count(css(".alert")) == 0
+  tab.store(:local, "waterline", "damaged")
+  tab.reload()
+  expect tab.is_visible(
+    css(
+      ".alert",
+      text: "Your saved progress couldn’t be read, so this is a new drill. Working on it will replace what was saved.",
+    )
+  )
+  tab.click("Wider")
+  expect tab.count(css(".alert")) == 0
+  expect tab.stored(:local, "waterline.unread") == "damaged"
+}
