@@ -67,7 +67,7 @@ The plants are invented, and are labeled as practice species. The sites are inve
 ## What's checked at run time
 
 - The builder proposes random sites, and checks each for a workable answer, the habit's failure and an unseen record.
-- A saved drill is checked as it loads, for a workable answer and for a site where its habit fails. If it's refused, the drill starts over.
+- A saved drill is checked as it loads, for a workable answer and for a site where its habit fails. If it's refused, the page says so and offers a new drill. Once she begins that, the old text is kept under `waterline.unread`.
 
 ## What's only tested
 

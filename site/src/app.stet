@@ -28,6 +28,12 @@ view Page() {
       <Standing progress={season.standing.progress}/>
     </header>
     <main>
+      if session.is_unreadable {
+        <p class="alert warning" role="alert">
+          "Your saved progress couldn’t be read, so this is a new drill. Working on it will replace "
+          "what was saved."
+        </p>
+      }
       if season.standing.progress.is_complete() { <Ready/> }
       <Sheet/>
       <div class="bench">

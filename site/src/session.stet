@@ -9,6 +9,7 @@ var spare_drill = new_drill()
 live saved = storage.slot("waterline", @spare_drill)
 
 pub live current = @saved.value
+pub live is_unreadable = @saved.is_unreadable and @saved.found is none
 
 fn new_seed() -> Int { Random.below(1_000_000_000) }
 fn new_drill() -> Drill { Drill(new_seed()) }
