@@ -92,6 +92,12 @@ test "pointing at the record shows that week's water, with the hollow still full
   expect tab.attribute(css(`.water[x="444"]`), "y") == "217"
 }
 
+test "the keys show a week's water before the run" {
+  tab = open_at(hollow_site())
+  for key in ["right", "right"] { tab.press_in(css(".chart"), key) }
+  expect tab.texts(css(".reading")) == ["Week 3: river 110 cm, hollow 110 cm"]
+}
+
 test "a miss is explained by its habit, naming only the plants that it explains" {
   tab = open_at(flood_site())
   plant(tab, [band(0, 3), band(22, 27), band(21, 23)])
