@@ -1,4 +1,4 @@
-import test_tabs { css, open_tab, wait }
+import test_tabs { BrowserTab, css, open_tab, wait }
 import ./driver { coach_says, draw, open_at, plant, point_at_spot, run_to_end }
 import ./rules/samples { band, flood_site, hollow_site }
 
@@ -96,6 +96,32 @@ test "the keys show a week's water before the run" {
   tab = open_at(hollow_site())
   for key in ["right", "right"] { tab.press_in(css(".chart"), key) }
   expect tab.texts(css(".reading")) == ["Week 3: river 110 cm, hollow 110 cm"]
+}
+
+fn water_shown(tab: BrowserTab) -> (List<Text>, List<Text?>) {
+  levels = [36, 444].map(x => tab.attribute(css(".water[x='{x}']"), "y"))
+  (tab.texts(css(".drawings")), levels)
+}
+
+test "the keys can show all that pointing at the record can" {
+  set_time_limit(120s)
+  tab = open_at(hollow_site())
+  by_pointer = List.filled_by(30, week => {
+    tab.point_at(css(".chart"), 42.5 + 13.0 * F64(week), 100.0)
+    water_shown(tab)
+  })
+
+  tab.hover(css("h1"))
+  tab.press_in(css(".chart"), "left")
+  for shown in by_pointer {
+    expect water_shown(tab) == shown
+    tab.press("right")
+  }
+
+  for (key, week) in [("left", 28), ("home", 0), ("end", 29)] {
+    tab.press(key)
+    expect water_shown(tab) == by_pointer[week]
+  }
 }
 
 test "a miss is explained by its habit, naming only the plants that it explains" {

@@ -23,6 +23,15 @@ test "the middle slides the band as far as the end of the bank" {
   expect dragged(band(19, 21), 20, 0) == band(0, 3)
 }
 
+test "the keys can make any band that a drag can" (from: Spot, to: Spot, least: Width) {
+  wanted = Drag { ..start_drag(none, from), to }.band(least)
+  var made = centered(spot_count / 2, least)
+  for _ in least..wanted.width() { made = nudged(made, :wider, least) }
+  way: Nudge = if wanted.first < made.first { :riverward } else { :inland }
+  for _ in 0..(wanted.first - made.first).abs() { made = nudged(made, way, least) }
+  expect made == wanted
+}
+
 test "no gesture runs off the bank" (held: Band, from: Spot, to: Spot, least: Width, nudge: Nudge) {
   drawn = Drag { ..start_drag(held, from), to }.band(least)
   expect nudged(drawn, nudge, least).width() >= least
