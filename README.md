@@ -9,7 +9,7 @@ An adaptive drill that teaches wetland crew leaders to place plants on a slope b
 
 ## Using it
 
-Each site has a water record and a cross section, drawn on one gauge, and three plants. Choose a plant, and drag along the bank to mark its band. The arrow keys and the buttons by the drawing do the same. Then run the season, and watch the names hold or fade.
+Each site has a water record and a cross section, drawn on one gauge, and three plants. Choose a plant, and drag along the bank to mark its band. The arrow keys and the buttons by the drawing do the same. To see a week's water on the bank, point at the record, or tab to it and use the arrow keys. Then run the season, and watch the names hold or fade.
 
 If plants die, the drill names the habit that best explains it, and builds the next site so that the habit fails. It knows five: trusting the average level, overlooking the spring flood, missing the summer low, fearing the highest water, and forgetting that a hollow stays wet. Avoiding each one is a skill. Progress is kept in the browser.
 

@@ -16,7 +16,7 @@ var pointed_at: Week? = none
 // The drill as it was before this run, for as long as the ending hasn't been seen.
 var before_run: Drill? = none
 
-// The week that the drawings show. While she's planting, pointing at the record previews its water.
+// The week that the drawings show. While she's planting, the pointer or the keys can preview one.
 pub live week = if session.current.is_marked { @playhead } else { @pointed_at else 0 }
 pub live is_playing = play.running
 pub live is_revealed = session.current.is_marked and @before_run is none
@@ -63,6 +63,10 @@ fn show_ending() {
 }
 
 pub fn point_at(pointed: Week?) { @pointed_at = pointed }
+
+pub fn turn_to(to: Week) {
+  if session.current.is_marked { seek(to) } else { point_at(to) }
+}
 
 // Replanting or moving on ends the playback, whichever tab does it.
 task stop_once_unmarked {

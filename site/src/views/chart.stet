@@ -3,7 +3,7 @@ import ../help
 import ../pencil
 import ../rules/bank { Band, Bank, Height }
 import ../rules/habit { average_level, july_starts }
-import ../season
+import ../season { last_week }
 import ./gauge { Gauge }
 import ./scale {
   base_y, chart_width, drawing_height, height_y, margin, steps, week_at, week_width, week_x,
@@ -19,8 +19,14 @@ pub view Chart(bank: Bank) {
   <svg
     class="drawing chart slot-{pencil.slot}"
     viewBox="0 0 {chart_width} {drawing_height}"
-    role="img"
+    role="slider"
+    tabindex="0"
     aria-label="Water record"
+    aria-valuemin="1"
+    aria-valuemax={last_week + 1}
+    aria-valuenow={season.week + 1}
+    aria-valuetext={reading_text(bank, season.week)}
+    on.keydown={press_key(event)}
     on.pointermove={season.point_at(week_at(event.x * chart_width / event.width))}
     on.pointerleave={season.point_at(none)}
   >
@@ -45,6 +51,18 @@ pub view Chart(bank: Bank) {
   </svg>
 }
 
+fn press_key(event: KeyEvent) {
+  if event.alt or event.ctrl or event.meta { return }
+  season.turn_to(match event.key {
+    "ArrowLeft" | "ArrowDown" => max(season.week - 1, 0)
+    "ArrowRight" | "ArrowUp" => min(season.week + 1, last_week)
+    "Home" => 0
+    "End" => last_week
+    else => return
+  })
+  event.prevent_default()
+}
+
 // The label sits above the band's ground, or higher if it would hide the record there.
 view GroundLabel(bank: Bank, band: Band) {
   (_, ground) = bank.ground_range(band)
@@ -63,12 +81,14 @@ view GroundLabel(bank: Bank, band: Band) {
 // Marks the week whose water is on the cross section.
 view Cursor(bank: Bank, week: Size) {
   top = height_y(bank.river[week])
-  in_hollow = bank.hollow.map(hollow => ", hollow {hollow.levels[week]} cm") else ""
 
   <rect class="cursor" x={week_x(week)} y={top} width={week_width} height={base_y - top}/>
-  <text class="reading" x={margin} y="40">
-    "Week {week + 1}: river {bank.river[week]} cm{in_hollow}"
-  </text>
+  <text class="reading" x={margin} y="40">{reading_text(bank, week)}</text>
+}
+
+fn reading_text(bank: Bank, week: Size) -> Text {
+  in_hollow = bank.hollow.map(hollow => ", hollow {hollow.levels[week]} cm") else ""
+  "Week {week + 1}: river {bank.river[week]} cm{in_hollow}"
 }
 
 view Calendar() {
