@@ -14,6 +14,11 @@ test "an explanation quotes each level that the diagnosis went by" {
       hollow_bank(),
       "late summer had been no drier than June’s 60 cm (90 in the hollow).",
     ),
+    (
+      Habit.average,
+      hollow_bank(),
+      "the water had stayed at its average of 70 cm (89 in the hollow).",
+    ),
     (Habit.peak, hollow_bank(), "the water had stayed at its peak of 140 cm."),
   )
 
