@@ -1,3 +1,4 @@
+import ../rules/builder { build_site }
 import ../rules/samples { even_bank, hollow_bank }
 
 // In June the river falls to 60 cm, and the hollow only to 90. Both peak at 140.
@@ -23,4 +24,16 @@ test "an explanation quotes each level that the diagnosis went by" {
   )
 
   expect explanation(habit, bank, "Snipebell").starts_with("Snipebell would have held if {belief}")
+}
+
+test "any level that a habit imagines is quoted" (seed: u32, habit: Habit) {
+  bank = build_site(seed, 1, :hollow).bank
+  (believed, words) = (habit.misread(bank), explanation(habit, bank, "Snipebell"))
+  quoted = words.replace("(", "").words().list().filter_map(word => word.to_int())
+  for spot in [0, bank.hollow?.extent.first else panic("it has a hollow")] {
+    for week, level in believed.water_at(spot) {
+      is_on_the_chart = level == bank.water_at(spot)[week] or level == bank.river[week]
+      expect is_on_the_chart or quoted.has(level)
+    }
+  }
 }
