@@ -1,6 +1,6 @@
 // What the drill says about each habit.
 import ../rules/bank { Bank, Height, Record }
-import ../rules/habit { Habit, june_level, peak_level }
+import ../rules/habit { Habit, average_level, june_level, peak_level }
 
 pub table skill_name(habit: Habit) -> Str {
   :average  => "Look past the average"
@@ -21,7 +21,7 @@ pub table habit_name(habit: Habit) -> Str {
 // Why the habit explains a missed band. `bands` names those that it explains.
 pub fn explanation(habit: Habit, bank: Bank, bands: Str) -> Text {
   belief = match habit {
-    :average => "the water had stayed at its average all season"
+    :average => "the water had stayed at its average of {level_text(bank, average_level)}"
     :spring => "spring had been no wetter than June’s {level_text(bank, june_level)}"
     :drawdown => "late summer had been no drier than June’s {level_text(bank, june_level)}"
     :peak => "the water had stayed at its peak of {level_text(bank, peak_level)}"
