@@ -123,3 +123,10 @@ test "a debrief fits a phone and a tablet" {
     expect not tab.overflows_horizontally(css("html"))
   }
 }
+
+test "the buttons that adjust a band fit a small phone" {
+  tab = open_at(hollow_site())
+  tab.click("Ottertongue")
+  tab.resize(320, 640)
+  expect not tab.overflows_horizontally(css("html"))
+}
