@@ -1,4 +1,4 @@
-import test_tabs { css, open_tab }
+import test_tabs { BrowserTab, css, open_tab }
 import ./driver { coach_says, open_at, plant, run_to_end, saved_drill }
 import ./rules/samples { band, flood_site, hollow_site }
 
@@ -114,13 +114,23 @@ test "a screen reader is given the drawings' figures" {
   expect figures[2].contains("From 16.5 m: 99. From 17 m: 70.")
 }
 
-test "a debrief fits a phone and a tablet" {
+fn widths_that_overflow(tab: BrowserTab) -> List<Int> {
+  [320, 340, 390, 768, 1100].filter(width => {
+    tab.resize(width, 800)
+    ["html", ".sheet", ".bench", ".records"].any(part => tab.overflows_horizontally(css(part)))
+  })
+}
+
+test "each stage of a site fits a phone and a tablet" {
+  set_time_limit(120s)
   tab = open_at(hollow_site())
   plant(tab, [band(39, 42), band(22, 27), band(37, 44)])
-  run_to_end(tab)
-  for width in [340, 390, 768, 1100] {
-    tab.resize(width, 800)
-    expect not tab.overflows_horizontally(css("html"))
+  for label in [
+    "Pewter Rush", "Ottertongue", "Take a hint", "Run the season", "Skip to the end",
+    "Replant for practice", "Next site",
+  ] {
+    tab.click(label)
+    expect widths_that_overflow(tab) == []
   }
 }
 
