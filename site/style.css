@@ -48,6 +48,7 @@ h1, h2, h3 { font-family: var(--font-heading); font-weight: 500; letter-spacing:
   user-select: none;
 }
 
+.drawing:focus:not(:focus-visible) { outline: none }
 :where(.drawing) text { fill: var(--soft-ink); font-size: var(--lettering) }
 
 /* A rim of paper keeps words readable where they cross lines. */

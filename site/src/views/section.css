@@ -1,6 +1,5 @@
 /* A finger can still scroll the page up and down, which cancels its stroke. */
 .section { cursor: crosshair; touch-action: pan-y pinch-zoom }
-.section:focus:not(:focus-visible) { outline: none }
 .marked { cursor: default }
 .key { font-style: italic; text-anchor: end }
 .tick { stroke: var(--soft-ink); stroke-width: 0.6 }
