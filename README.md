@@ -7,6 +7,12 @@ An adaptive drill that teaches wetland crew leaders to place plants on a slope b
     stet test           # runs the tests, some of which need Chromium
     stet release        # writes the site to site/dist
 
+## Questions for the owner
+
+- **Should the drill stop when the browser can't save?** It goes on, with a notice. A reload then forgets any hint or run at the last saved site, which can earn one credit that the spec forbids. The alternative is to refuse hints and runs until saving works.
+- **Should she have to mark both edges of a plant's ground?** Any band that lives is accepted. So someone who always plants as high as drought allows holds about 7 in 10 spring flood sites without counting the flood, and planting low does the same for the summer low. Asking for most of the living ground would catch her, and would make every site harder.
+- **Should a skill be reset when two habits explain a miss equally well?** One is named, by how closely the whole plan fits it, and its skill is reset. A simulated learner who misses the summer low, and plants anywhere that it allows, has another habit named for about a fifth of her misses. The alternative is to reset nothing until a second site confirms the habit.
+
 ## Using it
 
 Each site has a water record and a cross section, drawn on one gauge, and three plants. Choose a plant, and drag along the bank to mark its band. The arrow keys and the buttons by the drawing do the same. To see a week's water on the bank, point at the record, or tab to it and use the arrow keys. Then run the season, and watch the names hold or fade.
@@ -66,7 +72,7 @@ The plants are invented, and are labeled as practice species. The sites are inve
 
 ## What's checked at run time
 
-- The builder proposes random sites, and checks each for a workable answer, the habit's failure and an unseen record.
+- The builder proposes random sites, and checks each for a workable answer, the habit's failure and an unseen record. Except for the spring flood and the summer low, it also checks for a plant that the habit can't place even by luck.
 - A saved drill is checked as it loads, for a workable answer and for a site where its habit fails. If it's refused, the page says so and offers a new drill. Once she begins that, the old text is kept under `waterline.unread`.
 
 ## What's only tested
