@@ -117,6 +117,8 @@ pub fn Habit.cannot_meet(self, bank: Bank, order: Order) -> Bool {
     }
   } by {
     a_band_holds_just_on_living_ground(bank, order.species, band)
+
+    // The band lies inside a stretch of each bank, so those two stretches share all of it.
     a_band_holds_just_on_living_ground(@misread(bank), order.species, band)
   }
 

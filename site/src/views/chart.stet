@@ -60,6 +60,7 @@ fn press_key(event: KeyEvent) {
     "End" => last_week
     else => return
   })
+
   event.prevent_default()
 }
 
