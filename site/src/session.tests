@@ -117,3 +117,12 @@ test "she's told if her saved progress can't be read, until she begins again" {
   expect tab.count(css(".alert")) == 0
   expect tab.stored(:local, "waterline.unread") == "damaged"
 }
+
+test "a site isn't called fresh after she has seen a hint or a run there that couldn't be saved" {
+  tab = open_tab("/")
+  tab.set_storage_full(true)
+  take_step(tab, each(Step.take_hint, :run))
+  has_seen = tab.count(css(".spotlight, .fate")) > 0
+  tab.reload()
+  expect tab.is_visible("This site is fresh, so it counts if you take no hint.") == not has_seen
+}
