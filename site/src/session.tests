@@ -1,4 +1,5 @@
 import test_tabs { BrowserTab, css, open_tab }
+import ./driver { saved_drill }
 
 with test_tabs
 
@@ -125,4 +126,42 @@ test "a site isn't called fresh after she has seen a hint or a run there that co
   has_seen = tab.count(css(".spotlight, .fate")) > 0
   tab.reload()
   expect tab.is_visible("This site is fresh, so it counts if you take no hint.") == not has_seen
+}
+
+// One of two tabs takes a step, with or without room to save it, and may then be reloaded.
+data Turn { step: Step, is_second_tab: Bool, is_full: Bool, reloads: Bool }
+type Turns = List<Turn> where it.size <= 8
+
+fn shows_hint_or_run(tab: BrowserTab) -> Bool { tab.count(css(".spotlight, .transport")) > 0 }
+
+fn river_shown(tab: BrowserTab) -> List<Int> {
+  tab.texts(css(".figures p"))[0].replace(".", "").words().list().filter_map(word => word.to_int())
+}
+
+fn could_raise_a_skill(take drill: Drill) -> Bool {
+  before = drill.progress.skill(drill.focus).credits
+  drill.replant()
+  for slot, band in copy drill.site.answer { drill.place(slot, band) }
+  drill.run_season()
+  drill.progress.skill(drill.focus).credits > before
+}
+
+test "whichever saves fail, the saved site can raise a skill just if she has seen no help there" (
+  turns: Turns,
+) {
+  set_time_limit(120s)
+  tabs = [open_tab("/"), open_tab("/")]
+  var spoiled = Set<List<Int>>()
+  for turn in turns {
+    tab = tabs[if turn.is_second_tab { 1 } else { 0 }]
+    tab.set_storage_full(turn.is_full)
+    take_step(tab, turn.step)
+    for either in tabs {
+      if shows_hint_or_run(either) { spoiled.add(river_shown(either)) }
+    }
+
+    if turn.reloads { tab.reload() }
+    drill = saved_drill(tab)
+    expect could_raise_a_skill(drill) == not spoiled.has(drill.site.bank.river.map(it => Int(it)))
+  }
 }
