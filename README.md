@@ -9,7 +9,6 @@ An adaptive drill that teaches wetland crew leaders to place plants on a slope b
 
 ## Questions for the owner
 
-- **Should the drill stop when the browser can't save?** It goes on, with a notice. A reload then forgets any hint or run at the last saved site, which can earn one credit that the spec forbids. The alternative is to refuse hints and runs until saving works.
 - **Should she have to mark both edges of a plant's ground?** Any band that lives is accepted. So someone who always plants as high as drought allows holds about 7 in 10 spring flood sites without counting the flood, and planting low does the same for the summer low. Asking for most of the living ground would catch her, and would make every site harder.
 - **Should a skill be reset when two habits explain a miss equally well?** One is named, by how closely the whole plan fits it, and its skill is reset. A simulated learner who misses the summer low, and plants anywhere that it allows, has another habit named for about a fifth of her misses. The alternative is to reset nothing until a second site confirms the habit.
 
@@ -28,6 +27,7 @@ The plants are invented, and are labeled as practice species. The sites are inve
 - **Habits.** Trusting the average sees the water at its mean all season, and fearing the highest water sees it at its peak. Overlooking the spring flood sees no week before June above June's lowest reading, and missing the summer low sees no week after June below it. These four misread a hollow's record by its own figures. Forgetting the hollow sees the river's record there.
 - **Hints** have three levels: where to look, a count of the band's hard weeks, and the living ground itself. After a habit is caught, its next site opens with at least the second. Each success takes one level away. She can ask for more at any time.
 - **Skills.** A skill is learned after two fresh sites that were built for it are held with no hint. It goes back to nothing if its habit is the one named for a later first try. Another habit that also explains that miss keeps its skill. The drill stays with a skill until a site is held unaided or another habit shows, and otherwise the unlearned skills take turns. A site can't be skipped.
+- **Saving.** While the browser holds an earlier save, even one that can't be read, a hint or a run that can't be saved doesn't happen, and the page says so. She can still draw bands, and the same buttons work as soon as saving does. A browser with no save at all goes on, with a notice. If another tab saves, or the storage is cleared, work that this tab couldn't save gives way.
 
 ## What's proved
 
@@ -60,15 +60,15 @@ The plants are invented, and are labeled as practice species. The sites are inve
 
 - A skill is learned just when it has two credits, and the drill is complete just when all five are learned.
 - No drag or nudge leaves a band narrower than its card asks.
-- "Start over" erases nothing until it's confirmed, and only seven named functions of `session.stet` write to the browser's storage.
+- "Start over" erases nothing until it's confirmed, and only eight named functions of `session.stet` write to the browser's storage.
 
 ### Where the proofs stop
 
 - They're about the values that the views are given, and not about what's drawn.
 - A fresh record differs in at least one reading. Nothing says how different a site looks, or that its answer lies elsewhere. "Start over" forgets the earlier records, and a drill that was saved before they were kept knows only those from its current site on.
 - A site for the spring flood or the summer low is only sure to refuse the middle of the ground that its habit trusts. Someone who always plants as high as drought allows, or as low as flood allows, can hold it without reading the other limit.
-- The drill's claims don't bind code that replaces the whole drill, or a plain function added to `drill.stet`. That each function of `session.stet` just calls its method, and that opening the page never writes over a saved drill, are only tested.
-- They take what's saved on trust. Someone who edits the browser's storage can read a site's answer or change her own skills. If the browser can't save, a reload goes back to the last save, and forgets any hint or run since.
+- The drill's claims don't bind code that replaces the whole drill, or a plain function added to `drill.stet`. That each function of `session.stet` just calls its method or refuses it, and that opening the page never writes over a saved drill, are only tested.
+- They take what's saved on trust. Someone who edits the browser's storage can read a site's answer or change her own skills. If the browser can't save, a reload goes back to the last save.
 
 ## What's checked at run time
 
@@ -81,6 +81,7 @@ The plants are invented, and are labeled as practice species. The sites are inve
 - That the drawings, boxes, fading plants, cards, counts and words show the values that the rules give, and that no help shows without a saved hint.
 - Which habit is named when several explain equally many bands. It's tried on plans worked by hand and on simulated learners, and hasn't been tried on real ones.
 - That a site has room to spare, and has no ground exactly level with a reading.
+- That a hint or a run which can't be saved is refused, so that a reload can't make its site fresh again. It's tried on random sessions in two tabs.
 - That the sites which follow a lost save are new to her. Each is built from a seed that's drawn when she moves on.
 - The order in which unlearned skills take turns, the count of learned skills, and when the page calls a run practice.
 - Dragging, touch, keys, playback, reloads, two tabs, damaged or full storage, and fitting a phone.

@@ -1,4 +1,4 @@
-import test_tabs { BrowserTab, css, open_tab }
+import test_tabs { BrowserTab, css, open_blank_tab, open_tab }
 import ./driver { coach_says, open_at, plant, run_to_end, saved_drill }
 import ./rules/samples { band, flood_site, hollow_site }
 
@@ -86,16 +86,15 @@ test "starting over asks first, and works in the middle of a season" {
   expect saved_drill(tab).notebook.is_empty() and tab.is_disabled("Run the season")
 }
 
-test "the drill still runs if what's saved is damaged, or nothing more can be saved" {
+test "the drill still runs if what's saved is damaged, or nothing could ever be saved" {
   set_time_limit(120s)
-  tab = open_at(flood_site())
-  if each(true, false) {
-    tab.store(:local, "waterline", "damaged")
-  } else {
-    tab.set_storage_full(true)
-  }
-
-  tab.reload()
+  tab = open_blank_tab()
+  is_full = each(false, true)
+  if is_full { tab.set_storage_full(true) } else { tab.store(:local, "waterline", "damaged") }
+  tab.visit("/")
+  tab.click("Take a hint")
+  expect coach_says(tab)[0] == "Hint: Look past the average"
+  expect tab.has_text(css("body"), "Your changes couldn't be saved on this device.") == is_full
   plant(tab, [band(0, 11), band(0, 11), band(0, 11)])
   run_to_end(tab)
   tab.click("Next site")

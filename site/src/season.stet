@@ -26,8 +26,10 @@ pub live standing = @before_run else session.current
 
 pub fn run() {
   if session.current.is_marked { return }
-  @before_run = session.current
+  before = session.current
   session.run_season()
+  if session.is_paused { return }
+  @before_run = before
   if Window.matches_media("(prefers-reduced-motion: reduce)") { return seek(last_week) }
   @playhead = 0
   play()

@@ -1,5 +1,6 @@
-import test_tabs { BrowserTab, css, open_tab }
-import ./driver { saved_drill }
+import random
+import test_tabs { BrowserTab, css, open_tab, wait }
+import ./driver { coach_says, plant, run_to_end, saved_drill }
 
 with test_tabs
 
@@ -65,12 +66,14 @@ fn finish_site(tab: BrowserTab) -> List<Text> {
   site
 }
 
-test "a site that she ran while nothing could be saved isn't set again after a reload" {
+test "a site that she saw while nothing could be saved isn't set again after a reload" {
   set_time_limit(120s)
   tab = open_tab("/")
+  take_step(tab, :run)
   tab.set_storage_full(true)
-  _ = finish_site(tab)
-  second = finish_site(tab)
+  tab.click("Next site")
+  expect tab.has_text(css(".sheet h2"), "Site 2")
+  second = site_shown(tab)
   tab.reload()
   tab.set_storage_full(false)
   _ = finish_site(tab)
@@ -128,10 +131,6 @@ test "a site isn't called fresh after she has seen a hint or a run there that co
   expect tab.is_visible("This site is fresh, so it counts if you take no hint.") == not has_seen
 }
 
-// One of two tabs takes a step, with or without room to save it, and may then be reloaded.
-data Turn { step: Step, is_second_tab: Bool, is_full: Bool, reloads: Bool }
-type Turns = List<Turn> where it.size <= 8
-
 fn shows_hint_or_run(tab: BrowserTab) -> Bool { tab.count(css(".spotlight, .transport")) > 0 }
 
 fn river_shown(tab: BrowserTab) -> List<Int> {
@@ -146,22 +145,111 @@ fn could_raise_a_skill(take drill: Drill) -> Bool {
   drill.progress.skill(drill.focus).credits > before
 }
 
-test "whichever saves fail, the saved site can raise a skill just if she has seen no help there" (
-  turns: Turns,
-) {
+// This draws its own steps, since a test with parameters can give both tabs the same dice.
+test "whichever saves fail, the saved site can raise a skill just if she has seen no help there" {
   set_time_limit(120s)
   tabs = [open_tab("/"), open_tab("/")]
-  var spoiled = Set<List<Int>>()
-  for turn in turns {
-    tab = tabs[if turn.is_second_tab { 1 } else { 0 }]
-    tab.set_storage_full(turn.is_full)
-    take_step(tab, turn.step)
+  var rng = random.new(each(1..=12)), spoiled = Set<List<Int>>()
+  for _ in 0..10 {
+    tab = tabs[rng.below(2)]
+    tab.set_storage_full(rng.chance(0.5))
+    take_step(tab, Step.all[rng.below(Step.all.size)])
     for either in tabs {
       if shows_hint_or_run(either) { spoiled.add(river_shown(either)) }
     }
 
-    if turn.reloads { tab.reload() }
+    if rng.chance(0.2) { tab.reload() }
     drill = saved_drill(tab)
     expect could_raise_a_skill(drill) == not spoiled.has(drill.site.bank.river.map(it => Int(it)))
   }
+}
+
+const paused =
+  "This browser can’t save just now, so hints and runs are paused. Free some space and try again."
+
+test "a hint or a run that can't be saved shows nothing, and costs her nothing" {
+  set_time_limit(120s)
+  tab = open_tab("/")
+  answer = saved_drill(tab).site.answer
+  tab.set_storage_full(true)
+  always(
+    () => not shows_hint_or_run(tab),
+    () => {
+      tab.click("Take a hint")
+      expect tab.is_visible(paused)
+      plant(tab, answer)
+      tab.click("Run the season")
+      wait(10s)
+    },
+  )
+
+  expect tab.is_visible(paused) and coach_says(tab)[0] == "Where will each plant live?"
+  expect tab.count(css(".fate, .notebook tbody tr")) == 0
+
+  tab.set_storage_full(false)
+  if each(false, true) {
+    tab.reload()
+    plant(tab, answer)
+  }
+
+  run_to_end(tab)
+  expect tab.texts(css(".credits"))[0] == "1 of 2" and not tab.is_visible(paused)
+  expect tab.texts(css(".notebook tbody td:last-child")) == ["Held, unaided"]
+}
+
+test "more help and a practice run are refused too, and work once there's room" {
+  tab = open_tab("/")
+  for step in [Step.take_hint, :run, :replant] { take_step(tab, step) }
+  (label, shown) = each(("More help", css(".tally")), ("Run the season", css(".transport")))
+  for is_full in [true, true, false] {
+    tab.set_storage_full(is_full)
+    tab.click(label)
+    expect tab.is_visible(paused) == is_full and (tab.count(shown) == 0) == is_full
+  }
+
+  expect tab.count(css(".living")) == 0
+}
+
+test "the page says that hints and runs are paused until either tab saves" {
+  (tab, other) = (open_tab("/"), open_tab("/"))
+  tab.set_storage_full(true)
+  for label in ["Take a hint", "Wider"] { tab.click(label) }
+  expect tab.is_visible(paused)
+  tab.set_storage_full(false)
+  take_step(each(tab, other), each(Step.plant_one, :start_over))
+  expect not tab.is_visible(paused)
+}
+
+test "a tab with unsaved bands takes up another tab's hint, and can then run the season" {
+  tab = open_tab("/")
+  tab.set_storage_full(true)
+  tab.click("Wider")
+  var elsewhere = saved_drill(tab)
+  elsewhere.take_hint()
+  tab.store(:local, "waterline", json.encode(elsewhere), is_heard: each(false, true))
+  take_step(tab, each(Step.look, :take_hint))
+  tab.set_storage_full(false)
+  take_step(tab, :run)
+  expect saved_drill(tab).hint == :nudge and saved_drill(tab).runs == 1
+}
+
+test "clearing the storage under a paused tab starts a new drill, which saves" {
+  tab = open_tab("/")
+  first = site_shown(tab)
+  tab.set_storage_full(true)
+  for label in ["Wider", "Take a hint"] { tab.click(label) }
+  tab.store(:local, "waterline", none)
+  tab.set_storage_full(false)
+  expect site_shown(tab) != first and not tab.is_visible(paused)
+  tab.click("Take a hint")
+  expect saved_drill(tab).hint == :nudge
+}
+
+test "a save that this page can't read still counts as an earlier save" {
+  tab = open_tab("/")
+  tab.store(:local, "waterline", "damaged")
+  tab.set_storage_full(true)
+  if each(false, true) { tab.reload() }
+  tab.click("Take a hint")
+  expect tab.is_visible(paused) and not shows_hint_or_run(tab)
 }

@@ -14,6 +14,7 @@
 .words :global(p) { margin: 0; font-size: inherit }
 .flood { color: var(--water) }
 .drought { color: var(--dry) }
+.alert { margin: 0; font-size: inherit }
 .actions { display: flex; flex-wrap: wrap; justify-content: end; gap: 0.4rem }
 
 @media (width < 68rem) {

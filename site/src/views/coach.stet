@@ -18,6 +18,11 @@ pub view Coach() {
         <Briefing/>
       }
     </div>
+    if session.is_paused {
+      <p class="alert warning" role="alert">
+        "This browser can’t save just now, so hints and runs are paused. Free some space and try again."
+      </p>
+    }
     <div class="actions">
       if season.is_revealed {
         <button on.click={replant()}>"Replant for practice"</button>
@@ -94,7 +99,7 @@ view PlantingActions() {
 
 fn run() {
   season.run()
-  Window.scroll_into_view("section")
+  if not session.is_paused { Window.scroll_into_view("section") }
 }
 
 fn replant() {
