@@ -7,11 +7,6 @@ An adaptive drill that teaches wetland crew leaders to place plants on a slope b
     stet test           # runs the tests, some of which need Chromium
     stet release        # writes the site to site/dist
 
-## Questions for the owner
-
-- **Should she have to mark both edges of a plant's ground?** Any band that lives is accepted. So someone who always plants as high as drought allows holds about 7 in 10 spring flood sites without counting the flood, and planting low does the same for the summer low. Asking for most of the living ground would catch her, and would make every site harder.
-- **Should a skill be reset when two habits explain a miss equally well?** One is named, by how closely the whole plan fits it, and its skill is reset. A simulated learner who misses the summer low, and plants anywhere that it allows, has another habit named for about a fifth of her misses. The alternative is to reset nothing until a second site confirms the habit.
-
 ## Using it
 
 Each site has a water record and a cross section, drawn on one gauge, and three plants. Choose a plant, and drag along the bank to mark its band. The arrow keys and the buttons by the drawing do the same. To see a week's water on the bank, point at the record, or tab to it and use the arrow keys. Then run the season, and watch the names hold or fade.
@@ -22,11 +17,12 @@ The plants are invented, and are labeled as practice species. The sites are inve
 
 ## The rules
 
-- **Marking.** A week is a flood if the water is above a plant's ground, and a drought if it's below the tips of its roots. A plant dies if either goes on for more weeks in a row than its card allows. A hollow has its own record, which is always shown. A site is held if every plant in all three bands lives. Bands may overlap, and can't be drawn narrower than the card asks.
-- **Diagnosis.** A habit explains a band that lost two or more plants, and would have lost none if the water had been as that habit sees it. The drill names a habit that explains the most bands. A miss that no habit explains isn't pinned on one.
+- **Marking.** A week is a flood if the water is above a plant's ground, and a drought if it's below the tips of its roots. A plant dies if either goes on for more weeks in a row than its card allows. A hollow has its own record, which is always shown. A site is held if all three bands hold, and a band holds if it covers what its card asks and every plant in it lives. Bands may overlap, and can't be drawn narrower than a card's width.
+- **Both edges.** On every new site, one card asks for "all of its widest ground" in place of a width. That plant's widest stretch of living ground is at least 3 m, and at least 1 m wider than any other. Its band has to lie in that stretch, and leave out at most 0.5 m at each end. It can be drawn as narrow as 1 m, and nothing gives the stretch's length before the third hint or a run. At a spring flood or summer low site, marking the widest stretch that the habit trusts for that plant loses two plants or more. One edge and a guessed length can still hold. A site that was saved with three widths keeps them, and is marked by them.
+- **Diagnosis.** A habit explains a band that lost two or more plants, and would have lost none if the water had been as that habit sees it. The drill names a habit that explains the most bands. A miss that no habit explains isn't pinned on one, and no habit explains a band that lives but falls short.
 - **Habits.** Trusting the average sees the water at its mean all season, and fearing the highest water sees it at its peak. Overlooking the spring flood sees no week before June above June's lowest reading, and missing the summer low sees no week after June below it. These four misread a hollow's record by its own figures. Forgetting the hollow sees the river's record there.
 - **Hints** have three levels: where to look, a count of the band's hard weeks, and the living ground itself. After a habit is caught, its next site opens with at least the second. Each success takes one level away. She can ask for more at any time.
-- **Skills.** A skill is learned after two fresh sites that were built for it are held with no hint. It goes back to nothing if its habit is the one named for a later first try. Another habit that also explains that miss keeps its skill. The drill stays with a skill until a site is held unaided or another habit shows, and otherwise the unlearned skills take turns. A site can't be skipped.
+- **Skills.** A skill is learned after two fresh sites that were built for it are held with no hint. It goes back to nothing if its habit is named for a later first try, and either explains more bands than any other or is the one that the site was built for. Otherwise it keeps its credits, though the notebook, the next site and its hint still follow the named habit. A habit that isn't named never loses its skill. The drill stays with a skill until a site is held unaided or another habit shows, and otherwise the unlearned skills take turns. A site can't be skipped.
 - **Saving.** While the browser holds an earlier save, even one that can't be read, a hint or a run that can't be saved doesn't happen, and the page says so. She can still draw bands, and the same buttons work as soon as saving does. A browser with no save at all goes on, with a notice. If another tab saves, or the storage is cleared, work that this tab couldn't save gives way.
 
 ## What's proved
