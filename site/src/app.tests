@@ -1,6 +1,7 @@
 import test_tabs { BrowserTab, css, open_blank_tab, open_tab }
 import ./driver { coach_says, open_at, plant, run_to_end, saved_drill }
 import ./rules/samples { band, flood_site, hollow_site }
+import ./rules/habit { Habit }
 
 with test_tabs
 
@@ -57,6 +58,43 @@ test "a replay that holds changes neither the skills nor the notebook" {
   expect tab.texts(css(".skills li:nth-child(2) small")) == ["1 miss"]
   expect tab.texts(css(".notebook tbody td:last-child"))
     == ["Missed by overlooking the spring flood"]
+}
+
+const skill_stands = "Another habit would explain this too, so your skill stands."
+
+// All of the Pewter Rush dries out, which the average and the summer low both explain.
+const doubtful_plan = [band(26, 29), band(20, 30), band(37, 39)]
+
+test "a doubtful miss leaves her skill standing, and still sets her next site" {
+  tab = open_at(flood_site(), credits: [:drawdown, :drawdown])
+  plant(tab, doubtful_plan)
+  run_to_end(tab)
+  expect coach_says(tab)[0] == "This looks like missing the summer low"
+  expect tab.is_visible(skill_stands) and tab.texts(css(".credits"))[2] == "Learned"
+  expect tab.texts(css(".notebook tbody td:last-child")) == ["Missed by missing the summer low"]
+
+  tab.click("Replant for practice")
+  run_to_end(tab)
+  expect not tab.is_visible(skill_stands)
+  tab.click("Next site")
+  expect coach_says(tab)[0] == "Hint: Follow the summer low" and saved_drill(tab).hint == :count
+}
+
+test "the debrief says that a skill stands just when it has kept a credit" {
+  (focus, credits, plan, left) = each(
+    (Habit.average, 1, doubtful_plan, 1),
+    (Habit.average, 0, doubtful_plan, 0),
+    (Habit.drawdown, 2, doubtful_plan, 0),
+    // Ten of the Ferry Sedge dry out, which only the summer low explains.
+    (Habit.average, 2, [band(21, 24), band(20, 40), band(37, 39)], 0),
+  )
+
+  tab = open_at(flood_site(), focus: focus, credits: List.filled(credits, Habit.drawdown))
+  plant(tab, plan)
+  run_to_end(tab)
+  expect coach_says(tab)[0] == "This looks like missing the summer low"
+  expect tab.texts(css(".credits"))[2] == "{left} of 2"
+  expect tab.is_visible(skill_stands) == (left > 0)
 }
 
 test "ten sites read rightly finish the drill, which then goes on as review" {

@@ -25,6 +25,18 @@ pub fn diagnose(site: Site, plan: Plan) -> Habit? {
   suspects.max_by(habit => evidence(habit, site, plan))
 }
 
+// Whether another habit explains as many of the plan's bands as this one does.
+pub fn has_rival(habit: Habit, site: Site, plan: Plan) -> Bool {
+  claim result == any other: Habit {
+    other != habit and bands_explained(other, site, plan) >= bands_explained(habit, site, plan)
+  }
+
+  explained = evidence(habit, site, plan).misses_explained
+  Habit.all.any(
+    other => other != habit and evidence(other, site, plan).misses_explained >= explained
+  )
+}
+
 pub spec fn bands_explained(habit: Habit, site: Site, plan: Plan) -> Int {
   range_list(0, order_count).count(slot => habit.explains(site.bank, site.orders[slot], plan[slot]))
 }

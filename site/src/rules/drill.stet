@@ -3,7 +3,7 @@
 import json { Json }
 import ./bank { Band, Record }
 import ./builder { build_site }
-import ./diagnosis { bands_explained, diagnose }
+import ./diagnosis { bands_explained, diagnose, has_rival }
 import ./habit { Habit }
 import ./progress { Hint, Outcome, Progress, stronger, takes_in }
 import ./site { Plan, Site, Slot, order_count }
@@ -67,7 +67,8 @@ spec fn credit_is_earned(was: Drill, now: Drill) -> Bool {
   }
 }
 
-// A skill falls only on a first try that its own habit explains, and no other explains better.
+// A skill falls only when its habit is named for a first try, and either explains more bands than
+// any other or is the one that the site was built for.
 spec fn credit_is_lost_fairly(was: Drill, now: Drill) -> Bool {
   every habit: Habit {
     if now.progress.skill(habit).credits < was.progress.skill(habit).credits {
@@ -77,6 +78,10 @@ spec fn credit_is_lost_fairly(was: Drill, now: Drill) -> Bool {
         and not was.site.accepts(plan)
         and diagnose(was.site, plan) == habit
         and bands_explained(habit, was.site, plan) > 0
+        and (habit == was.focus or every other: Habit {
+          other == habit
+            or bands_explained(other, was.site, plan) < bands_explained(habit, was.site, plan)
+        })
     }
   }
 }
@@ -85,10 +90,17 @@ spec fn credit_is_lost_fairly(was: Drill, now: Drill) -> Bool {
 // next site go by.
 spec fn is_counted(was: Drill, now: Drill) -> Bool {
   outcome = now.outcome() else return false
+  plan = now.plan() else return false
   entry = Entry { number: was.number, site_name: was.site.name, focus: was.focus, outcome }
   now.notebook == was.notebook + [entry]
     and now.next_focus == now.progress.next_focus(was.focus, outcome)
-    and takes_in(was.progress, now.progress, was.focus, outcome)
+    and takes_in(
+      was.progress,
+      now.progress,
+      was.focus,
+      outcome,
+      is_doubtful(outcome, was.site, plan),
+    )
 }
 
 spec fn counts_for_nothing(was: Drill, now: Drill) -> Bool {
@@ -176,6 +188,10 @@ fn judge(site: Site, plan: Plan, hint: Hint) -> Outcome {
   if diagnose(site, plan) is some(habit) { :missed(habit) } else { :slipped }
 }
 
+fn is_doubtful(outcome: Outcome, site: Site, plan: Plan) -> Bool {
+  outcome is :missed(habit) and has_rival(habit, site, plan)
+}
+
 // Does nothing if the band is narrower than its order, or the season has been run.
 pub fn Drill.place(edit self, slot: Slot, band: Band) {
   spec is_allowed =
@@ -212,11 +228,20 @@ pub fn Drill.run_season(edit self) {
     @next_focus == habit and @progress.skill(habit).hint.level >= 2
   }
 
+  claim if old @runs == 0 and @plan() is some(plan) and diagnose(@site, plan) is some(habit) {
+    @progress.skill(habit).credits
+      == if habit != @focus and has_rival(habit, @site, plan) {
+        old @progress.skill(habit).credits
+      } else {
+        0
+      }
+  }
+
   plan = @plan() else return
   if @is_marked { return }
   if @runs == 0 {
     outcome = judge(@site, plan, @hint)
-    @progress.record(@focus, outcome)
+    @progress.record(@focus, outcome, is_doubtful: is_doubtful(outcome, @site, plan))
     @next_focus = @progress.next_focus(@focus, outcome)
     @notebook.push(Entry { number: @number, site_name: @site.name, focus: @focus, outcome })
   }

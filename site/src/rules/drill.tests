@@ -121,14 +121,49 @@ test "a miss that two habits explain resets only the one that's named, and a rep
   expect drill.outcome() == Outcome.missed(:spring) and credits(drill) == 4
 }
 
-type Step = plant_rightly | plant_by_habit | take_hint | replant | move_on
+test "a miss that two habits explain equally costs the named skill only at its own site" {
+  focus = each(Habit.average, :drawdown)
+  var drill = Drill { ..Drill(3), site: flood_site(), focus }
+  for habit in [Habit.average, :drawdown, :drawdown] { drill.progress.record(habit, :unaided) }
+
+  // The average and the summer low each explain the Pewter Rush, and the other bands hold.
+  play(edit drill, [band(26, 29), band(20, 30), band(37, 39)])
+  expect drill.notebook.map(entry => entry.outcome) == [:missed(:drawdown)]
+  expect drill.progress.skill(:drawdown).credits == if focus == :drawdown { 0 } else { 2 }
+  expect drill.progress.skill(:average).credits == 1
+  drill.move_on(drill.seed)
+  expect drill.focus == :drawdown and drill.hint == :count
+}
+
+type Step = plant_rightly | plant_by_habit | misplace_one(Habit) | take_hint | replant | move_on
 type Steps = List<Step> where it.size <= 24
 
-// Going back through the notebook, it's the unaided sites since the habit was last caught.
-fn credits_in_notebook(entries: [Entry], habit: Habit) -> Int {
+// The site's answer, but for the first band that the habit would get wrong.
+fn plan_with_one_miss(habit: Habit, site: Site) -> Plan {
+  var plan = site.answer
+  if site.orders.find_where(order => habit.misplaces(site.bank, order)) is some(slot) {
+    plan[slot] = habitual_plan(habit, site)[slot]
+  }
+
+  plan
+}
+
+fn is_a_tie(site: Site, plan: Plan) -> Bool {
+  counts = Habit.all
+    .map(habit => [0, 1, 2].count(slot => habit.explains(site.bank, site.orders[slot], plan[slot])))
+    .sorted()
+  counts[3] == counts[4]
+}
+
+// Going back through the notebook, it's the unaided sites since the habit was last caught at its
+// own site, or with no tie. `ties` has the numbers of the sites where habits tied.
+fn credits_in_notebook(entries: [Entry], ties: [Int], habit: Habit) -> Int {
   var found = 0
   for entry in reverse entries {
-    if entry.outcome == :missed(habit) { break }
+    if entry.outcome == :missed(habit) and (entry.focus == habit or not ties.has(entry.number)) {
+      break
+    }
+
     if entry.outcome == :unaided and entry.focus == habit { found += 1 }
   }
 
@@ -139,22 +174,30 @@ test "whatever she does, her skills match her notebook and the drill reloads" (
   seed: u32,
   steps: Steps,
 ) {
-  var drill = Drill(seed), has_replanted = false
+  var drill = Drill(seed), has_replanted = false, ties = List<Int>()
   for step in steps {
     (number, was_marked) = (drill.number, drill.is_marked)
     match step {
       :plant_rightly => play(edit drill, drill.site.answer)
       :plant_by_habit => play(edit drill, habitual_plan(drill.focus, drill.site))
+      :misplace_one(habit) => play(edit drill, plan_with_one_miss(habit, drill.site))
       :take_hint => drill.take_hint()
       :replant => drill.replant()
       :move_on => drill.move_on(drill.seed)
+    }
+
+    if drill.is_marked
+        and drill.runs == 1
+        and drill.plan() is some(plan)
+        and is_a_tie(drill.site, plan) {
+      ties.push(number)
     }
 
     has_replanted = drill.number == number and (has_replanted or (was_marked and step == :replant))
     expect drill.is_replay() == has_replanted
     expect json.try_decode<Drill>(json.encode(drill)) == drill
     for habit in Habit.all {
-      expect drill.progress.skill(habit).credits == credits_in_notebook(drill.notebook, habit)
+      expect drill.progress.skill(habit).credits == credits_in_notebook(drill.notebook, ties, habit)
     }
   }
 }

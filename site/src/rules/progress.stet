@@ -62,7 +62,13 @@ pub fn Progress.is_complete(self) -> Bool {
 }
 
 // What a first try does to each skill. It touches only the focus, or else the habit that it caught.
-pub spec fn takes_in(was: Progress, now: Progress, focus: Habit, outcome: Outcome) -> Bool {
+pub spec fn takes_in(
+  was: Progress,
+  now: Progress,
+  focus: Habit,
+  outcome: Outcome,
+  is_doubtful: Bool,
+) -> Bool {
   every habit: Habit {
     (before, after) = (was.skill(habit), now.skill(habit))
     (lower, higher) = (max(before.hint.level - 1, 0), min(before.hint.level + 1, 3))
@@ -71,20 +77,22 @@ pub spec fn takes_in(was: Progress, now: Progress, focus: Habit, outcome: Outcom
         after.credits == min(before.credits + 1, 2) and after.hint.level == lower
       :hinted if habit == focus => after.credits == before.credits and after.hint.level == lower
       :slipped if habit == focus => after.credits == before.credits and after.hint.level == higher
-      :missed(caught) if habit == caught =>
-        after.credits == 0 and after.hint.level == max(higher, 2)
+      :missed(caught) if habit == caught => after.credits
+          == (if is_doubtful and habit != focus { before.credits } else { 0 })
+        and after.hint.level == max(higher, 2)
       else => after == before
     }
   }
 }
 
-// Takes in the first try at a site that was built against `focus`.
-pub fn Progress.record(edit self, focus: Habit, outcome: Outcome) {
+// Takes in the first try at a site that was built against `focus`. A miss is doubtful if another
+// habit explains it as well as the one that's named.
+pub fn Progress.record(edit self, focus: Habit, outcome: Outcome, is_doubtful: Bool = false) {
   claim every habit: Habit {
     @skill(habit).credits
       == if outcome == :unaided and habit == focus {
         min(old @skill(habit).credits + 1, sites_to_learn)
-      } else if outcome == :missed(habit) {
+      } else if outcome == :missed(habit) and (habit == focus or not is_doubtful) {
         0
       } else {
         old @skill(habit).credits
@@ -97,14 +105,17 @@ pub fn Progress.record(edit self, focus: Habit, outcome: Outcome) {
   }
 
   claim if outcome is :missed(habit) { @skill(habit).hint.level >= Hint.count.level }
-  claim takes_in(old self, self, focus, outcome)
+  claim takes_in(old self, self, focus, outcome, is_doubtful)
 
   edit skill = @skills[Int(if outcome is :missed(habit) { habit } else { focus })]
   skill = match outcome {
     :unaided => Skill { credits: min(skill.credits + 1, sites_to_learn), hint: weaker(skill.hint) }
     :hinted => Skill { ..skill, hint: weaker(skill.hint) }
     :slipped => Skill { ..skill, hint: stronger(skill.hint) }
-    :missed(_) => Skill { hint: if skill.hint == :unaided { :count } else { stronger(skill.hint) } }
+    :missed(habit) => Skill {
+      credits: if is_doubtful and habit != focus { skill.credits } else { 0 },
+      hint: if skill.hint == :unaided { :count } else { stronger(skill.hint) },
+    }
   }
 }
 

@@ -13,6 +13,10 @@ pub view Debrief(drill: Drill, outcome: Outcome) {
     :missed(habit) => {
       <h3>"This looks like {habit_name(habit)}"</h3>
       <p>{explanation(habit, drill.site.bank, explained_names(drill, habit))}</p>
+      // Only a doubtful miss leaves the named skill with a credit after a first try.
+      if not drill.is_replay() and drill.progress.skill(habit).credits > 0 {
+        <p>"Another habit would explain this too, so your skill stands."</p>
+      }
     }
     :slipped => {
       <h3>"Not every plant made it"</h3>

@@ -17,7 +17,8 @@ pub view Skills(drill: Drill) {
     <h2>"Skills"</h2>
     <p class="muted">
       "A skill is learned once you’ve held {sites_to_learn} fresh sites with no hint. It starts "
-      "again if its habit best explains a miss. Replays change nothing."
+      "again if its habit is named for a miss, unless another habit fits as well and the site was "
+      "built for a different skill. Replays change nothing."
     </p>
     <ul>
       for habit in Habit.all {
