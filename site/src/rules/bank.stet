@@ -144,6 +144,13 @@ pub proof fn a_band_holds_just_on_living_ground(bank: Bank, species: Species, ba
 }
 
 pub fn Bank.widest_living_ground(self, species: Species) -> Band? {
+  claim (result is none) == @living_ground(species).is_empty()
+  claim if result is some(widest) {
+    @living_ground(species).has(widest) and every stretch in @living_ground(species) {
+      stretch.last - stretch.first <= widest.last - widest.first
+    }
+  }
+
   @living_ground(species).max_by(stretch => stretch.width())
 }
 

@@ -17,8 +17,13 @@ pub fn diagnose(site: Site, plan: Plan) -> Habit? {
     }
   }
 
-  // Nobody is blamed for a plan that worked, or for forgetting a hollow that isn't there.
+  // Nobody is blamed for a plan that worked or only left ground bare, or for forgetting a hollow
+  // that isn't there.
   claim if site.accepts(plan) { result is none }
+  claim if every slot in 0..order_count { site.bank.holds(site.orders[slot].species, plan[slot]) } {
+    result is none
+  }
+
   claim if site.bank.hollow is none { result != Habit.hollow }
 
   suspects = Habit.all.filter(habit => is_suspect(habit, site, plan))

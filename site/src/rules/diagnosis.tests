@@ -1,4 +1,4 @@
-import ./samples { band, flood_site, hollow_site }
+import ./samples { band, flood_site, hollow_site, with_sedge_to_fill }
 
 test "each habit is recognized from a plan that's typical of it" {
   site = flood_site()
@@ -25,4 +25,10 @@ test "the habit that explains three bands is named over one that explains a sing
   }
 
   expect diagnose(site, plan) == Habit.average
+}
+
+test "no habit explains a band that falls short, and the other bands are still diagnosed" {
+  site = with_sedge_to_fill(flood_site())
+  expect diagnose(site, [band(21, 24), band(22, 27), band(37, 39)]) is none
+  expect diagnose(site, [band(21, 24), band(22, 27), band(29, 31)]) == Habit.spring
 }

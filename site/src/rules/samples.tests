@@ -56,3 +56,9 @@ pub fn dipped_site() -> Site {
   for spot in 50..=52 { bank.ground[spot] = 66 }
   site_with(bank, Order { species: :snipebell, width: 3 })
 }
+
+// The same site, with Ferry Sedge asked for all of its widest ground.
+pub fn with_sedge_to_fill(site: Site) -> Site {
+  orders = [site.orders[0], Order.to_fill(:ferry_sedge), site.orders[2]]
+  Site.of(site.name, site.bank, orders) else panic("the sample has no answer")
+}
