@@ -1,6 +1,6 @@
 import test_tabs { BrowserTab, css, open_blank_tab, open_tab }
 import ./driver { coach_says, open_at, plant, run_to_end, saved_drill }
-import ./rules/samples { band, flood_site, hollow_site }
+import ./rules/samples { band, flood_site, hollow_site, with_sedge_to_fill }
 import ./rules/habit { Habit }
 
 with test_tabs
@@ -16,6 +16,19 @@ test "a card gives the tolerances that its plant is marked by" {
   expect tab.texts(css(".plant-card h3")) == ["Pewter Rush", "Ferry Sedge", "Snipebell"]
   expect tab.texts(css(".plant-card.slot-2 dd"))
     == ["4 weeks in a row", "10 weeks in a row", "60 cm down", "1.5 m or wider"]
+}
+
+test "a card that asks for all of its widest ground gives no length, and the briefing explains it" {
+  tab = open_at(with_sedge_to_fill(flood_site()))
+  tab.click("Ferry Sedge")
+  for label in ["Narrower", "Narrower", "Take a hint", "More help"] {
+    tab.click(label)
+    expect tab.texts(css(".plant-card.slot-1 dd"))[3] == "all of its widest ground"
+    expect tab.texts(css(".placement"))[1] == "14.5–15.5 m, ground at 87–90 cm"
+    expect coach_says(tab)[2]
+      == "Ferry Sedge needs all of its widest ground: the widest unbroken stretch where it can live, with at most 0.5 m left bare at each end."
+    expect tab.count(css(".living, .fate")) == 0
+  }
 }
 
 // A height of h cm is at y = 352 - 1.5 h. From x = 36, a week is 13 wide and a spot is 12.
@@ -66,7 +79,7 @@ const skill_stands = "Another habit would explain this too, so your skill stands
 const doubtful_plan = [band(26, 29), band(20, 30), band(37, 39)]
 
 test "a doubtful miss leaves her skill standing, and still sets her next site" {
-  tab = open_at(flood_site(), credits: [:drawdown, :drawdown])
+  tab = open_at(with_sedge_to_fill(flood_site()), credits: [:drawdown, :drawdown])
   plant(tab, doubtful_plan)
   run_to_end(tab)
   expect coach_says(tab)[0] == "This looks like missing the summer low"
@@ -89,7 +102,11 @@ test "the debrief says that a skill stands just when it has kept a credit" {
     (Habit.average, 2, [band(21, 24), band(20, 40), band(37, 39)], 0),
   )
 
-  tab = open_at(flood_site(), focus: focus, credits: List.filled(credits, Habit.drawdown))
+  tab = open_at(
+    with_sedge_to_fill(flood_site()),
+    focus: focus,
+    credits: List.filled(credits, Habit.drawdown),
+  )
   plant(tab, plan)
   run_to_end(tab)
   expect coach_says(tab)[0] == "This looks like missing the summer low"

@@ -3,6 +3,7 @@ import ../pencil
 import ../rules/bank { Loss }
 import ../rules/site { Site, Slot }
 import ../season
+import ./lessons { shortfall_text }
 import ./sprig { Sprig }
 import ./units { extent_text, ground_text, meters }
 
@@ -29,8 +30,13 @@ pub view PlantCard(site: Site, slot: Slot) {
       <dd>{limit_text(species.dry_weeks)}</dd>
       <dt>"Roots reach"</dt>
       <dd>"{species.root_cm} cm down"</dd>
-      <dt>"Needs a band"</dt>
-      <dd>"{meters(order.width)} m or wider"</dd>
+      if order.fills_ground {
+        <dt>"Needs"</dt>
+        <dd>"all of its widest ground"</dd>
+      } else {
+        <dt>"Needs a band"</dt>
+        <dd>"{meters(order.width)} m or wider"</dd>
+      }
     </dl>
     <div class="notes">
       <p class="placement" aria-live="polite">
@@ -43,6 +49,9 @@ pub view PlantCard(site: Site, slot: Slot) {
       if season.is_revealed and pencil.bands[slot] is some(band) {
         losses = site.bank.losses(species, band)
         <p class="fate" class.missed={not losses.is_empty()}>{fate_text(losses, band.width())}</p>
+        if shortfall_text(site.bank, order, band) is some(text) {
+          <p class="fate missed">{text}</p>
+        }
       }
     </div>
   </article>

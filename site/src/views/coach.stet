@@ -53,6 +53,12 @@ view Briefing() {
     <h3>"Hint: {skill_name(drill.focus)}"</h3>
     <p>"{lesson(drill.focus)} {hint_guide(drill.hint)}"</p>
   }
+  if drill.site.orders.first_where(it => it.fills_ground) is some(order) {
+    <p>
+      "{order.species.label} needs " <b>"all of its widest ground"</b>
+      ": the widest unbroken stretch where it can live, with at most 0.5 m left bare at each end."
+    </p>
+  }
   <p class="muted">{stakes(drill.is_replay(), drill.hint)}</p>
 }
 

@@ -2,7 +2,7 @@
 import ../rules/drill { Drill }
 import ../rules/habit { Habit }
 import ../rules/progress { Outcome, sites_to_learn }
-import ./lessons { explanation, habit_name, skill_name }
+import ./lessons { explanation, habit_name, shortfall_text, skill_name }
 
 pub view Debrief(drill: Drill, outcome: Outcome) {
   match outcome {
@@ -18,6 +18,7 @@ pub view Debrief(drill: Drill, outcome: Outcome) {
         <p>"Another habit would explain this too, so your skill stands."</p>
       }
     }
+    :slipped if every_plant_lived(drill) => <h3>"Every plant lived, but ground was left bare"</h3>
     :slipped => {
       <h3>"Not every plant made it"</h3>
       <p>
@@ -25,7 +26,17 @@ pub view Debrief(drill: Drill, outcome: Outcome) {
       </p>
     }
   }
+  for slot, order in drill.site.orders key slot {
+    band = drill.bands[slot] else continue
+    if shortfall_text(drill.site.bank, order, band) is some(text) { <p>{text}</p> }
+  }
   <p class="consequence muted">{consequence(drill, outcome)}</p>
+}
+
+fn every_plant_lived(drill: Drill) -> Bool {
+  every slot, order in drill.site.orders {
+    drill.bands[slot] is some(band) and drill.site.bank.holds(order.species, band)
+  }
 }
 
 fn explained_names(drill: Drill, habit: Habit) -> Text {

@@ -1,6 +1,8 @@
-// What the drill says about each habit.
-import ../rules/bank { Bank, Height, Record }
+// What the drill says about each habit, and about ground that was left bare.
+import ../rules/bank { Band, Bank, Height, Record }
 import ../rules/habit { Habit, average_level, june_level, peak_level }
+import ../rules/site { Order }
+import ./units { extent_text }
 
 pub table skill_name(habit: Habit) -> Str {
   :average  => "Look past the average"
@@ -44,4 +46,10 @@ pub table lesson(habit: Habit) -> Str {
   :drawdown => "From your highest plant, measure the roots down and compare them with August."
   :peak     => "A plant can sit out a short flood, but high above it the roots may never reach water."
   :hollow   => "A hollow fills in a flood and seeps away slowly, so read its dashed line there."
+}
+
+// This is none unless the band lived but fell short.
+pub fn shortfall_text(bank: Bank, order: Order, band: Band) -> Text? {
+  ground = try order.ground_left_bare(bank, band)
+  "{order.species.label} could have filled {extent_text(ground)}."
 }

@@ -1,0 +1,60 @@
+import test_tabs { BrowserTab, css }
+import ../driver { coach_says, open_at, plant, run_to_end, saved_drill }
+import ../rules/bank { Band }
+import ../rules/samples { band, dipped_site, flood_site, with_sedge_to_fill }
+
+with test_tabs
+
+const could_have_filled = "Ferry Sedge could have filled 10–15.5 m."
+
+// The other two bands hold.
+fn run_with_sedge_at(tab: BrowserTab, sedge: Band) {
+  plant(tab, [band(21, 24), sedge, band(37, 39)])
+  run_to_end(tab)
+}
+
+test "filling the widest ground to within half a meter of each end earns a credit" {
+  tab = open_at(with_sedge_to_fill(flood_site()))
+  run_with_sedge_at(tab, each(band(20, 30), band(21, 29)))
+  expect coach_says(tab)[0] == "Every name held" and tab.texts(css(".credits"))[0] == "1 of 2"
+  expect not tab.has_text(css("body"), could_have_filled)
+}
+
+test "a band that lives but falls short is a miss with no habit, and she's told what it left bare" {
+  (site, sedge) = each(
+    (flood_site(), band(20, 28)),
+    (flood_site(), band(22, 30)),
+    (flood_site(), band(20, 25)),
+    (dipped_site(), band(50, 52)),
+  )
+
+  tab = open_at(with_sedge_to_fill(site), credits: [:average])
+  run_with_sedge_at(tab, sedge)
+  expect coach_says(tab)[..2] == ["Every plant lived, but ground was left bare", could_have_filled]
+  expect tab.texts(css(".slot-1 .fate")) == ["All {sedge.width()} lived", could_have_filled]
+  expect tab.count(css(".lost, .faded")) == 0
+  expect tab.texts(css(".credits")) == ["1 of 2", "0 of 2", "0 of 2", "0 of 2", "0 of 2"]
+  expect tab.texts(css(".notebook tbody td:last-child")) == ["Missed"]
+  tab.click("Next site")
+  expect saved_drill(tab).focus == :average and saved_drill(tab).hint == :nudge
+}
+
+test "a band that runs one plant past its ground is a slip" {
+  tab = open_at(with_sedge_to_fill(flood_site()))
+  run_with_sedge_at(tab, band(20, 31))
+  expect coach_says(tab)[0] == "Not every plant made it"
+  expect tab.texts(css(".slot-1 .fate")) == ["11 of 12 lived, 1 dried out"]
+  expect not tab.has_text(css("body"), could_have_filled)
+}
+
+test "bare ground is still reported when another band dies" {
+  (snipebell, heading) = each(
+    (band(29, 31), "This looks like overlooking the spring flood"),
+    (band(36, 38), "Not every plant made it"),
+  )
+
+  tab = open_at(with_sedge_to_fill(flood_site()))
+  plant(tab, [band(21, 24), band(22, 27), snipebell])
+  run_to_end(tab)
+  expect coach_says(tab)[0] == heading and coach_says(tab)[2] == could_have_filled
+}
