@@ -1,6 +1,6 @@
 import random
 import test_tabs { BrowserTab, css, open_tab, wait }
-import ./driver { coach_says, plant, run_to_end, saved_drill }
+import ./driver { coach_says, draw, plant, run_to_end, saved_drill }
 
 with test_tabs
 
@@ -252,4 +252,29 @@ test "a save that this page can't read still counts as an earlier save" {
   if each(false, true) { tab.reload() }
   tab.click("Take a hint")
   expect tab.is_visible(paused) and not shows_hint_or_run(tab)
+}
+
+// The page wrote this before any card asked for all of its widest ground.
+const three_widths: [u8] = embed "three_widths.json"
+
+test "a drill that was saved with three widths opens as it was, and is marked by them" {
+  set_time_limit(120s)
+  tab = open_tab("/")
+  tab.store(:local, "waterline", three_widths.utf8())
+  tab.reload()
+  expect tab.texts(css(".sheet h2")) == ["Site 4 Sample Bank"]
+  expect tab.texts(css(".credits"))[0] == "1 of 2" and tab.count(css(".notebook tbody tr")) == 3
+  expect tab.texts(css(".placement"))[0] == "10.5–12.5 m, ground at 63–72 cm"
+  expect tab.texts(css("dd:last-child")) == ["2 m or wider", "3 m or wider", "1.5 m or wider"]
+  expect not tab.has_text(css("body"), "all of its widest ground")
+
+  for (name, first, last) in [("Ferry Sedge", 20, 25), ("Snipebell", 37, 39)] {
+    tab.click(name)
+    draw(tab, first, last)
+  }
+
+  run_to_end(tab)
+  expect tab.texts(css(".credits"))[0] == "Learned"
+  tab.click("Next site")
+  expect tab.count(css("dd", text: "all of its widest ground")) == 1
 }

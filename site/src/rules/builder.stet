@@ -27,6 +27,21 @@ pub fn build_site(seed: Int, number: Int, habit: Habit, seen: [Record] = []) -> 
     }
   }
 
+  // One card asks for all of its widest ground, and the habit gets that ground wrong. So no plan
+  // that holds would be right if the water were as she sees it, even if her habit has a safe side.
+  claim result.orders.count(order => order.fills_ground) == 1
+  claim every order in result.orders {
+    if order.fills_ground { habit.misjudges(result.bank, order.species) }
+  }
+
+  claim every plan: Plan {
+    if result.accepts(plan) {
+      any slot in 0..order_count {
+        not result.orders[slot].is_met(habit.misread(result.bank), plan[slot])
+      }
+    }
+  }
+
   var rng = random.stream(seed, number)
   loop {
     site = propose_site(edit rng, habit) else continue
@@ -56,14 +71,19 @@ fn propose_site(edit rng: Rng, habit: Habit) -> Site? {
   // An order that the habit can't meet even by luck is taken before the others.
   possible.sort_by(order => not habit.cannot_meet(bank, order))
 
-  // Two orders are traps for the habit, and the third belongs on another part of the bank.
-  traps = possible.filter(order => habit.misplaces(bank, order))
-  [first, second, ..] = traps else return none
+  // Two orders are traps for the habit, one with a width and one with ground to fill. The third
+  // belongs on another part of the bank.
+  first = try possible.first_where(order => habit.misplaces(bank, order))
+  second = try possible.first_where(
+    order => order != first
+      and Order.to_fill(order.species).is_fair(bank)
+      and habit.misjudges(bank, order.species)
+  )
   other = try possible.first_where(
     order => are_apart(bank, order, first) and are_apart(bank, order, second)
   )
 
-  var orders = [first, second, other]
+  var orders = [first, Order.to_fill(second.species), other]
   rng.shuffle(edit orders)
   Site.of(invent_name(edit rng), bank, orders)
 }

@@ -1,4 +1,5 @@
 import ./landscape { reading_step }
+import ./samples { band }
 
 test "a site has room to spare for three species, and no ties to judge by eye" {
   habit = Habit.all[each(0..5)]
@@ -12,6 +13,34 @@ test "a site has room to spare for three species, and no ties to judge by eye" {
       expect order.species.root_cm % reading_step == 0
       expect site.bank.living_ground(order.species).any(room => room.width() >= order.width + 2)
     }
+  }
+}
+
+test "one card asks for all of its widest ground, and it can be any of the three" {
+  habit = Habit.all[each(0..5)]
+  var slots = Set<Int>()
+  for number in 1..=12 {
+    site = build_site(7, number, habit)
+    expect site.orders.count(order => order.fills_ground) == 1
+    for slot, order in site.orders {
+      if not order.fills_ground { continue }
+      slots.add(slot)
+      expect site.bank.losses(order.species, habitual_plan(habit, site)[slot]).size >= 2
+    }
+  }
+
+  expect slots.size == 3
+}
+
+// She finds the safe edge, and goes as far as her habit allows, give or take half a meter.
+test "no band that would fill the ground as the habit sees it holds" {
+  // The second seed first proposes a stretch that loses just its two ends to the summer low.
+  (seed, habit) = (each(7, 655361), each(Habit.spring, :drawdown))
+  site = build_site(seed, 1, habit)
+  order = site.orders.first_where(it => it.fills_ground) else panic("one card asks for it")
+  trusted = habit.choice(site.bank, order) else panic("the habit trusts some ground")
+  for (near, far) in [(0, 0), (0, 1), (1, 0), (1, 1)] {
+    expect not order.is_met(site.bank, band(trusted.first + near, trusted.last - far))
   }
 }
 

@@ -58,6 +58,28 @@ test "someone who never reads a hollow's record isn't credited with reading it" 
   expect drill.focus == :hollow
 }
 
+// She starts each band at the edge that her habit reads rightly, and never looks for the other.
+fn plan_from_the_safe_side(habit: Habit, site: Site) -> Plan {
+  site.orders.map(order => {
+    ground = site.bank.widest_living_ground(order.species) else panic("every site has an answer")
+    width = (habit.choice(site.bank, order) else ground).width()
+    if habit == :drawdown {
+      band(ground.first, min(ground.first + width - 1, 59))
+    } else {
+      band(max(ground.last - width + 1, 0), ground.last)
+    }
+  })
+}
+
+test "someone who only reads one edge isn't credited with the spring flood or the summer low" {
+  habit = each(Habit.spring, :drawdown)
+  for seed in 1..=20 {
+    var drill = Drill { ..Drill(1), site: build_site(seed, 1, habit), focus: habit }
+    play(edit drill, plan_from_the_safe_side(habit, drill.site))
+    expect credits(drill) == 0
+  }
+}
+
 test "a replay, a second press and a hinted answer earn nothing" {
   var drill = Drill(3)
   play(edit drill, habitual_plan(:average, drill.site))

@@ -6,6 +6,7 @@ import ./bank {
   spot_count, survives,
 }
 import ./site { Order, Site }
+import ./species { Species }
 
 // They're in the order in which the drill first tries them. Avoiding each one is a skill.
 pub type Habit = average | spring | drawdown | peak | hollow
@@ -101,6 +102,33 @@ pub fn Habit.fails_at(self, site: Site) -> Bool {
   site.orders.any(order => @misplaces(site.bank, order))
 }
 
+// Whether marking the widest stretch that this habit trusts loses plants, whichever she picks if
+// several are as wide.
+pub fn Habit.misjudges(self, bank: Bank, species: Species) -> Bool {
+  spec stretches = @misread(bank).living_ground(species)
+  claim if result {
+    not stretches.is_empty() and every stretch in stretches {
+      dead_count(bank, species, stretch) >= 2
+        or any other in stretches { other.width() > stretch.width() }
+    }
+  }
+
+  // Leaving its ends bare, as she may, doesn't save her.
+  claim every band: Band {
+    if result and Order.to_fill(species).is_met(@misread(bank), band) {
+      not bank.holds(species, band)
+    }
+  }
+
+  believed = @misread(bank)
+  widest = believed.widest_living_ground(species) else return false
+  believed.living_ground(species).all(stretch => {
+    stretch.width() < widest.width()
+      or (bank.losses(species, stretch).size >= telling_losses
+        and any spot in stretch.first + 1..stretch.last { not bank.supports(species, spot) })
+  })
+}
+
 // Whether the order can only be met on ground that this habit would never trust.
 pub fn Habit.cannot_meet(self, bank: Bank, order: Order) -> Bool {
   claim every band: Band {
@@ -130,7 +158,7 @@ pub fn Habit.cannot_meet(self, bank: Bank, order: Order) -> Bool {
 fn shared_spots(a: Band, b: Band) -> Int { max(min(a.last, b.last) - max(a.first, b.first) + 1, 0) }
 
 // These two overlook one limit and read the other rightly. Someone who always plants hard against
-// that other limit is safe on any open slope, so no fair site can be sure to catch her.
+// that other limit is safe on any open slope, so only an order to fill ground can catch her.
 pub fn Habit.has_a_safe_side(self) -> Bool { self is :spring | :drawdown }
 
 // The rest of this file says what each habit believes about one week's water.
