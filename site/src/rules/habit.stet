@@ -122,11 +122,20 @@ pub fn Habit.misjudges(self, bank: Bank, species: Species) -> Bool {
 
   believed = @misread(bank)
   widest = believed.widest_living_ground(species) else return false
-  believed.living_ground(species).all(stretch => {
-    stretch.width() < widest.width()
-      or (bank.losses(species, stretch).size >= telling_losses
-        and any spot in stretch.first + 1..stretch.last { not bank.supports(species, spot) })
-  })
+  believed.living_ground(species)
+    .all(stretch => stretch.width() < widest.width() or is_plainly_wrong(bank, species, stretch))
+}
+
+fn is_plainly_wrong(bank: Bank, species: Species, stretch: Band) -> Bool {
+  claim if result { dead_count(bank, species, stretch) >= 2 }
+  claim every band: Band {
+    if result and band.first <= stretch.first + 1 and band.last >= stretch.last - 1 {
+      not bank.holds(species, band)
+    }
+  }
+
+  bank.losses(species, stretch).size >= telling_losses
+    and any spot in stretch.first + 1..stretch.last { not bank.supports(species, spot) }
 }
 
 // Whether the order can only be met on ground that this habit would never trust.

@@ -88,6 +88,7 @@ pub Site is Json
 // This is none unless the bank has room for every order, and each is fair.
 pub fn Site.of(name: Str, bank: Bank, orders: [Order]) -> Site? {
   require orders.size == order_count
+  claim if result is some(site) { site.bank == bank and site.orders == orders }
 
   if not orders.all(order => order.is_fair(bank)) { return none }
   answer = try Plan.of(orders.filter_map(order => order.best_band(bank)))
