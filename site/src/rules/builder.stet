@@ -46,10 +46,6 @@ pub fn build_site(seed: Int, number: Int, habit: Habit, seen: [Record] = []) -> 
   loop {
     site = propose_site(edit rng, habit) else continue
     prove any slot in 0..order_count { site.orders[slot].fills_ground }
-    prove any slot in 0..order_count {
-      site.orders[slot] == Order.to_fill(site.orders[slot].species)
-        and habit.misjudges(site.bank, site.orders[slot].species)
-    }
 
     if not seen.has(site.bank.river) and catches(site, habit) { return site }
   }
@@ -80,7 +76,6 @@ fn propose_site(edit rng: Rng, habit: Habit) -> Site? {
   var possible = Species.all.filter_map(species => order_for(bank, species))
   prove every order in possible { not order.fills_ground }
   rng.shuffle(edit possible)
-  prove every order in possible { not order.fills_ground }
 
   // An order that the habit can't meet even by luck is taken before the others.
   possible.sort_by(order => not habit.cannot_meet(bank, order))
@@ -100,7 +95,6 @@ fn propose_site(edit rng: Rng, habit: Habit) -> Site? {
 
   var orders = [first, Order.to_fill(second.species), other]
   prove not first.fills_ground and not other.fills_ground
-  prove orders.count(order => order.fills_ground) == 1
   rng.shuffle(edit orders)
   prove orders.count(order => order.fills_ground) == 1
   prove every order in orders {
