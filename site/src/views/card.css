@@ -15,6 +15,9 @@ dl { display: grid; grid-template-columns: auto auto; gap: 0.1rem 0.4rem; margin
 dt { color: var(--soft-ink); font: inherit }
 dd { margin: 0; font-weight: 600; text-align: end }
 
+/* A long value takes the room that its short label leaves. */
+.long { margin-inline-start: -3.25rem }
+
 .chosen { border-color: var(--plant); box-shadow: 0 0 0 1px var(--plant) }
 .plant-card:hover { border-color: var(--plant) }
 .plant-card:has(:focus-visible) { outline: 2px solid var(--ring); outline-offset: 2px }
@@ -25,7 +28,7 @@ button::after { content: ""; position: absolute; inset: 0 }
 
 .notes { display: grid; gap: 0.1rem; padding-top: 0.4rem; border-top: 1px solid var(--rule) }
 .placement { color: var(--soft-ink) }
-.fate { color: var(--good); font-weight: 600 }
+.fate { color: var(--good); font-weight: 600; text-wrap: balance }
 .missed { color: var(--bad) }
 
 /* On a phone only the chosen card is open, which keeps the coach near the drawings. */

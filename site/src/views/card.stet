@@ -32,7 +32,7 @@ pub view PlantCard(site: Site, slot: Slot) {
       <dd>"{species.root_cm} cm down"</dd>
       if order.fills_ground {
         <dt>"Needs"</dt>
-        <dd>"all of its widest ground"</dd>
+        <dd class="long">"all of its widest ground"</dd>
       } else {
         <dt>"Needs a band"</dt>
         <dd>"{meters(order.width)} m or wider"</dd>
