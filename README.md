@@ -7,9 +7,13 @@ An adaptive drill that teaches wetland crew leaders to place plants on a slope b
     stet test           # runs the tests, some of which need Chromium
     stet release        # writes the site to site/dist
 
+## Questions for the owner
+
+- **Should "Next site" be paused too while the browser can't save?** It still works, and the new site shows its opening hint. That can't earn her anything, since a reload drops that site for good, and the next save keeps it with its hint.
+
 ## Using it
 
-Each site has a water record and a cross section, drawn on one gauge, and three plants. Choose a plant, and drag along the bank to mark its band. The arrow keys and the buttons by the drawing do the same. To see a week's water on the bank, point at the record, or tab to it and use the arrow keys. Then run the season, and watch the names hold or fade.
+Each site has a water record and a cross section, drawn on one gauge, and three plants. Two cards ask for a width, and one for all of its plant's widest ground. Choose a plant, and drag along the bank to mark its band. The arrow keys and the buttons by the drawing do the same. To see a week's water on the bank, point at the record, or tab to it and use the arrow keys. Then run the season, and watch the names hold or fade.
 
 If plants die, the drill names the habit that best explains it, and builds the next site so that the habit fails. It knows five: trusting the average level, overlooking the spring flood, missing the summer low, fearing the highest water, and forgetting that a hollow stays wet. Avoiding each one is a skill. Progress is kept in the browser.
 
@@ -18,7 +22,7 @@ The plants are invented, and are labeled as practice species. The sites are inve
 ## The rules
 
 - **Marking.** A week is a flood if the water is above a plant's ground, and a drought if it's below the tips of its roots. A plant dies if either goes on for more weeks in a row than its card allows. A hollow has its own record, which is always shown. A site is held if all three bands hold, and a band holds if it covers what its card asks and every plant in it lives. Bands may overlap, and can't be drawn narrower than a card's width.
-- **Both edges.** On every new site, one card asks for "all of its widest ground" in place of a width. That plant's widest stretch of living ground is at least 3 m, and at least 1 m wider than any other. Its band has to lie in that stretch, and leave out at most 0.5 m at each end. It can be drawn as narrow as 1 m, and nothing gives the stretch's length before the third hint or a run. At a spring flood or summer low site, marking the widest stretch that the habit trusts for that plant loses two plants or more. One edge and a guessed length can still hold. A site that was saved with three widths keeps them, and is marked by them.
+- **Both edges.** On every new site, one card asks for "all of its widest ground" in place of a width. That plant's widest stretch of living ground is at least 3 m, and at least 1 m wider than any other. Its band has to lie in that stretch, and leave out at most 0.5 m at each end. It can be drawn as narrow as 1 m, and nothing gives the stretch's length before the third hint or a run. It's a plant whose ground the site's habit misjudges: marking the widest stretch that the habit trusts loses two plants or more. One edge and a guessed length can still hold. A site that was saved with three widths keeps them, and is marked by them.
 - **Diagnosis.** A habit explains a band that lost two or more plants, and would have lost none if the water had been as that habit sees it. The drill names a habit that explains the most bands. A miss that no habit explains isn't pinned on one, and no habit explains a band that lives but falls short.
 - **Habits.** Trusting the average sees the water at its mean all season, and fearing the highest water sees it at its peak. Overlooking the spring flood sees no week before June above June's lowest reading, and missing the summer low sees no week after June below it. These four misread a hollow's record by its own figures. Forgetting the hollow sees the river's record there.
 - **Hints** have three levels: where to look, a count of the band's hard weeks, and the living ground itself. After a habit is caught, its next site opens with at least the second. Each success takes one level away. She can ask for more at any time.
@@ -30,56 +34,60 @@ The plants are invented, and are labeled as practice species. The sites are inve
 **Marking** (`bank.stet`, `site.stet`, `strain.stet`)
 
 - Every site has a plan that the marking accepts.
-- A plan is accepted exactly when each band is wide enough and all of its plants survive by the rule above, on that site's own record and tolerances.
-- The living ground is exactly the ground where a plant survives. A band holds just when it lies inside one stretch of it.
+- A plan is accepted exactly when each band is wide enough and all of its plants survive by the rule above, on that site's own record and tolerances, and a band for all of the widest ground reaches to within 0.5 m of each end of that stretch.
+- Ground that she's asked to fill is at least 3 m, and at least 1 m wider than the plant's other stretches. Its band's least width is 1 m.
+- A band is said to leave ground bare just when it should fill the widest stretch, and lives but doesn't.
+- The living ground is exactly the ground where a plant survives. A whole band lives just when it lies inside one stretch of it.
 - The plants that have faded by a given week are exactly those in the band that have died by then. None fades in a band that holds, and by the last week every dead one has.
-- A count is of the longest flood or drought that any plant in the band meets. The band holds just when both counts are within their limits.
+- A count is of the longest flood or drought that any plant in the band meets. The whole band lives just when both counts are within their limits.
 
 **Diagnosis** (`habit.stet`, `diagnosis.stet`)
 
 - A habit explains a band exactly when the band lost two or more plants, and would have lost none on the same ground with the water as that habit sees it.
 - No habit explains more bands than the one that's named, and none is named just when none explains any.
-- A plan that works is never blamed on a habit, and nobody is blamed for a hollow that she didn't plant in.
+- A plan in which every plant lives is never blamed on a habit, and nobody is blamed for a hollow that she didn't plant in.
 
 **The drill** (`drill.stet`, `builder.stet`, `progress.stet`). These hold for every method of `Drill`, including any that's added later.
 
-- A skill rises only when the first run at a site built for it is accepted with no hint. It falls only when its own habit is named for a first try.
+- A skill rises only when the first run at a site built for it is accepted with no hint. It falls only when its own habit is named for a first try, and either explains more bands than any other or is the one that the site was built for. Then it always goes to nothing.
 - Every first try is counted, in her skills, her opening hints, her notebook and the choice of her next site. Nothing else changes those, so a replay doesn't.
 - Each success on a first try lowers that skill's opening hint by a level, down to none. After a habit is caught, the next site is built for it, and opens with at least the second hint. After a hinted success or a miss that no habit explains, the drill stays with the skill. After an unaided success, it goes to another unlearned skill if there is one.
 - While she's on a site, the site and the skill that it tests stay the same, and its hints and runs are never forgotten. She can't leave before a run, and always can after one.
 - A new site comes from the builder with no bands on it, and its river record differs from that of every earlier site in the drill.
 - The builder's site refuses the plan that the drill's model of its habit would make, and names that habit for it.
+- A built site has exactly one card that asks for all of its widest ground. Each widest stretch that the site's habit trusts for that plant loses two plants or more, and no plan that holds would also hold with the water as the habit sees it.
 - At a site that's built against the average, the highest water or the hollow, every plan that holds has a band that the habit says would die.
 - Placing a band keeps it as given and changes nothing else, unless it's too narrow or a verdict is showing, when nothing changes. No other method moves a band on a site, and the bands and the hint can't change under a verdict.
 
 **The page** (`app.stet`, `progress.stet`, `gesture.stet`)
 
 - A skill is learned just when it has two credits, and the drill is complete just when all five are learned.
-- No drag or nudge leaves a band narrower than its card asks.
+- No drag or nudge leaves a band narrower than its least width.
 - "Start over" erases nothing until it's confirmed, and only eight named functions of `session.stet` write to the browser's storage.
 
 ### Where the proofs stop
 
 - They're about the values that the views are given, and not about what's drawn.
 - A fresh record differs in at least one reading. Nothing says how different a site looks, or that its answer lies elsewhere. "Start over" forgets the earlier records, and a drill that was saved before they were kept knows only those from its current site on.
-- A site for the spring flood or the summer low is only sure to refuse the middle of the ground that its habit trusts. Someone who always plants as high as drought allows, or as low as flood allows, can hold it without reading the other limit.
+- A site for the spring flood or the summer low can still be held by someone who reads one edge and guesses the length. The best guess, 3 m, filled the ground at about 3 in 10 of 300 sites of each kind.
 - The drill's claims don't bind code that replaces the whole drill, or a plain function added to `drill.stet`. That each function of `session.stet` just calls its method or refuses it, and that opening the page never writes over a saved drill, are only tested.
 - They take what's saved on trust. Someone who edits the browser's storage can read a site's answer or change her own skills. If the browser can't save, a reload goes back to the last save.
 
 ## What's checked at run time
 
-- The builder proposes random sites, and checks each for a workable answer, the habit's failure and an unseen record. Except for the spring flood and the summer low, it also checks for a plant that the habit can't place even by luck.
-- A saved drill is checked as it loads, for a workable answer and for a site where its habit fails. If it's refused, the page says so and offers a new drill. Once she begins that, the old text is kept under `waterline.unread`.
+- The builder proposes random sites, and checks each for a workable answer, a stretch that's plainly the widest to fill, the habit's failure and an unseen record. Except for the spring flood and the summer low, it also checks for a plant that the habit can't place even by luck.
+- A saved drill is checked as it loads, for a workable answer, for ground to fill that's plainly the widest, and for a site where its habit fails. If it's refused, the page says so and offers a new drill. Once she begins that, the old text is kept under `waterline.unread`.
 
 ## What's only tested
 
 - That the builder's search ends. It does on generated seeds, and for each habit at least a tenth of the tries pass.
-- That the drawings, boxes, fading plants, cards, counts and words show the values that the rules give, and that no help shows without a saved hint.
+- That the drawings, boxes, fading plants, cards, counts and words show the values that the rules give, and that no help, nor the length of the ground to fill, shows before its hint or a run.
 - Which habit is named when several explain equally many bands. It's tried on plans worked by hand and on simulated learners, and hasn't been tried on real ones.
+- That a drill which was saved with three widths opens as it was.
 - That a site has room to spare, and has no ground exactly level with a reading.
 - That a hint or a run which can't be saved is refused, so that a reload can't make its site fresh again. It's tried on random sessions in two tabs.
 - That the sites which follow a lost save are new to her. Each is built from a seed that's drawn when she moves on.
-- The order in which unlearned skills take turns, the count of learned skills, and when the page calls a run practice.
+- The order in which unlearned skills take turns, the count of learned skills, and when the page calls a run practice or says that a skill stands.
 - Dragging, touch, keys, playback, reloads, two tabs, damaged or full storage, and fitting a phone.
 
 ## The code
