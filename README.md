@@ -7,15 +7,11 @@ An adaptive drill that teaches wetland crew leaders to place plants on a slope b
     stet test           # runs the tests, some of which need Chromium
     stet release        # writes the site to site/dist
 
-## Questions for the owner
-
-- **Should "Next site" be paused too while the browser can't save?** It still works, and the new site shows its opening hint. That can't earn her anything, since a reload drops that site for good, and the next save keeps it with its hint.
-
 ## Using it
 
-Each site has a water record and a cross section, drawn on one gauge, and three plants. Two cards ask for a width, and one for all of its plant's widest ground. Choose a plant, and drag along the bank to mark its band. The arrow keys and the buttons by the drawing do the same. To see a week's water on the bank, point at the record, or tab to it and use the arrow keys. Then run the season, and watch the names hold or fade.
+Each site has a water record and a cross section, drawn on one gauge, and three plants. Two cards ask for a width, and one for all of its plant's widest ground. Choose a plant, and drag along the bank to mark its band. The arrow keys and the buttons by the drawing do the same. To see a week's water on the bank, point at the record, or tab to it and use the arrow keys. Then run the season, and watch the names hold or fade. Some sites have three years of records, and a tab for each.
 
-If plants die, the drill names the habit that best explains it, and builds the next site so that the habit fails. It knows five: trusting the average level, overlooking the spring flood, missing the summer low, fearing the highest water, and forgetting that a hollow stays wet. Avoiding each one is a skill. Progress is kept in the browser.
+If plants die, the drill names the habit that best explains it, and builds the next site so that the habit fails. It knows six: trusting the average level, overlooking the spring flood, missing the summer low, fearing the highest water, forgetting that a hollow stays wet, and trusting the latest year. Avoiding each one is a skill. Progress is kept in the browser.
 
 The plants are invented, and are labeled as practice species. The sites are invented too, and the model is simple: outside a hollow, the water table is level with the river.
 
@@ -23,11 +19,14 @@ The plants are invented, and are labeled as practice species. The sites are inve
 
 - **Marking.** A week is a flood if the water is above a plant's ground, and a drought if it's below the tips of its roots. A plant dies if either goes on for more weeks in a row than its card allows. A hollow has its own record, which is always shown. A site is held if all three bands hold, and a band holds if it covers what its card asks and every plant in it lives. Bands may overlap, and can't be drawn narrower than a card's width.
 - **Both edges.** On every new site, one card asks for "all of its widest ground" in place of a width. That plant's widest stretch of living ground is at least 3 m, and at least 1 m wider than any other. Its band has to lie in that stretch, and leave out at most 0.5 m at each end. It can be drawn as narrow as 1 m, and nothing gives the stretch's length before the third hint or a run. It's a plant whose ground the site's habit misjudges: marking the widest stretch that the habit trusts loses two plants or more. One edge and a guessed length can still hold. A site that was saved with three widths keeps them, and is marked by them.
+- **Three years.** A site for "Plan for wet and dry years" has one bank and three years of 30 weeks, and every other site has one year. A hollow has a record for each. A plant has to survive all three, and winter ends any flood or drought. Living ground and the cards go by that. A card counts each plant once, by its first death, in order of year, drowned before dried out.
+- **No one year is enough.** For the plant that needs all of its widest ground, marking the widest stretch that any single year allows loses two plants or more, and no plan that holds would also hold on one of the years alone. At least one year has a new shape: the river's highest four weeks in a row start after May, or its lowest four end before June. Any of the three may be the wettest or the driest, and no year's river record repeats another in the drill.
+- **The year on show.** A site opens on year 3. Looking at another is no hint, and moves no band. "Run the seasons" plays all 90 weeks within 15 seconds, and the record and the date follow. Once they've been run, choosing a year goes to the same week of that year, so the record, the date and the plants always agree.
 - **Diagnosis.** A habit explains a band that lost two or more plants, and would have lost none if the water had been as that habit sees it. The drill names a habit that explains the most bands. A miss that no habit explains isn't pinned on one, and no habit explains a band that lives but falls short.
-- **Habits.** Trusting the average sees the water at its mean all season, and fearing the highest water sees it at its peak. Overlooking the spring flood sees no week before June above June's lowest reading, and missing the summer low sees no week after June below it. These four misread a hollow's record by its own figures. Forgetting the hollow sees the river's record there.
-- **Hints** have three levels: where to look, a count of the band's hard weeks, and the living ground itself. After a habit is caught, its next site opens with at least the second. Each success takes one level away. She can ask for more at any time.
-- **Skills.** A skill is learned after two fresh sites that were built for it are held with no hint. It goes back to nothing if its habit is named for a later first try, and either explains more bands than any other or is the one that the site was built for. Otherwise it keeps its credits, though the notebook, the next site and its hint still follow the named habit. A habit that isn't named never loses its skill. The drill stays with a skill until a site is held unaided or another habit shows, and otherwise the unlearned skills take turns. A site can't be skipped.
-- **Saving.** While the browser holds an earlier save, even one that can't be read, a hint or a run that can't be saved doesn't happen, and the page says so. She can still draw bands, and the same buttons work as soon as saving does. A browser with no save at all goes on, with a notice. If another tab saves, or the storage is cleared, work that this tab couldn't save gives way.
+- **Habits.** Trusting the average sees the water at its mean all season, and fearing the highest water sees it at its peak. Overlooking the spring flood sees no week before June above June's lowest reading, and missing the summer low sees no week after June below it. These four misread each year, and a hollow's record, by its own figures. Forgetting the hollow sees the river's record there. Trusting the latest year sees only year 3, so it explains nothing at a one-year site.
+- **Hints** have three levels: where to look, a count of the band's hard weeks, and the living ground itself. At a three-year site, each count gives its year, which is the earliest on a tie and none for zero weeks, and its weeks are numbered only on that year's record. After a habit is caught, its next site opens with at least the second. Each success takes one level away. She can ask for more at any time.
+- **Skills.** A skill is learned after two fresh sites that were built for it are held with no hint. It goes back to nothing if its habit is named for a later first try, and either explains more bands than any other or is the one that the site was built for. Otherwise it keeps its credits, though the notebook, the next site and its hint still follow the named habit. A habit that isn't named never loses its skill. The drill stays with a skill until a site is held unaided or another habit shows, and otherwise the unlearned skills take turns. A site can't be skipped. She's ready for planting season once all six are learned.
+- **Saving.** While the browser holds an earlier save, even one that can't be read, a hint or a run that can't be saved doesn't happen, and the page says so. She can still draw bands and go to the next site, and the same buttons work as soon as saving does. A browser with no save at all goes on, with a notice. If another tab saves, or the storage is cleared, work that this tab couldn't save gives way. A drill that was saved with five skills keeps them, with its notebook, site, bands, hint and next site's skill, and starts the sixth at nothing.
 
 ## What's proved
 
