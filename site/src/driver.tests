@@ -2,7 +2,7 @@
 import json
 import test_tabs { BrowserTab, css, open_tab }
 import ./rules/bank { Band }
-import ./rules/drill { Drill }
+import ./rules/drill { Drill, drill_at }
 import ./rules/habit { Habit }
 import ./rules/progress { Progress }
 import ./rules/site { Site }
@@ -10,18 +10,10 @@ import ./rules/site { Site }
 // Opens a new drill whose first site is this one, which counts as built for `focus`. She has a
 // credit for each habit in `credits`.
 pub fn open_at(site: Site, focus: Habit = :average, credits: [Habit] = []) -> BrowserTab {
-  fresh = Drill(1)
   var progress = Progress()
   for habit in credits { progress.record(habit, :unaided) }
   tab = open_tab("/")
-  tab.store(
-    :local,
-    "waterline",
-    json.encode(fresh)
-      .replace(json.encode(fresh.site), json.encode(site))
-      .replace("average", focus.name)
-      .replace(json.encode(fresh.progress), json.encode(progress)),
-  )
+  tab.store(:local, "waterline", json.encode(drill_at(site, focus, progress)))
   tab.reload()
   tab
 }

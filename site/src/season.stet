@@ -16,6 +16,8 @@ var pointed_at: Week? = none
 // The drill as it was before this run, for as long as the ending hasn't been seen.
 var before_run: Drill? = none
 
+pub live year = session.current.site.bank.latest_year()
+
 // The week that the drawings show. While she's planting, the pointer or the keys can preview one.
 pub live week = if session.current.is_marked { @playhead } else { @pointed_at else 0 }
 pub live is_playing = play.running

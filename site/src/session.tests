@@ -160,7 +160,8 @@ test "whichever saves fail, the saved site can raise a skill just if she has see
 
     if rng.chance(0.2) { tab.reload() }
     drill = saved_drill(tab)
-    expect could_raise_a_skill(drill) == not spoiled.has(drill.site.bank.river.map(it => Int(it)))
+    expect could_raise_a_skill(drill)
+      == not spoiled.has(drill.site.bank.rivers[0].map(it => Int(it)))
   }
 }
 
@@ -277,4 +278,17 @@ test "a drill that was saved with three widths opens as it was, and is marked by
   expect tab.texts(css(".credits"))[0] == "Learned"
   tab.click("Next site")
   expect tab.count(css("dd", text: "all of its widest ground")) == 1
+}
+
+// The page wrote this when it had five skills and one year to a site. She has held ten sites
+// unaided, and the tenth verdict is showing.
+const five_skills: [u8] = embed "five_skills.json"
+
+test "a drill that was saved with one year to a site opens at its verdict, with its hollow" {
+  tab = open_tab("/")
+  tab.store(:local, "waterline", five_skills.utf8())
+  tab.reload()
+  expect tab.texts(css(".sheet h2")) == ["Site 10 Osier Meadow"]
+  expect coach_says(tab)[0] == "Every name held" and tab.count(css(".notebook tbody tr")) == 10
+  expect tab.texts(css(".reading")) == ["Week 30: river 45 cm, hollow 55 cm"]
 }

@@ -1,4 +1,4 @@
-// A bank with its season of water, and what becomes of a plant on it. The page draws this same
+// A bank with its seasons of water, and what becomes of a plant on it. The page draws this same
 // value that the marking reads.
 import json { Json }
 import ./species { Species }
@@ -16,6 +16,9 @@ pub const gauge_top = 200
 pub type Height = Int where 0 <= it <= gauge_top
 pub type Spot = Int where 0 <= it < spot_count
 pub type Record = List<Height> where it.size == season_weeks
+
+// A record for each year, from the earliest, which is year 0 here and "year 1" on the page.
+pub type Records = List<Record> where it.size == 1 or it.size == 3
 pub type Profile = List<Height> where it.size == spot_count
 
 pub data Band { first: Spot, last: Spot } where first <= last
@@ -31,14 +34,31 @@ pub fn Band.spots(self) -> List<Spot> {
   List.filled_by(@width(), i => Spot(@first + i))
 }
 
-// A hollow holds water after the river has dropped, so it has a record of its own.
-pub data Hollow { extent: Band, levels: Record }
+// A hollow holds water after the river has dropped, so it has records of its own.
+pub data Hollow { extent: Band, levels: Records }
 
-pub data Bank { ground: Profile, river: Record, hollow: Hollow? = none }
-pub Bank is Json
+pub data Bank { ground: Profile, rivers: Records, hollow: Hollow? = none }
+  where (hollow?.levels.size else rivers.size) == rivers.size
+
+pub Bank is Json {
+  version = 2
+  fn upgrade(take old: BankV1) -> Bank {
+    hollow = old.hollow.map(it => Hollow { extent: it.extent, levels: [it.levels] })
+    Bank { ground: old.ground, rivers: [old.river], hollow }
+  }
+}
+
+// This is how a bank was saved when every site had one year.
+data BankV1 { ground: Profile, river: Record, hollow: HollowV1? = none }
+data HollowV1 { extent: Band, levels: Record }
+pub BankV1 is Json
 
 pub type Stress = flood | drought
-pub data Loss { cause: Stress, week: Size }
+pub data Loss { cause: Stress, year: Size, week: Size }
+
+pub fn Bank.year_count(self) -> Size { @rivers.size }
+pub fn Bank.latest_year(self) -> Size { @rivers.size - 1 }
+pub fn Bank.has_three_years(self) -> Bool { @rivers.size == 3 }
 
 // The lowest and the highest ground that a band's plants stand on.
 pub fn Bank.ground_range(self, band: Band) -> (Height, Height) {
@@ -46,35 +66,67 @@ pub fn Bank.ground_range(self, band: Band) -> (Height, Height) {
   (heights[0], heights[heights.size - 1])
 }
 
-pub fn Bank.water_at(self, spot: Spot) -> [Height] {
-  if @hollow is some(hollow) and hollow.extent.has(spot) { hollow.levels } else { @river }
+pub fn Bank.water_at(self, spot: Spot, year: Size) -> [Height] {
+  if @hollow is some(hollow) and hollow.extent.has(spot) {
+    hollow.levels[year]
+  } else {
+    @rivers[year]
+  }
 }
 
-// For each week, whether a plant at this spot was under that stress.
-pub fn Bank.hard_weeks(self, species: Species, spot: Spot, stress: Stress) -> List<Bool> {
+// For each week of a year, whether a plant at this spot was under that stress.
+pub fn Bank.hard_weeks(
+  self,
+  species: Species,
+  spot: Spot,
+  year: Size,
+  stress: Stress,
+) -> List<Bool> {
   ground = @ground[spot]
   match stress {
-    :flood => @water_at(spot).map(level => level > ground)
-    :drought => @water_at(spot).map(level => level < ground - species.root_cm)
+    :flood => @water_at(spot, year).map(level => level > ground)
+    :drought => @water_at(spot, year).map(level => level < ground - species.root_cm)
   }
 }
 
-// What kills a plant at this spot first, or none if it lives through the season.
+// What kills a plant at this spot first, or none if it lives through every year.
 pub fn Bank.loss(self, species: Species, spot: Spot) -> Loss? {
   claim (result is none) == survives(self, species, spot)
-  claim if result is some(Loss { cause: :flood, week }) { drowns(self, species, spot, week) }
-  claim if result is some(Loss { cause: :drought, week }) { dries_out(self, species, spot, week) }
-  claim every week: Size {
-    (result is some(loss) and loss.week <= week) == is_dead_by(self, species, spot, week)
+  claim if result is some(Loss { cause: :flood, year, week }) {
+    drowns(self, species, spot, year, week)
   }
 
-  drowned = fatal_week(@hard_weeks(species, spot, :flood), species.flood_weeks)
-  dried = fatal_week(@hard_weeks(species, spot, :drought), species.dry_weeks)
+  claim if result is some(Loss { cause: :drought, year, week }) {
+    dries_out(self, species, spot, year, week)
+  }
+
+  claim every year in 0..@rivers.size {
+    every week: Size {
+      (result is some(loss) and loss.has_come_by(year, week))
+        == is_dead_by(self, species, spot, year, week)
+    }
+  }
+
+  for year in 0..@year_count() {
+    if @loss_in(species, spot, year) is some(loss) { return loss }
+  }
+
+  none
+}
+
+// Winter ends any flood or drought, so each year's spells are counted by themselves.
+fn Bank.loss_in(self, species: Species, spot: Spot, year: Size) -> Loss? {
+  drowned = fatal_week(@hard_weeks(species, spot, year, :flood), species.flood_weeks)
+  dried = fatal_week(@hard_weeks(species, spot, year, :drought), species.dry_weeks)
   if drowned is some(week) and week < (dried else season_weeks) {
-    return Loss { cause: :flood, week }
+    return Loss { cause: :flood, year, week }
   }
 
-  Loss { cause: :drought, week: try dried }
+  Loss { cause: :drought, year, week: try dried }
+}
+
+fn Loss.has_come_by(self, year: Size, week: Size) -> Bool {
+  @year < year or (@year == year and @week <= week)
 }
 
 pub fn Bank.supports(self, species: Species, spot: Spot) -> Bool { @loss(species, spot) is none }
@@ -94,17 +146,21 @@ pub fn Bank.losses(self, species: Species, band: Band) -> List<Loss> {
   band.spots().filter_map(spot => @loss(species, spot))
 }
 
-// The spots in a band whose plants are dead by the end of this week.
-pub fn Bank.lost_by(self, species: Species, band: Band, week: Size) -> List<Spot> {
+// The spots in a band whose plants are dead by the end of this week of this year.
+pub fn Bank.lost_by(self, species: Species, band: Band, year: Size, week: Size) -> List<Spot> {
+  require year < @rivers.size
   claim every spot in 0..spot_count {
-    result.has(spot) == (band.first <= spot <= band.last and is_dead_by(self, species, spot, week))
+    result.has(spot)
+      == (band.first <= spot <= band.last and is_dead_by(self, species, spot, year, week))
   }
 
   // No name fades in a band that holds, and by the last week every other name has.
   claim if @holds(species, band) { result.is_empty() }
-  claim if week >= season_weeks - 1 { result.size == dead_count(self, species, band) }
+  claim if year == @rivers.size - 1 and week >= season_weeks - 1 {
+    result.size == dead_count(self, species, band)
+  }
 
-  band.spots().filter(spot => @loss(species, spot) is some(loss) and loss.week <= week)
+  band.spots().filter(spot => @loss(species, spot) is some(loss) and loss.has_come_by(year, week))
 }
 
 // Each unbroken stretch of ground where the species lives, from the river inland.
@@ -157,48 +213,53 @@ pub fn Bank.widest_living_ground(self, species: Species) -> Band? {
 // The rest of this file is the marking rule as a plant's card words it. It shares no code with the
 // functions above, which are proved to agree with it.
 pub spec fn survives(bank: Bank, species: Species, spot: Spot) -> Bool {
+  every year in 0..bank.rivers.size { lasts_the_year(bank, species, spot, year) }
+}
+
+spec fn lasts_the_year(bank: Bank, species: Species, spot: Spot, year: Int) -> Bool {
   every week in 0..season_weeks {
-    not drowns(bank, species, spot, week) and not dries_out(bank, species, spot, week)
+    not drowns(bank, species, spot, year, week) and not dries_out(bank, species, spot, year, week)
   }
 }
 
-pub spec fn succumbs(bank: Bank, species: Species, spot: Spot, stress: Stress) -> Bool {
+pub spec fn succumbs(bank: Bank, species: Species, spot: Spot, year: Int, stress: Stress) -> Bool {
   any week in 0..season_weeks {
     match stress {
-      :flood => drowns(bank, species, spot, week)
-      :drought => dries_out(bank, species, spot, week)
+      :flood => drowns(bank, species, spot, year, week)
+      :drought => dries_out(bank, species, spot, year, week)
     }
   }
 }
 
-spec fn is_dead_by(bank: Bank, species: Species, spot: Spot, week: Int) -> Bool {
+spec fn is_dead_by(bank: Bank, species: Species, spot: Spot, year: Int, week: Int) -> Bool {
   opaque
 
-  any fatal in 0..=week {
-    drowns(bank, species, spot, fatal) or dries_out(bank, species, spot, fatal)
-  }
+  (any earlier in 0..year { not lasts_the_year(bank, species, spot, earlier) })
+    or any fatal in 0..=week {
+      drowns(bank, species, spot, year, fatal) or dries_out(bank, species, spot, year, fatal)
+    }
 }
 
 pub spec fn dead_count(bank: Bank, species: Species, band: Band) -> Int {
   band.spots().count(spot => not survives(bank, species, spot))
 }
 
-spec fn drowns(bank: Bank, species: Species, spot: Spot, week: Int) -> Bool {
+spec fn drowns(bank: Bank, species: Species, spot: Spot, year: Int, week: Int) -> Bool {
   species.flood_weeks <= week < season_weeks
     and every earlier in week - species.flood_weeks..=week {
-      reading(bank, spot, earlier) > bank.ground[spot]
+      reading(bank, spot, year, earlier) > bank.ground[spot]
     }
 }
 
-spec fn dries_out(bank: Bank, species: Species, spot: Spot, week: Int) -> Bool {
+spec fn dries_out(bank: Bank, species: Species, spot: Spot, year: Int, week: Int) -> Bool {
   species.dry_weeks <= week < season_weeks and every earlier in week - species.dry_weeks..=week {
-    reading(bank, spot, earlier) + species.root_cm < bank.ground[spot]
+    reading(bank, spot, year, earlier) + species.root_cm < bank.ground[spot]
   }
 }
 
-spec fn reading(bank: Bank, spot: Spot, week: Int) -> Int {
+spec fn reading(bank: Bank, spot: Spot, year: Int, week: Int) -> Int {
   match bank.hollow {
-    some(hollow) if hollow.extent.first <= spot <= hollow.extent.last => hollow.levels[week]
-    else => bank.river[week]
+    some(hollow) if hollow.extent.first <= spot <= hollow.extent.last => hollow.levels[year][week]
+    else => bank.rivers[year][week]
   }
 }

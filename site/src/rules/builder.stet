@@ -13,7 +13,7 @@ const widest_order = 10
 
 // The same arguments always give the same site. `seen` has the river records that it must not have.
 pub fn build_site(seed: Int, number: Int, habit: Habit, seen: [Record] = []) -> Site {
-  claim not seen.has(result.bank.river)
+  claim every river in result.bank.rivers { not seen.has(river) }
   claim habit.fails_at(result)
   claim not result.accepts(habitual_plan(habit, result))
   claim diagnose(result, habitual_plan(habit, result)) == habit
@@ -47,7 +47,7 @@ pub fn build_site(seed: Int, number: Int, habit: Habit, seen: [Record] = []) -> 
     site = propose_site(edit rng, habit) else continue
     prove any slot in 0..order_count { site.orders[slot].fills_ground }
 
-    if not seen.has(site.bank.river) and catches(site, habit) { return site }
+    if not site.bank.rivers.any(river => seen.has(river)) and catches(site, habit) { return site }
   }
 }
 

@@ -8,7 +8,7 @@ test "a site has room to spare for three species, and no ties to judge by eye" {
     expect site.accepts(site.answer) and not site.accepts(habitual_plan(habit, site))
     expect Set.of(site.orders.map(order => order.species)).size == 3
     expect site.bank.ground.all(height => height % reading_step != 0)
-    expect site.bank.river.all(level => level % reading_step == 0)
+    expect site.bank.rivers.all(river => river.all(level => level % reading_step == 0))
     for order in site.orders {
       expect order.species.root_cm % reading_step == 0
       expect site.bank.living_ground(order.species).any(room => room.width() >= order.width + 2)
@@ -54,7 +54,9 @@ test "any seed gives a site whose hollow can be drawn and read" (
   if bank.hollow is some(hollow) {
     // The cross section draws the river's water on both sides of a hollow.
     expect 0 < hollow.extent.first and hollow.extent.last < 59
-    expect hollow.levels.all(level => level % reading_step == 0 and not bank.ground.has(level))
+    for levels in hollow.levels {
+      expect levels.all(level => level % reading_step == 0 and not bank.ground.has(level))
+    }
   }
 }
 
@@ -65,9 +67,9 @@ test "each number gives a new bank, and the same one every time" {
 }
 
 test "a season that she has seen is passed over, even if the dice give it again" {
-  first = build_site(7, 1, :spring).bank.river
-  second = build_site(7, 1, :spring, seen: [first]).bank.river
-  third = build_site(7, 1, :spring, seen: [first, second]).bank.river
+  first = build_site(7, 1, :spring).bank.rivers[0]
+  second = build_site(7, 1, :spring, seen: [first]).bank.rivers[0]
+  third = build_site(7, 1, :spring, seen: [first, second]).bank.rivers[0]
   expect Set.of([first, second, third]).size == 3
 }
 

@@ -28,7 +28,7 @@ pub type Drill {
   pub readonly progress: Progress,
   pub readonly next_focus: Habit,
   pub readonly notebook: List<Entry> = [],
-  // The river's record at each site that she has left, so that none is set again.
+  // The river's records at each site that she has left, so that none is set again.
   past_rivers: List<Record> = [],
 }
   claim if @is_marked { @runs > 0 }
@@ -50,7 +50,7 @@ pub type Drill {
   }
   claim every method { verdict_stands(old self, self) }
 
-pub Drill is Json
+pub Drill is Json { is_saved = true }
 
 // A skill rises only by one, when the first run at a site built for it holds with no hint.
 spec fn credit_is_earned(was: Drill, now: Drill) -> Bool {
@@ -119,12 +119,12 @@ spec fn stays_on_site(was: Drill, now: Drill) -> Bool {
     and now.hint.level >= was.hint.level
 }
 
-// She leaves a site only after a run, and only for a season that this drill has never shown her.
+// She leaves a site only after a run, and only for seasons that this drill has never shown her.
 spec fn moves_to_fresh_site(was: Drill, now: Drill) -> Bool {
   was.runs > 0
     and now.number == was.number + 1
-    and now.past_rivers == was.past_rivers + [was.site.bank.river]
-    and not now.past_rivers.has(now.site.bank.river)
+    and now.past_rivers == was.past_rivers + was.site.bank.rivers
+    and (every river in now.site.bank.rivers { not now.past_rivers.has(river) })
     and now.focus == was.next_focus
     and identical(now.site, build_site(now.seed, now.number, now.focus, seen: now.past_rivers))
     and now.hint == now.progress.skill(now.focus).hint
@@ -270,7 +270,7 @@ pub fn Drill.move_on(edit self, seed: Int) {
   @seed = seed
   @number += 1
   @focus = @next_focus
-  @past_rivers.push(@site.bank.river)
+  @past_rivers.extend(@site.bank.rivers)
   @site = build_site(@seed, @number, @focus, seen: @past_rivers)
   @hint = @progress.skill(@focus).hint
   @bands = [none, none, none]

@@ -6,6 +6,11 @@ fn play(edit drill: Drill, take plan: Plan) {
   drill.run_season()
 }
 
+// A new drill whose first site is this one.
+pub fn drill_at(site: Site, focus: Habit, progress: Progress) -> Drill {
+  Drill { ..Drill(1), site, focus, next_focus: focus, progress }
+}
+
 fn credits(drill: Drill) -> Int {
   Habit.all.sum(habit => Int(drill.progress.skill(habit).credits))
 }
@@ -120,12 +125,11 @@ test "the seasons that she has seen are saved, and a drill that was saved withou
   var loaded = json.decode<Drill>(older)
   expect loaded == drill
   loaded.move_on(loaded.seed)
-  expect json.decode<Drill>(json.encode(loaded)).past_rivers == [drill.site.bank.river]
+  expect json.decode<Drill>(json.encode(loaded)).past_rivers == drill.site.bank.rivers
 }
 
 test "a saved drill is refused if its site doesn't test its focus" {
-  drill = Drill(3)
-  saved = json.encode(drill).replace(json.encode(drill.site), json.encode(flood_site()))
+  saved = json.encode(Drill { ..Drill(3), site: flood_site() })
   expect json.try_decode<Drill>(saved.replace("average", "spring")) is not none
   expect json.try_decode<Drill>(saved.replace("average", "hollow")) is none
 }

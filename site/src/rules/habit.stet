@@ -2,8 +2,8 @@
 // bank that someone with that habit believes she's looking at.
 import json { Json }
 import ./bank {
-  Band, Bank, Height, Hollow, Record, a_band_holds_just_on_living_ground, dead_count, season_weeks,
-  spot_count, survives,
+  Band, Bank, Height, Hollow, Record, Records, a_band_holds_just_on_living_ground, dead_count,
+  season_weeks, spot_count, survives,
 }
 import ./site { Order, Site }
 import ./species { Species }
@@ -53,21 +53,28 @@ fn Habit.misread_record(self, levels: Record) -> Record {
   }
 }
 
-// The bank as someone with this habit sees it.
+// The bank as someone with this habit sees it. She misreads each year by its own figures.
 pub fn Habit.misread(self, bank: Bank) -> Bank {
-  claim result.ground == bank.ground
-  claim every spot in 0..spot_count {
-    every week in 0..season_weeks {
-      result.water_at(spot)[week] == believed_level(self, record_consulted(self, bank, spot), week)
+  claim result.ground == bank.ground and result.rivers.size == bank.rivers.size
+  claim every year in 0..result.rivers.size {
+    every spot in 0..spot_count {
+      every week in 0..season_weeks {
+        result.water_at(spot, year)[week]
+          == believed_level(self, record_consulted(self, bank, spot, year), week)
+      }
     }
   }
 
   if self == :hollow { return Bank { ..bank, hollow: none } }
   Bank {
     ground: bank.ground,
-    river: @misread_record(bank.river),
-    hollow: bank.hollow.map(hollow => Hollow { ..hollow, levels: @misread_record(hollow.levels) }),
+    rivers: @misread_years(bank.rivers),
+    hollow: bank.hollow.map(hollow => Hollow { ..hollow, levels: @misread_years(hollow.levels) }),
   }
+}
+
+fn Habit.misread_years(self, years: Records) -> Records {
+  years.map(levels => @misread_record(levels))
 }
 
 // A band that loses just one plant is a slip of the hand, and says nothing about a habit.
@@ -171,11 +178,11 @@ fn shared_spots(a: Band, b: Band) -> Int { max(min(a.last, b.last) - max(a.first
 pub fn Habit.has_a_safe_side(self) -> Bool { self is :spring | :drawdown }
 
 // The rest of this file says what each habit believes about one week's water.
-spec fn record_consulted(habit: Habit, bank: Bank, spot: Int) -> Record {
+spec fn record_consulted(habit: Habit, bank: Bank, spot: Int, year: Int) -> Record {
   match bank.hollow {
     some(hollow) if habit != :hollow and hollow.extent.first <= spot <= hollow.extent.last =>
-      hollow.levels
-    else => bank.river
+      hollow.levels[year]
+    else => bank.rivers[year]
   }
 }
 

@@ -1,8 +1,8 @@
-import ./samples { band, even_bank, hollow_bank }
+import ./samples { band, even_bank, hollow_bank, three_year_hollow_bank }
 
 test "the average and the peak" {
-  expect average_level(even_bank().river) == 70
-  expect peak_level(even_bank().river) == 140
+  expect average_level(even_bank().rivers[0]) == 70
+  expect peak_level(even_bank().rivers[0]) == 140
 }
 
 test "each habit sees different living ground" {
@@ -31,4 +31,10 @@ test "a habit explains two lost plants but not one, and only if it would have sa
   expect not Habit.spring.explains(even_bank(), snipebell, band(36, 40))
   expect Habit.spring.explains(even_bank(), snipebell, band(35, 40))
   expect not Habit.spring.explains(even_bank(), snipebell, band(35, 41))
+}
+
+test "a habit misreads each year by that year's own figures" {
+  believed = Habit.average.misread(three_year_hollow_bank())
+  expect [0, 1, 2].map(year => believed.water_at(0, year)[0]) == [68, 63, 68]
+  expect [0, 1, 2].map(year => believed.water_at(44, year)[0]) == [71, 73, 76]
 }

@@ -1,7 +1,9 @@
 // Invents a bank and its season of water. Nothing here has to be right, since the builder checks
 // each bank and throws out those that won't make an exercise.
 import random { Rng }
-import ./bank { Band, Bank, Height, Hollow, Profile, Record, gauge_top, season_weeks, spot_count }
+import ./bank {
+  Band, Bank, Height, Hollow, Profile, Record, Records, gauge_top, season_weeks, spot_count,
+}
 import ./habit { Habit }
 
 // Readings are rounded to this many centimeters, so that they can be read exactly from the chart.
@@ -10,9 +12,9 @@ pub const reading_step = 5
 // Every season has a flood, a storm and a drawdown, and any bank may have a hollow, so their mere
 // presence doesn't give a site away. The feature that the habit misreads is just made stronger.
 pub fn invent_bank(edit rng: Rng, habit: Habit) -> Bank {
-  river = invent_river(edit rng, habit)
-  if habit == :hollow or rng.chance(0.15) { return hollow_bank(edit rng, river) }
-  Bank { ground: ground_through(open_slope(edit rng)), river }
+  rivers: Records = [invent_river(edit rng, habit)]
+  if habit == :hollow or rng.chance(0.15) { return hollow_bank(edit rng, rivers) }
+  Bank { ground: ground_through(open_slope(edit rng)), rivers }
 }
 
 // A point that a curve passes through, at some week or spot.
@@ -96,7 +98,7 @@ const weekly_seep_cm = 2
 
 // A slope that rises to a lip, dips, and rises again. The floor is wide, and is usually out of the
 // water by late summer, so that a plant can often live there and nowhere else.
-fn hollow_bank(edit rng: Rng, river: Record) -> Bank {
+fn hollow_bank(edit rng: Rng, rivers: Records) -> Bank {
   lip = knot(rng.between(27, 32), rng.between(19, 24) * reading_step + 2)
   shore = knot(lip.at + rng.between(17, 20), lip.height)
   floor = lip.height - rng.between(18, 30)
@@ -111,8 +113,8 @@ fn hollow_bank(edit rng: Rng, river: Record) -> Bank {
   ])
 
   extent = Band { first: lip.at + 1, last: shore.at - 1 }
-  levels = ponded(river, lip.height, weekly_seep_cm)
-  Bank { ground, river, hollow: Hollow { extent, levels } }
+  levels = rivers.map(river => ponded(river, lip.height, weekly_seep_cm))
+  Bank { ground, rivers, hollow: Hollow { extent, levels } }
 }
 
 // The water in a hollow rises with the river, but once it's below the lip it can only seep away.

@@ -1,11 +1,11 @@
 // Banks that are simple enough to work out by hand, for the other tests to share.
 import ./bank { Band, Bank, Height, Hollow, Record, spot_count }
-import ./site { Order, Site }
+import ./site { Order, Plan, Site }
 
 pub fn band(first: Int, last: Int) -> Band { Band { first, last } }
 
 // Builds a record from pairs of a number of weeks and their level.
-fn record(steps: [(Size, Height)]) -> Record {
+pub fn record(steps: [(Size, Height)]) -> Record {
   steps.flat_map(((weeks, level)) => List.filled(weeks, level))
 }
 
@@ -14,7 +14,7 @@ fn record(steps: [(Size, Height)]) -> Record {
 pub fn even_bank() -> Bank {
   Bank {
     ground: List.filled_by(spot_count, spot => Height(spot * 3)),
-    river: record([(2, 60), (8, 110), (5, 60), (1, 140), (6, 60), (6, 30), (2, 60)]),
+    rivers: [record([(2, 60), (8, 110), (5, 60), (1, 140), (6, 60), (6, 30), (2, 60)])],
   }
 }
 
@@ -24,7 +24,7 @@ pub fn hollow_bank() -> Bank {
   for spot in 34..=47 { bank.ground[spot] = 70 }
   bank.hollow = Hollow {
     extent: band(34, 47),
-    levels: record([(2, 60), (8, 110), (5, 95), (1, 140), (6, 90), (8, 65)]),
+    levels: [record([(2, 60), (8, 110), (5, 95), (1, 140), (6, 90), (8, 65)])],
   }
 
   bank
@@ -61,4 +61,45 @@ pub fn dipped_site() -> Site {
 pub fn with_sedge_to_fill(site: Site) -> Site {
   orders = [site.orders[0], Order.to_fill(:ferry_sedge), site.orders[2]]
   Site.of(site.name, site.bank, orders) else panic("the sample has no answer")
+}
+
+// The even bank's ground, with a long summer flood, then a dry spring and an autumn flood, and then
+// a short spring flood. The averages are 68, 63 and 68.
+pub fn three_year_bank() -> Bank {
+  Bank {
+    ground: even_bank().ground,
+    rivers: [
+      record([(14, 60), (12, 80), (4, 60)]),
+      record([(6, 45), (18, 60), (6, 90)]),
+      record([(6, 100), (24, 60)]),
+    ],
+  }
+}
+
+// The same, but spots 44 to 49 are a hollow with a floor at 70. It's under water for 11, 13 and 12
+// weeks, and averages 71, 73 and 76.
+pub fn three_year_hollow_bank() -> Bank {
+  var bank = three_year_bank()
+  for spot in 44..=49 { bank.ground[spot] = 70 }
+  levels = [
+    record([(19, 60), (11, 90)]),
+    record([(17, 60), (13, 90)]),
+    record([(12, 100), (18, 60)]),
+  ]
+  Bank { ..bank, hollow: Hollow { extent: band(44, 49), levels } }
+}
+
+// Pewter Rush lives on spots 20 to 30, Ferry Sedge on 27 to 35, and Snipebell on 34 to 40.
+pub fn three_year_site(bank: Bank = three_year_bank()) -> Site {
+  orders = [
+    Order { species: :pewter_rush, width: 4 },
+    Order.to_fill(:ferry_sedge),
+    Order { species: :snipebell, width: 3 },
+  ]
+  Site.of("Sample Bank", bank, orders) else panic("the sample has no answer")
+}
+
+// A plan for that site, which holds unless another band is given.
+pub fn three_year_plan(sedge: Band = band(27, 35), snipebell: Band = band(37, 39)) -> Plan {
+  [band(21, 24), sedge, snipebell]
 }

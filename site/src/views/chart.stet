@@ -13,8 +13,9 @@ import ./straightedge { Straightedge }
 import ./tally { Tally }
 import ./units { Month, ground_text }
 
-pub view Chart(bank: Bank) {
-  live average = average_level(bank.river)
+pub view Chart(bank: Bank, year: Size) {
+  live river = bank.rivers[year]
+  live average = average_level(@river)
 
   <svg
     class="drawing chart slot-{pencil.slot}"
@@ -25,7 +26,7 @@ pub view Chart(bank: Bank) {
     aria-valuemin="1"
     aria-valuemax={last_week + 1}
     aria-valuenow={season.week + 1}
-    aria-valuetext={reading_text(bank, season.week)}
+    aria-valuetext={reading_text(bank, year, season.week)}
     on.keydown={press_key(event)}
     on.pointermove={season.point_at(week_at(event.x * chart_width / event.width))}
     on.pointerleave={season.point_at(none)}
@@ -33,19 +34,19 @@ pub view Chart(bank: Bank) {
     <text class="eyebrow" x={margin} y="20">"Water record, one step a week"</text>
     <Gauge width={chart_width}/>
     <Calendar/>
-    <path class="river-fill" d="{steps(bank.river)} V{base_y} H{margin} Z"/>
-    for week, level in bank.river key week {
+    <path class="river-fill" d="{steps(@river)} V{base_y} H{margin} Z"/>
+    for week, level in @river key week {
       <path class="week-line" d="M{week_x(week)} {base_y} V{height_y(level)}"/>
     }
-    <Cursor bank={bank} week={season.week}/>
-    if help.spotlight is some(habit) { <Spotlight bank={bank} habit={habit}/> }
-    if bank.hollow is some(hollow) { <path class="pond record" d={steps(hollow.levels)}/> }
-    <path class="river record" d={steps(bank.river)}/>
+    <Cursor bank={bank} year={year} week={season.week}/>
+    if help.spotlight is some(habit) { <Spotlight bank={bank} year={year} habit={habit}/> }
+    if bank.hollow is some(hollow) { <path class="pond record" d={steps(hollow.levels[year])}/> }
+    <path class="river record" d={steps(@river)}/>
     <path class="average record" d="M{margin} {height_y(@average)} H{chart_width}"/>
     for strain in help.counts key strain.stress { <Tally bank={bank} strain={strain}/> }
     if pencil.band is some(band) {
       <Straightedge bank={bank} band={band} right={chart_width}/>
-      <GroundLabel bank={bank} band={band}/>
+      <GroundLabel bank={bank} year={year} band={band}/>
     }
     <Legend average={@average} has_hollow={bank.hollow is not none}/>
   </svg>
@@ -65,9 +66,9 @@ fn press_key(event: KeyEvent) {
 }
 
 // The label sits above the band's ground, or higher if it would hide the record there.
-view GroundLabel(bank: Bank, band: Band) {
+view GroundLabel(bank: Bank, year: Size, band: Band) {
   (_, ground) = bank.ground_range(band)
-  levels = bank.hollow?.levels else bank.river
+  levels = (bank.hollow?.levels else bank.rivers)[year]
   water = levels[july_starts + 2..].max() else 0
 
   <text
@@ -80,16 +81,16 @@ view GroundLabel(bank: Bank, band: Band) {
 }
 
 // Marks the week whose water is on the cross section.
-view Cursor(bank: Bank, week: Size) {
-  top = height_y(bank.river[week])
+view Cursor(bank: Bank, year: Size, week: Size) {
+  top = height_y(bank.rivers[year][week])
 
   <rect class="cursor" x={week_x(week)} y={top} width={week_width} height={base_y - top}/>
-  <text class="reading" x={margin} y="40">{reading_text(bank, week)}</text>
+  <text class="reading" x={margin} y="40">{reading_text(bank, year, week)}</text>
 }
 
-fn reading_text(bank: Bank, week: Size) -> Text {
-  in_hollow = bank.hollow.map(hollow => ", hollow {hollow.levels[week]} cm") else ""
-  "Week {week + 1}: river {bank.river[week]} cm{in_hollow}"
+fn reading_text(bank: Bank, year: Size, week: Size) -> Text {
+  in_hollow = bank.hollow.map(hollow => ", hollow {hollow.levels[year][week]} cm") else ""
+  "Week {week + 1}: river {bank.rivers[year][week]} cm{in_hollow}"
 }
 
 view Calendar() {

@@ -1,13 +1,17 @@
 // Both drawings in words, so that someone with a screen reader has the same figures to work from.
 import ../rules/bank { Bank, Record, season_weeks, spot_count }
-import ./units { extent_text, meters }
+import ./units { extent_text, in_year, meters }
 
 pub view Figures(bank: Bank) {
   <div class="sr-only figures">
     <h3>"The drawings’ figures, in centimeters"</h3>
-    <p>"The river. {weekly(bank.river)}"</p>
-    if bank.hollow is some(hollow) {
-      <p>"The hollow, at {extent_text(hollow.extent)}. {weekly(hollow.levels)}"</p>
+    for year, river in bank.rivers key year {
+      <p>"The river{in_year(bank, year)}. {weekly(river)}"</p>
+      if bank.hollow is some(hollow) {
+        <p>
+          "The hollow{in_year(bank, year)}, at {extent_text(hollow.extent)}. {weekly(hollow.levels[year])}"
+        </p>
+      }
     }
     <p>"The ground. {along_bank(bank)}"</p>
   </div>

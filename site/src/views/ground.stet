@@ -5,12 +5,12 @@ import ./scale { base_y, height_y, margin, plant_x, section_width, spot_width, s
 const whole_bank = Band { first: 0, last: spot_count - 1 }
 
 // The water is drawn first, right across, and shows faintly through the soil as the water table.
-pub view Ground(bank: Bank, week: Size) {
+pub view Ground(bank: Bank, year: Size, week: Size) {
   live outline =
     "M{margin} {height_y(bank.ground[0])} L{surface(bank, whole_bank)} H{section_width}"
 
   for reach in reaches(bank) key reach.first {
-    <Water reach={reach} level={bank.water_at(reach.first)[week]}/>
+    <Water reach={reach} level={bank.water_at(reach.first, year)[week]}/>
   }
   <path class="soil" d="{@outline} V{base_y} H{margin} Z"/>
   <path class="hatching" d={hatching(bank)}/>

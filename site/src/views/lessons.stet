@@ -33,11 +33,18 @@ pub fn explanation(habit: Habit, bank: Bank, bands: Str) -> Text {
   "{bands} would have held if {belief}. {lesson(habit)}"
 }
 
-// A habit misreads a hollow by the hollow's own record, so the river's figure may not apply there.
+// A habit misreads each year by its own record, and a hollow too, so one figure may not do.
 fn level_text(bank: Bank, level_of: fn(Record) -> Height) -> Text {
-  level = level_of(bank.river)
-  in_hollow = bank.hollow.map(hollow => level_of(hollow.levels)) else level
-  if in_hollow == level { "{level} cm" } else { "{level} cm ({in_hollow} in the hollow)" }
+  levels = bank.rivers.map(level_of)
+  in_hollow = bank.hollow.map(hollow => hollow.levels.map(level_of)) else levels
+  var text = "{listed(levels)} cm"
+  if bank.has_three_years() { text.add(" in years 1, 2 and 3") }
+  if in_hollow != levels { text.add(" ({listed(in_hollow)} in the hollow)") }
+  text
+}
+
+fn listed(levels: [Height]) -> Text {
+  if levels is [first, second, third] { "{first}, {second} and {third}" } else { "{levels[0]}" }
 }
 
 pub table lesson(habit: Habit) -> Str {

@@ -7,12 +7,12 @@ import ./labels { Label, place_labels }
 import ./scale { height_y, plant_x, units_per_cm }
 import ./sprig { Sprig }
 
-// `week` is how far the season has run, and is none while she's still planting.
-pub view Plantings(site: Site, bands: Draft, chosen: Slot, week: Size?) {
+// `week` is how far that year's season has run, and is none while she's still planting.
+pub view Plantings(site: Site, bands: Draft, chosen: Slot, year: Size, week: Size?) {
   for label in place_labels(site, bands) key label.slot {
     band = bands[label.slot] else continue
     species = site.orders[label.slot].species
-    lost = week.map(now => site.bank.lost_by(species, band, now)) else []
+    lost = week.map(now => site.bank.lost_by(species, band, year, now)) else []
     <g class="planting slot-{label.slot}" class.chosen={label.slot == chosen}>
       for spot in band.spots() {
         <Plant bank={site.bank} species={species} spot={spot} is_lost={lost.has(spot)}/>

@@ -34,7 +34,7 @@ pub view Section(site: Site) {
     if pencil.band is some(band) {
       <Straightedge bank={site.bank} band={band} right={spot_x(band.last + 1)}/>
     }
-    <Ground bank={site.bank} week={season.week}/>
+    <Ground bank={site.bank} year={season.year} week={season.week}/>
     for slot, band in pencil.bands key slot {
       <Lane
         site={site}
@@ -48,6 +48,7 @@ pub view Section(site: Site) {
       site={site}
       bands={pencil.bands}
       chosen={pencil.slot}
+      year={season.year}
       week={if session.current.is_marked { season.week } else { none }}
     />
     <Tape/>

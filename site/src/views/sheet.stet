@@ -1,5 +1,6 @@
 // The survey sheet, which has the site's two drawings side by side.
 import ../help
+import ../season
 import ../session
 import ./chart { Chart }
 import ./figures { Figures }
@@ -14,7 +15,7 @@ pub view Sheet() {
   <section class="panel sheet">
     <h2><span class="eyebrow">"Site {session.current.number} "</span>{@site.name}</h2>
     <div class="drawings">
-      <Chart bank={@site.bank}/>
+      <Chart bank={@site.bank} year={season.year}/>
       <Section site={@site}/>
     </div>
     <div class="tools">

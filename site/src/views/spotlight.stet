@@ -3,19 +3,20 @@ import ../rules/bank { Bank }
 import ../rules/habit { Habit, average_level, july_starts, june_starts, peak_level }
 import ./scale { chart_width, height_y, margin, steps }
 
-pub view Spotlight(bank: Bank, habit: Habit) {
-  <path class="spotlight" d={highlighted(bank, habit)}/>
+pub view Spotlight(bank: Bank, year: Size, habit: Habit) {
+  <path class="spotlight" d={highlighted(bank, year, habit)}/>
 }
 
-fn highlighted(bank: Bank, habit: Habit) -> Text {
+fn highlighted(bank: Bank, year: Size, habit: Habit) -> Text {
+  river = bank.rivers[year]
   match habit {
-    :average => "M{margin} {height_y(average_level(bank.river))} H{chart_width}"
-    :spring => steps(bank.river, to: june_starts)
-    :drawdown => steps(bank.river, from: july_starts)
-    :hollow => bank.hollow.map(hollow => steps(hollow.levels)) else ""
+    :average => "M{margin} {height_y(average_level(river))} H{chart_width}"
+    :spring => steps(river, to: june_starts)
+    :drawdown => steps(river, from: july_starts)
+    :hollow => bank.hollow.map(hollow => steps(hollow.levels[year])) else ""
     :peak => {
-      week = bank.river.find(peak_level(bank.river)) else panic("the peak is one of the readings")
-      steps(bank.river, from: week, to: week + 1)
+      week = river.find(peak_level(river)) else panic("the peak is one of the readings")
+      steps(river, from: week, to: week + 1)
     }
   }
 }

@@ -6,7 +6,7 @@ import ./scale { base_y, chart_width, height_y, margin, week_width, week_x }
 pub view Tally(bank: Bank, strain: Strain) {
   <g class="tally {strain.stress.name}" class.fatal={strain.is_fatal()}>
     for week in strain.spell.start..strain.spell.end {
-      <HardWeek strain={strain} week={week} level={bank.water_at(strain.spot)[week]}/>
+      <HardWeek strain={strain} week={week} level={bank.water_at(strain.spot, strain.year)[week]}/>
     }
     if strain.stress == :drought and strain.line > 0 {
       y = height_y(strain.line)

@@ -1,4 +1,4 @@
-// How weeks and spots are put into words.
+// How years, weeks and spots are put into words.
 import ../rules/bank { Band, Bank }
 import ../rules/habit { july_starts, june_starts }
 
@@ -14,6 +14,11 @@ pub table Month | label: Str  | first_week: Int {
 
 pub fn month_of(week: Size) -> Month {
   Month.all.last_where(month => month.first_week <= week) else panic("March starts the season")
+}
+
+// A site that has only one year never names it.
+pub fn in_year(bank: Bank, year: Size) -> Text {
+  if bank.has_three_years() { " in year {year + 1}" } else { "" }
 }
 
 // There are two spots to a meter.
