@@ -12,11 +12,15 @@ pub type Week = Int where 0 <= it <= last_week
 
 var playhead: Week = last_week
 var pointed_at: Week? = none
+var chosen_year: Size? = none
 
 // The drill as it was before this run, for as long as the ending hasn't been seen.
 var before_run: Drill? = none
 
-pub live year = session.current.site.bank.latest_year()
+live bank = session.current.site.bank
+
+// The year on show, which is the latest until she chooses another that this site has.
+pub live year = if @chosen_year is some(chosen) and chosen < @bank.year_count() { chosen } else { @bank.latest_year() }
 
 // The week that the drawings show. While she's planting, the pointer or the keys can preview one.
 pub live week = if session.current.is_marked { @playhead } else { @pointed_at else 0 }
@@ -70,6 +74,14 @@ pub fn point_at(pointed: Week?) { @pointed_at = pointed }
 
 pub fn turn_to(to: Week) {
   if session.current.is_marked { seek(to) } else { point_at(to) }
+}
+
+pub fn choose_year(chosen: Size) { @chosen_year = chosen }
+
+task open_each_site_on_its_latest_year {
+  restart on session.current.site
+
+  @chosen_year = none
 }
 
 // Replanting or moving on ends the playback, whichever tab does it.

@@ -11,7 +11,7 @@ import ./scale {
 import ./spotlight { Spotlight }
 import ./straightedge { Straightedge }
 import ./tally { Tally }
-import ./units { Month, ground_text }
+import ./units { Month, ground_text, week_text }
 
 pub view Chart(bank: Bank, year: Size) {
   live river = bank.rivers[year]
@@ -90,7 +90,7 @@ view Cursor(bank: Bank, year: Size, week: Size) {
 
 fn reading_text(bank: Bank, year: Size, week: Size) -> Text {
   in_hollow = bank.hollow.map(hollow => ", hollow {hollow.levels[year][week]} cm") else ""
-  "Week {week + 1}: river {bank.rivers[year][week]} cm{in_hollow}"
+  "{week_text(bank, year, week)}: river {bank.rivers[year][week]} cm{in_hollow}"
 }
 
 view Calendar() {

@@ -47,11 +47,15 @@ view Briefing() {
       <b class="flood">"flood"</b>
       ". Water below the tips of its roots is a "
       <b class="drought">"drought"</b>
-      ". Every plant in the band has to last the season."
+      "."
+      if not drill.site.bank.has_three_years() { " Every plant in the band has to last the season." }
     </p>
   } else {
     <h3>"Hint: {skill_name(drill.focus)}"</h3>
     <p>"{lesson(drill.focus)} {hint_guide(drill.hint)}"</p>
+  }
+  if drill.site.bank.has_three_years() {
+    <p>"Every plant must last " <b>"all three years"</b> ". Winter ends any flood or drought."</p>
   }
   if drill.site.orders.first_where(it => it.fills_ground) is some(order) {
     <p>

@@ -6,7 +6,8 @@
 }
 
 .tools { grid-area: tools }
-h2 { grid-area: title; margin: 0 0 0 0.5rem; font-size: 1.35rem }
+.title { grid-area: title; display: flex; flex-wrap: wrap; align-items: center; gap: 0 1.5rem; margin-left: 0.5rem }
+h2 { margin: 0; font-size: 1.35rem }
 h2 .eyebrow { margin-right: 0.4rem; font-family: var(--font-sans) }
 
 /* The columns are in the ratio of the drawings' widths, which keeps their gauges in line. */

@@ -1,21 +1,23 @@
 // The survey sheet, which has the site's two drawings side by side.
 import ../help
-import ../season
 import ../session
-import ./chart { Chart }
 import ./figures { Figures }
 import ./nudges { Nudges }
 import ./section { Section }
 import ./tally { tally_text }
 import ./transport { Transport }
+import ./years { YearOnShow, YearTabs }
 
 pub view Sheet() {
   live site = session.current.site
 
   <section class="panel sheet">
-    <h2><span class="eyebrow">"Site {session.current.number} "</span>{@site.name}</h2>
+    <div class="title">
+      <h2><span class="eyebrow">"Site {session.current.number} "</span>{@site.name}</h2>
+      if @site.bank.has_three_years() { <YearTabs bank={@site.bank}/> }
+    </div>
     <div class="drawings">
-      <Chart bank={@site.bank} year={season.year}/>
+      <YearOnShow bank={@site.bank}/>
       <Section site={@site}/>
     </div>
     <div class="tools">

@@ -21,6 +21,10 @@ pub fn in_year(bank: Bank, year: Size) -> Text {
   if bank.has_three_years() { " in year {year + 1}" } else { "" }
 }
 
+pub fn week_text(bank: Bank, year: Size, week: Size) -> Text {
+  if bank.has_three_years() { "Year {year + 1}, week {week + 1}" } else { "Week {week + 1}" }
+}
+
 // There are two spots to a meter.
 pub fn meters(spots: Int) -> Text {
   if spots % 2 == 0 { "{spots / 2}" } else { "{spots / 2}.5" }

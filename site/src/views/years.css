@@ -1,0 +1,2 @@
+.years { margin: 0 }
+.year { padding: 0 }
