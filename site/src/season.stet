@@ -1,17 +1,15 @@
-// Plays the season back. The marking is saved before the first week shows, so stopping or reloading
-// partway can't take back a miss.
+// Plays the seasons back. The marking is saved before the first week shows, so stopping or
+// reloading partway can't take back a miss.
 import ./pencil
 import ./rules/bank { season_weeks }
 import ./rules/drill { Drill }
 import ./session
 
-pub const last_week = season_weeks - 1
-const week_time = 280ms
+// A position counts weeks on through the years. This one is at the end of any site's run.
+const farthest_position = 3 * season_weeks - 1
 
-pub type Week = Int where 0 <= it <= last_week
-
-var playhead: Week = last_week
-var pointed_at: Week? = none
+var playhead: Size = farthest_position
+var pointed_at: Size? = none
 var chosen_year: Size? = none
 
 // The drill as it was before this run, for as long as the ending hasn't been seen.
@@ -19,11 +17,31 @@ var before_run: Drill? = none
 
 live bank = session.current.site.bank
 
-// The year on show, which is the latest until she chooses another that this site has.
-pub live year = if @chosen_year is some(chosen) and chosen < @bank.year_count() { chosen } else { @bank.latest_year() }
+// Three years leave a slow device some time to draw, and still play within 15 seconds.
+pub live week_time = if @bank.has_three_years() { 140ms } else { 280ms }
 
-// The week that the drawings show. While she's planting, the pointer or the keys can preview one.
-pub live week = if session.current.is_marked { @playhead } else { @pointed_at else 0 }
+// A run goes through every year. While she's planting, the pointer or the keys can preview a week
+// of the year on show.
+pub live last_position =
+  (if session.current.is_marked { @bank.year_count() } else { 1 }) * season_weeks - 1
+
+pub live position: Size = if session.current.is_marked {
+  min(@playhead, @last_position)
+} else {
+  @pointed_at else 0
+}
+
+// The week and the year that the drawings show.
+pub live week: Size = @position % season_weeks
+
+pub live year: Size = if session.current.is_marked {
+  @position / season_weeks
+} else if @chosen_year is some(chosen) and chosen < @bank.year_count() {
+  chosen
+} else {
+  @bank.latest_year()
+}
+
 pub live is_playing = play.running
 pub live is_revealed = session.current.is_marked and @before_run is none
 
@@ -36,7 +54,8 @@ pub fn run() {
   session.run_season()
   if session.is_paused { return }
   @before_run = before
-  if Window.matches_media("(prefers-reduced-motion: reduce)") { return seek(last_week) }
+  @chosen_year = none
+  if Window.matches_media("(prefers-reduced-motion: reduce)") { return skip_to_end() }
   @playhead = 0
   play()
 }
@@ -44,9 +63,9 @@ pub fn run() {
 pub action play() {
   restart if running
 
-  if @playhead == last_week { @playhead = 0 }
-  while @playhead < last_week {
-    await sleep(week_time)
+  if @position == @last_position { @playhead = 0 }
+  while @playhead < @last_position {
+    await sleep(@week_time)
     @playhead += 1
   }
 
@@ -55,11 +74,13 @@ pub action play() {
 
 pub fn pause() { play.stop() }
 
-pub fn seek(to: Week) {
+pub fn seek(to: Size) {
   pause()
   @playhead = to
-  if to == last_week { show_ending() }
+  if to >= @last_position { show_ending() }
 }
+
+pub fn skip_to_end() { seek(farthest_position) }
 
 // The first plant that missed is chosen, so that the record shows what went wrong for it.
 fn show_ending() {
@@ -70,13 +91,17 @@ fn show_ending() {
   if drill.site.first_miss(plan) is some(slot) { pencil.choose(slot) }
 }
 
-pub fn point_at(pointed: Week?) { @pointed_at = pointed }
+pub fn point_at(pointed: Size?) { @pointed_at = pointed }
 
-pub fn turn_to(to: Week) {
+pub fn turn_to(to: Size) {
   if session.current.is_marked { seek(to) } else { point_at(to) }
 }
 
-pub fn choose_year(chosen: Size) { @chosen_year = chosen }
+// After a run it goes to the same week of that year, so the plants always agree with the record.
+pub fn choose_year(chosen: Size) {
+  @chosen_year = chosen
+  if session.current.is_marked { seek(chosen * season_weeks + @week) }
+}
 
 task open_each_site_on_its_latest_year {
   restart on session.current.site
@@ -88,5 +113,5 @@ task open_each_site_on_its_latest_year {
 task stop_once_unmarked {
   run while not session.current.is_marked
 
-  seek(last_week)
+  skip_to_end()
 }

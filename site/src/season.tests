@@ -1,6 +1,6 @@
 import test_tabs { BrowserTab, css, open_tab, wait }
 import ./driver { coach_says, draw, open_at, plant, point_at_spot, run_to_end }
-import ./rules/samples { band, flood_site, hollow_site }
+import ./rules/samples { band, flood_site, hollow_site, three_year_plan, three_year_site }
 
 with test_tabs
 
@@ -173,4 +173,79 @@ test "a stroke that's still held when the season is run isn't shown as the band 
   expect coach_says(tab)[0] == "Every name held"
   expect tab.texts(css(".fate")) == ["All 4 lived", "All 6 lived", "All 3 lived"]
   expect tab.count(css(".lost, .faded")) == 0
+}
+
+// The sedge's band is right for year 3 alone.
+fn run_three_years() -> BrowserTab {
+  tab = open_at(three_year_site())
+  plant(tab, three_year_plan(sedge: band(20, 40)))
+  tab.click("Year 2")
+  tab.click("Run the seasons")
+  tab
+}
+
+fn moment_shown(tab: BrowserTab) -> List<Text> {
+  tab.texts(css("[aria-selected=true], .reading, .date"))
+}
+
+test "three years play in order within 15 seconds, and the record and the date follow" {
+  set_time_limit(120s)
+  tab = run_three_years()
+  for year in 1..=3 {
+    expect moment_shown(tab)[0] == "Year {year}"
+      and moment_shown(tab)[2].starts_with("Year {year}, ")
+    expect coach_says(tab)[0] == "Watch the names"
+    wait(4.5s)
+  }
+
+  expect moment_shown(tab)
+    == ["Year 3", "Year 3, week 30: river 60 cm", "Year 3, week 30, September"]
+  expect tab.is_visible("Next site")
+}
+
+test "she can scrub through all 90 weeks, and dead plants stay dead" {
+  set_time_limit(120s)
+  tab = run_three_years()
+  for (year, week, level, month, dead) in [
+    (1, 24, 80, "August", 0),
+    (1, 25, 80, "August", 7),
+    (2, 2, 45, "March", 7),
+    (2, 3, 45, "March", 12),
+    (3, 1, 100, "March", 12),
+    (3, 30, 60, "September", 12),
+    (1, 1, 60, "March", 0),
+  ] {
+    tab.type("Week", "{(year - 1) * 30 + week}")
+    date = "Year {year}, week {week}"
+    expect moment_shown(tab) == ["Year {year}", "{date}: river {level} cm", "{date}, {month}"]
+    expect tab.attribute(css(".water"), "y") == "{352.0 - 1.5 * F64(level)}"
+    expect tab.count(css(".lost")) == dead and tab.count(css(".slot-1 .lost")) == dead
+  }
+}
+
+test "the end of year 1 isn't the ending, and the keys and the years' tabs scrub too" {
+  tab = run_three_years()
+  tab.type("Week", "30")
+  expect coach_says(tab)[0] == "Watch the names" and tab.count(css(".fate")) == 0
+  tab.press_in(css(".chart"), "right")
+  expect tab.texts(css(".date")) == ["Year 2, week 1, March"]
+  tab.click("Year 3")
+  expect tab.value("Week") == "61" and tab.count(css(".lost")) == 12
+  tab.press_in(css(".chart"), "end")
+  tab.click("Year 1")
+  expect tab.value("Week") == "30" and tab.count(css(".lost")) == 7
+  tab.click("Replant for practice")
+  expect moment_shown(tab)[0] == "Year 1"
+  expect tab.is_visible("You’ve seen these seasons, so this is just practice.")
+}
+
+test "a reload or reduced motion goes to the end of year 3" {
+  tab = open_at(three_year_site())
+  reloads = each(false, true)
+  tab.set_reduced_motion(not reloads)
+  plant(tab, three_year_plan())
+  tab.click("Run the seasons")
+  if reloads { tab.reload() }
+  expect tab.texts(css(".date")) == ["Year 3, week 30, September"]
+  expect coach_says(tab)[0] == "Every name held"
 }

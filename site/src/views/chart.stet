@@ -3,7 +3,7 @@ import ../help
 import ../pencil
 import ../rules/bank { Band, Bank, Height }
 import ../rules/habit { average_level, july_starts }
-import ../season { last_week }
+import ../season
 import ./gauge { Gauge }
 import ./scale {
   base_y, chart_width, drawing_height, height_y, margin, steps, week_at, week_width, week_x,
@@ -24,8 +24,8 @@ pub view Chart(bank: Bank, year: Size) {
     tabindex="0"
     aria-label="Water record"
     aria-valuemin="1"
-    aria-valuemax={last_week + 1}
-    aria-valuenow={season.week + 1}
+    aria-valuemax={season.last_position + 1}
+    aria-valuenow={season.position + 1}
     aria-valuetext={reading_text(bank, year, season.week)}
     on.keydown={press_key(event)}
     on.pointermove={season.point_at(week_at(event.x * chart_width / event.width))}
@@ -55,10 +55,10 @@ pub view Chart(bank: Bank, year: Size) {
 fn press_key(event: KeyEvent) {
   if event.alt or event.ctrl or event.meta { return }
   season.turn_to(match event.key {
-    "ArrowLeft" | "ArrowDown" => max(season.week - 1, 0)
-    "ArrowRight" | "ArrowUp" => min(season.week + 1, last_week)
+    "ArrowLeft" | "ArrowDown" => max(season.position - 1, 0)
+    "ArrowRight" | "ArrowUp" => min(season.position + 1, season.last_position)
     "Home" => 0
-    "End" => last_week
+    "End" => season.last_position
     else => return
   })
 

@@ -28,7 +28,7 @@ pub view Coach() {
         <button on.click={replant()}>"Replant for practice"</button>
         <button class="primary" on.click={move_on()}>"Next site"</button>
       } else if session.current.is_marked {
-        <button on.click={season.seek(season.last_week)}>"Skip to the end"</button>
+        <button on.click={season.skip_to_end()}>"Skip to the end"</button>
       } else {
         <PlantingActions/>
       }
@@ -63,7 +63,7 @@ view Briefing() {
       ": the widest unbroken stretch where it can live, with at most 0.5 m left bare at each end."
     </p>
   }
-  <p class="muted">{stakes(drill.is_replay(), drill.hint)}</p>
+  <p class="muted">{stakes(drill.is_replay(), drill.hint, drill.site.bank.has_three_years())}</p>
 }
 
 table hint_guide(hint: Hint) -> Str {
@@ -72,10 +72,11 @@ table hint_guide(hint: Hint) -> Str {
   :answer            => "The boxes under the bank show the living ground. Try a band in and out of one."
 }
 
-table stakes(is_replay: Bool, hint: Hint) -> Str {
-  true  | _        => "You’ve seen this season, so this is just practice."
-  false | :unaided => "This site is fresh, so it counts if you take no hint."
-  false | _        => "With a hint, this site won’t count toward the skill."
+table stakes(is_replay: Bool, hint: Hint, has_three_years: Bool) -> Str {
+  true  | _        | false => "You’ve seen this season, so this is just practice."
+  true  | _        | true  => "You’ve seen these seasons, so this is just practice."
+  false | :unaided | _     => "This site is fresh, so it counts if you take no hint."
+  false | _        | _     => "With a hint, this site won’t count toward the skill."
 }
 
 view PlantingActions() {
@@ -102,7 +103,7 @@ view PlantingActions() {
     </button>
   } else {
     <button class="primary" disabled={@unplaced is not none} on.click={run()}>
-      "Run the season"
+      if session.current.site.bank.has_three_years() { "Run the seasons" } else { "Run the season" }
     </button>
   }
 }

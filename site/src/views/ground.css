@@ -7,5 +7,5 @@
 .clay-label { fill: var(--pond); text-anchor: middle; font-style: italic }
 
 @media (prefers-reduced-motion: no-preference) {
-  .water, .waterline { transition: y 0.28s linear, height 0.28s linear }
+  .water, .waterline { transition: y var(--week-time) linear, height var(--week-time) linear }
 }

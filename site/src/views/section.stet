@@ -20,6 +20,7 @@ pub view Section(site: Site) {
     class="drawing section slot-{pencil.slot}"
     viewBox="0 0 {section_width} {drawing_height}"
     class.marked={session.current.is_marked}
+    style.--week-time="{season.week_time.ms()}ms"
     role="application"
     tabindex="0"
     aria-label="Cross section. Left and Right move the chosen band, and Up and Down change its width."

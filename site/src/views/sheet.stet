@@ -21,7 +21,7 @@ pub view Sheet() {
       <Section site={@site}/>
     </div>
     <div class="tools">
-      if session.current.is_marked { <Transport/> } else { <Nudges/> }
+      if session.current.is_marked { <Transport bank={@site.bank}/> } else { <Nudges/> }
     </div>
     <Figures bank={@site.bank}/>
     <p class="sr-only" aria-live="polite">{help.counts.map(tally_text).join(". ")}</p>

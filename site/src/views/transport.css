@@ -2,3 +2,4 @@
 button { border: 1px solid var(--rule); background: transparent }
 input { flex: 1; width: 16rem; min-width: 0 }
 .date { width: 8.5rem; font-size: 0.85rem; font-variant-numeric: tabular-nums; white-space: nowrap }
+.with-year { width: 11.5rem }

@@ -1,9 +1,10 @@
 import icons { Icon }
-import ../season { last_week }
-import ./units { month_of }
+import ../rules/bank { Bank }
+import ../season
+import ./units { month_of, week_text }
 
-// Plays, pauses and scrubs through the season.
-pub view Transport() {
+// Plays, pauses and scrubs through the seasons.
+pub view Transport(bank: Bank) {
   <div class="transport">
     <button
       class="small"
@@ -16,10 +17,10 @@ pub view Transport() {
       type="range"
       aria-label="Week"
       min="1"
-      max={last_week + 1}
-      value={season.week + 1}
+      max={season.last_position + 1}
+      value={season.position + 1}
       on.input={season.seek(value - 1)}
     />
-    <span class="date">"Week {season.week + 1}, {month_of(season.week).label}"</span>
+    <span class="date" class.with-year={bank.has_three_years()}>"{week_text(bank, season.year, season.week)}, {month_of(season.week).label}"</span>
   </div>
 }
