@@ -1,6 +1,6 @@
 import test_tabs { BrowserTab, css, open_tab }
 import ./driver { coach_says, draw, open_at, plant, run_to_end, saved_drill }
-import ./rules/samples { band, dipped_site, flood_site }
+import ./rules/samples { band, dipped_site, flood_site, three_year_site }
 
 with test_tabs
 
@@ -86,4 +86,41 @@ test "a miss leads to sites built against its habit, with less help each time" {
   }
 
   expect coach_says(tab)[2] == "That’s 1 of 2 unaided sites for “Count the spring flood”."
+}
+
+fn sedge_with_counts(first: Int, last: Int) -> BrowserTab {
+  tab = open_at(three_year_site())
+  for label in ["Take a hint", "More help", "Ferry Sedge"] { tab.click(label) }
+  draw(tab, first, last)
+  tab
+}
+
+test "the counts give their years whichever is on show, and number only that year's weeks" {
+  tab = sedge_with_counts(20, 40)
+  for (year, flooded, dry) in [(3, 0, 0), (1, 12, 0), (2, 0, 6)] {
+    tab.click("Year {year}")
+    expect tab.texts(css(".tally .total")) == [
+      "Longest flood: 12 weeks in year 1, over its limit of 10",
+      "Longest drought: 6 weeks in year 2, over its limit of 2",
+    ]
+    expect tab.count(css(".flood .count")) == flooded and tab.count(css(".drought .count")) == dry
+    expect tab.count(css(".hard-week")) == flooded + dry
+  }
+}
+
+test "a count gives the earliest year on a tie, and none for zero weeks" {
+  expect sedge_with_counts(27, 35).texts(css(".tally .total")) == [
+    "Longest flood: 6 weeks in year 2, within its limit of 10",
+    "Longest drought: 0 weeks, within its limit of 2",
+  ]
+}
+
+test "the last hint boxes the ground that lasts all three years" {
+  tab = sedge_with_counts(27, 35)
+  tab.click("More help")
+  expect tab.count(css(".living")) == 3
+  for (slot, first, last) in [(0, 20, 30), (1, 27, 35), (2, 34, 40)] {
+    (x, width) = (36 + 12 * first, 12 * (last - first + 1))
+    expect tab.count(css(".lane.slot-{slot} .living[x='{x}'][width='{width}']")) == 1
+  }
 }

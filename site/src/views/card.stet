@@ -1,11 +1,11 @@
 // An order's card, with the tolerances that it's marked by.
 import ../pencil
-import ../rules/bank { Loss }
+import ../rules/bank { Bank, Loss }
 import ../rules/site { Site, Slot }
 import ../season
 import ./lessons { shortfall_text }
 import ./sprig { Sprig }
-import ./units { extent_text, ground_text, meters }
+import ./units { extent_text, ground_text, in_year, meters }
 
 pub view PlantCard(site: Site, slot: Slot) {
   order = site.orders[slot]
@@ -48,7 +48,9 @@ pub view PlantCard(site: Site, slot: Slot) {
       </p>
       if season.is_revealed and pencil.bands[slot] is some(band) {
         losses = site.bank.losses(species, band)
-        <p class="fate" class.missed={not losses.is_empty()}>{fate_text(losses, band.width())}</p>
+        <p class="fate" class.missed={not losses.is_empty()}>
+          {fate_text(site.bank, losses, band.width())}
+        </p>
         if shortfall_text(site.bank, order, band) is some(text) {
           <p class="fate missed">{text}</p>
         }
@@ -59,11 +61,15 @@ pub view PlantCard(site: Site, slot: Slot) {
 
 fn limit_text(weeks: Int) -> Text { "{weeks.with_noun("week", "weeks")} in a row" }
 
-fn fate_text(losses: [Loss], planted: Int) -> Text {
+fn fate_text(bank: Bank, losses: [Loss], planted: Int) -> Text {
   if losses.is_empty() { return "All {planted} lived" }
-  drowned = losses.count(loss => loss.cause == :flood)
   var text = "{planted - losses.size} of {planted} lived"
-  if drowned > 0 { text.add(", {drowned} drowned") }
-  if drowned < losses.size { text.add(", {losses.size - drowned} dried out") }
+  for year in 0..bank.year_count() {
+    drowned = losses.count(loss => loss.year == year and loss.cause == :flood)
+    dried = losses.count(loss => loss.year == year and loss.cause == :drought)
+    if drowned > 0 { text.add(", {drowned} drowned{in_year(bank, year)}") }
+    if dried > 0 { text.add(", {dried} dried out{in_year(bank, year)}") }
+  }
+
   text
 }

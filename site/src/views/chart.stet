@@ -43,7 +43,7 @@ pub view Chart(bank: Bank, year: Size) {
     if bank.hollow is some(hollow) { <path class="pond record" d={steps(hollow.levels[year])}/> }
     <path class="river record" d={steps(@river)}/>
     <path class="average record" d="M{margin} {height_y(@average)} H{chart_width}"/>
-    for strain in help.counts key strain.stress { <Tally bank={bank} strain={strain}/> }
+    for strain in help.counts key strain.stress { <Tally bank={bank} year={year} strain={strain}/> }
     if pencil.band is some(band) {
       <Straightedge bank={bank} band={band} right={chart_width}/>
       <GroundLabel bank={bank} year={year} band={band}/>

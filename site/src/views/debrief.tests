@@ -1,7 +1,9 @@
 import test_tabs { BrowserTab, css }
 import ../driver { coach_says, open_at, plant, run_to_end, saved_drill }
 import ../rules/bank { Band }
-import ../rules/samples { band, dipped_site, flood_site, with_sedge_to_fill }
+import ../rules/samples {
+  band, dipped_site, flood_site, three_year_plan, three_year_site, with_sedge_to_fill,
+}
 
 with test_tabs
 
@@ -57,4 +59,20 @@ test "bare ground is still reported when another band dies" {
   plant(tab, [band(21, 24), band(22, 27), snipebell])
   run_to_end(tab)
   expect coach_says(tab)[0] == heading and coach_says(tab)[2] == could_have_filled
+}
+
+test "the ground to fill is that which lasts all three years" {
+  (sedge, heading, fate) = each(
+    (
+      band(27, 32),
+      "Every plant lived, but ground was left bare",
+      "Ferry Sedge could have filled 13.5–18 m.",
+    ),
+    (band(27, 36), "Not every plant made it", "9 of 10 lived, 1 dried out in year 2"),
+  )
+
+  tab = open_at(three_year_site())
+  plant(tab, three_year_plan(sedge: sedge))
+  run_to_end(tab)
+  expect coach_says(tab)[0] == heading and tab.texts(css(".slot-1 .fate")).last() == fate
 }

@@ -2,11 +2,15 @@
 import ../rules/bank { Bank }
 import ../rules/strain { Strain }
 import ./scale { base_y, chart_width, height_y, margin, week_width, week_x }
+import ./units { in_year }
 
-pub view Tally(bank: Bank, strain: Strain) {
+// `year` is the one on show.
+pub view Tally(bank: Bank, year: Size, strain: Strain) {
   <g class="tally {strain.stress.name}" class.fatal={strain.is_fatal()}>
-    for week in strain.spell.start..strain.spell.end {
-      <HardWeek strain={strain} week={week} level={bank.water_at(strain.spot, strain.year)[week]}/>
+    if strain.year == year {
+      for week in strain.spell.start..strain.spell.end {
+        <HardWeek strain={strain} week={week} level={bank.water_at(strain.spot, year)[week]}/>
+      }
     }
     if strain.stress == :drought and strain.line > 0 {
       y = height_y(strain.line)
@@ -17,7 +21,7 @@ pub view Tally(bank: Bank, strain: Strain) {
     }
     <g transform="translate({margin} {base_y + 56.0 + 18.0 * F64(Int(strain.stress))})">
       <rect y="-5" width="22" height="10"/>
-      <text class="total" x="28">{tally_text(strain)}</text>
+      <text class="total" x="28">{tally_text(bank, strain)}</text>
     </g>
   </g>
 }
@@ -41,8 +45,9 @@ view HardWeek(strain: Strain, week: Int, level: Int) {
   </text>
 }
 
-pub fn tally_text(strain: Strain) -> Text {
+pub fn tally_text(bank: Bank, strain: Strain) -> Text {
   weeks = strain.spell.weeks().with_noun("week", "weeks")
+  when = if strain.spell.weeks() > 0 { in_year(bank, strain.year) } else { "" }
   side = if strain.is_fatal() { "over" } else { "within" }
-  "Longest {strain.stress.name}: {weeks}, {side} its limit of {strain.limit}"
+  "Longest {strain.stress.name}: {weeks}{when}, {side} its limit of {strain.limit}"
 }
