@@ -60,6 +60,19 @@ pub fn Bank.year_count(self) -> Size { @rivers.size }
 pub fn Bank.latest_year(self) -> Size { @rivers.size - 1 }
 pub fn Bank.has_three_years(self) -> Bool { @rivers.size == 3 }
 
+// The bank as it would be if this year were its whole record.
+pub fn Bank.only(self, year: Size) -> Bank {
+  require year < @rivers.size
+  claim result.ground == @ground and result.rivers.size == 1
+  claim every spot in 0..spot_count { result.water_at(spot, 0) == @water_at(spot, year) }
+
+  Bank {
+    ground: @ground,
+    rivers: [@rivers[year]],
+    hollow: @hollow.map(hollow => Hollow { ..hollow, levels: [hollow.levels[year]] }),
+  }
+}
+
 // The lowest and the highest ground that a band's plants stand on.
 pub fn Bank.ground_range(self, band: Band) -> (Height, Height) {
   heights = @ground[band.first..=band.last].sorted()

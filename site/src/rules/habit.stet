@@ -109,10 +109,14 @@ pub fn Habit.fails_at(self, site: Site) -> Bool {
   site.orders.any(order => @misplaces(site.bank, order))
 }
 
-// Whether marking the widest stretch that this habit trusts loses plants, whichever she picks if
-// several are as wide.
 pub fn Habit.misjudges(self, bank: Bank, species: Species) -> Bool {
-  spec stretches = @misread(bank).living_ground(species)
+  misleads(@misread(bank), bank, species)
+}
+
+// Whether marking the widest stretch that the believed bank allows loses plants on the real one,
+// whichever she picks if several are as wide.
+pub fn misleads(believed: Bank, bank: Bank, species: Species) -> Bool {
+  spec stretches = believed.living_ground(species)
   claim if result {
     not stretches.is_empty() and every stretch in stretches {
       dead_count(bank, species, stretch) >= 2
@@ -122,12 +126,11 @@ pub fn Habit.misjudges(self, bank: Bank, species: Species) -> Bool {
 
   // Leaving its ends bare, as she may, doesn't save her.
   claim every band: Band {
-    if result and Order.to_fill(species).is_met(@misread(bank), band) {
+    if result and Order.to_fill(species).is_met(believed, band) {
       not bank.holds(species, band)
     }
   }
 
-  believed = @misread(bank)
   widest = believed.widest_living_ground(species) else return false
   believed.living_ground(species)
     .all(stretch => stretch.width() < widest.width() or is_plainly_wrong(bank, species, stretch))
