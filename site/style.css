@@ -15,6 +15,7 @@
   --water: light-dark(#2b76a3, #6db6e0);
   --pond: light-dark(#0b7f78, #4fd1c2);
   --dry: light-dark(#96650a, #e6b450);
+  --highlighter: light-dark(#f7dc5c, #8a7420);
   --good: light-dark(#33702c, #8fce7c);
   --bad: light-dark(#ad3423, #f59382);
 }

@@ -1,4 +1,4 @@
-import test_tabs { BrowserTab, css, open_blank_tab, open_tab }
+import test_tabs { BrowserTab, css, open_blank_tab, open_tab, role }
 import ./driver { coach_says, open_at, plant, run_to_end, saved_drill }
 import ./rules/samples { band, flood_site, hollow_site, with_sedge_to_fill }
 import ./rules/habit { Habit }
@@ -49,9 +49,9 @@ test "an unaided success is credited, but not until the season has played out" {
   tab = open_at(flood_site())
   plant(tab, flood_site().answer)
   tab.click("Run the season")
-  expect tab.texts(css(".credits")) == ["0 of 2"; 5]
+  expect tab.texts(css(".credits")) == ["0 of 2"; 6]
   tab.click("Skip to the end")
-  expect tab.texts(css(".credits")) == ["1 of 2", "0 of 2", "0 of 2", "0 of 2", "0 of 2"]
+  expect tab.texts(css(".credits")) == ["1 of 2", "0 of 2", "0 of 2", "0 of 2", "0 of 2", "0 of 2"]
   expect tab.attribute(css(".standing .growth:first-child .grown"), "style") == "height: 50%;"
   expect tab.texts(css(".notebook tbody tr > *"))
     == ["1", "Sample Bank", "Look past the average", "Held, unaided"]
@@ -67,7 +67,7 @@ test "a replay that holds changes neither the skills nor the notebook" {
   run_to_end(tab)
   expect coach_says(tab)[0] == "Every name held"
   expect coach_says(tab)[2] == "That was practice, so your skills haven’t changed."
-  expect tab.texts(css(".credits")) == ["0 of 2"; 5]
+  expect tab.texts(css(".credits")) == ["0 of 2"; 6]
   expect tab.texts(css(".skills li:nth-child(2) small")) == ["1 miss"]
   expect tab.texts(css(".notebook tbody td:last-child"))
     == ["Missed by overlooking the spring flood"]
@@ -114,19 +114,20 @@ test "the debrief says that a skill stands just when it has kept a credit" {
   expect tab.is_visible(skill_stands) == (left > 0)
 }
 
-test "ten sites read rightly finish the drill, which then goes on as review" {
+test "twelve sites read rightly finish the drill, which then goes on as review" {
   set_time_limit(240s)
   tab = open_at(flood_site())
-  for number in 1..=10 {
+  for number in 1..=12 {
+    expect tab.count(role(:tab)) == if number % 6 == 0 { 3 } else { 0 }
     expect not tab.is_visible("You’re ready for planting season")
     plant(tab, saved_drill(tab).site.answer)
     run_to_end(tab)
-    expect tab.texts(css(".standing")) == ["{max(number - 5, 0)} of 5 skills learned"]
+    expect tab.texts(css(".standing")) == ["{max(number - 6, 0)} of 6 skills learned"]
     tab.click("Next site")
   }
 
   expect tab.is_visible("You’re ready for planting season")
-  expect tab.texts(css(".credits")) == ["Learned"; 5]
+  expect tab.texts(css(".credits")) == ["Learned"; 6]
 }
 
 test "starting over asks first, and works in the middle of a season" {

@@ -47,7 +47,7 @@ pub fn plant(tab: BrowserTab, plan: [Band]) {
 }
 
 pub fn run_to_end(tab: BrowserTab) {
-  tab.click(if saved_drill(tab).site.bank.has_three_years() { "Run the seasons" } else { "Run the season" })
+  tab.click(if tab.is_visible("Year 1") { "Run the seasons" } else { "Run the season" })
   tab.click("Skip to the end")
 }
 

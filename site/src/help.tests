@@ -89,7 +89,7 @@ test "a miss leads to sites built against its habit, with less help each time" {
 }
 
 fn sedge_with_counts(first: Int, last: Int) -> BrowserTab {
-  tab = open_at(three_year_site())
+  tab = open_at(three_year_site(), focus: :latest)
   for label in ["Take a hint", "More help", "Ferry Sedge"] { tab.click(label) }
   draw(tab, first, last)
   tab

@@ -177,7 +177,7 @@ test "a stroke that's still held when the season is run isn't shown as the band 
 
 // The sedge's band is right for year 3 alone.
 fn run_three_years() -> BrowserTab {
-  tab = open_at(three_year_site())
+  tab = open_at(three_year_site(), focus: :latest)
   plant(tab, three_year_plan(sedge: band(20, 40)))
   tab.click("Year 2")
   tab.click("Run the seasons")
@@ -240,7 +240,7 @@ test "the end of year 1 isn't the ending, and the keys and the years' tabs scrub
 }
 
 test "a reload or reduced motion goes to the end of year 3" {
-  tab = open_at(three_year_site())
+  tab = open_at(three_year_site(), focus: :latest)
   reloads = each(false, true)
   tab.set_reduced_motion(not reloads)
   plant(tab, three_year_plan())

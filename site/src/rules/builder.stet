@@ -6,6 +6,7 @@ import ./habit { Habit }
 import ./landscape { invent_bank }
 import ./site { Order, Plan, Site, order_count }
 import ./species { Species }
+import ./years { has_new_shape, needs_every_year, no_year_is_enough }
 
 // A species is only ordered where it has this many spots to live on, so the answer is no needle.
 const least_living_ground = 6
@@ -14,6 +15,15 @@ const widest_order = 10
 // The same arguments always give the same site. `seen` has the river records that it must not have.
 pub fn build_site(seed: Int, number: Int, habit: Habit, seen: [Record] = []) -> Site {
   claim every river in result.bank.rivers { not seen.has(river) }
+  claim every later in 0..result.bank.rivers.size {
+    every earlier in 0..later { result.bank.rivers[earlier] != result.bank.rivers[later] }
+  }
+
+  claim result.bank.rivers.size == if habit == :latest { 3 } else { 1 }
+  claim if habit == :latest {
+    needs_every_year(result) and result.bank.rivers.any(has_new_shape)
+  }
+
   claim habit.fails_at(result)
   claim not result.accepts(habitual_plan(habit, result))
   claim diagnose(result, habitual_plan(habit, result)) == habit
@@ -47,14 +57,24 @@ pub fn build_site(seed: Int, number: Int, habit: Habit, seen: [Record] = []) -> 
     site = propose_site(edit rng, habit) else continue
     prove any slot in 0..order_count { site.orders[slot].fills_ground }
 
-    if not site.bank.rivers.any(river => seen.has(river)) and catches(site, habit) { return site }
+    if is_unseen(site.bank, seen) and catches(site, habit) { return site }
   }
 }
 
+fn is_unseen(bank: Bank, seen: [Record]) -> Bool {
+  every year, river in bank.rivers { not seen.has(river) and not bank.rivers[..year].has(river) }
+}
+
 fn catches(site: Site, habit: Habit) -> Bool {
-  (habit.has_a_safe_side() or site.orders.any(order => habit.cannot_meet(site.bank, order)))
+  has_its_years(site, habit)
+    and (habit.has_a_safe_side() or site.orders.any(order => habit.cannot_meet(site.bank, order)))
     and habit.fails_at(site)
     and diagnose(site, habitual_plan(habit, site)) == habit
+}
+
+fn has_its_years(site: Site, habit: Habit) -> Bool {
+  if habit != :latest { return not site.bank.has_three_years() }
+  site.bank.has_three_years() and needs_every_year(site) and site.bank.rivers.any(has_new_shape)
 }
 
 // What someone with this habit would plant. Where she sees no room, she's taken to get it right.
@@ -88,6 +108,7 @@ fn propose_site(edit rng: Rng, habit: Habit) -> Site? {
     order => order != first
       and Order.to_fill(order.species).is_fair(bank)
       and habit.misjudges(bank, order.species)
+      and (habit != :latest or no_year_is_enough(bank, order.species))
   )
   other = try possible.first_where(
     order => are_apart(bank, order, first) and are_apart(bank, order, second)

@@ -1,8 +1,9 @@
+import ./habit { average_level }
 import ./landscape { reading_step }
 import ./samples { band }
 
 test "a site has room to spare for three species, and no ties to judge by eye" {
-  habit = Habit.all[each(0..5)]
+  habit = each(Habit.all)
   for number in 1..=8 {
     site = build_site(7, number, habit)
     expect site.accepts(site.answer) and not site.accepts(habitual_plan(habit, site))
@@ -17,7 +18,7 @@ test "a site has room to spare for three species, and no ties to judge by eye" {
 }
 
 test "one card asks for all of its widest ground, and it can be any of the three" {
-  habit = Habit.all[each(0..5)]
+  habit = each(Habit.all)
   var slots = Set<Int>()
   for number in 1..=12 {
     site = build_site(7, number, habit)
@@ -73,9 +74,35 @@ test "a season that she has seen is passed over, even if the dice give it again"
   expect Set.of([first, second, third]).size == 3
 }
 
+test "a three-year site is passed over if she has seen any one of its years" {
+  seen = build_site(7, 1, :latest).bank.rivers[each(0..3)]
+  expect not build_site(7, 1, :latest, seen: [seen]).bank.rivers.has(seen)
+}
+
+test "at a three-year site, the ground that any one year allows loses two plants or more" (
+  seed: u32,
+) {
+  site = build_site(seed, 1, :latest)
+  order = site.orders.first_where(it => it.fills_ground) else panic("one card asks for it")
+  expect site.bank.rivers.size == 3 and Set.of(site.bank.rivers).size == 3
+  for year in 0..3 {
+    trusted = site.bank.only(year).widest_living_ground(order.species) else panic("it lives there")
+    expect site.bank.losses(order.species, trusted).size >= 2
+  }
+}
+
+test "each year is the wettest at a fifth of the sites or more, and likewise the driest" {
+  averages =
+    List.filled_by(200, seed => build_site(seed, 1, :latest).bank.rivers.map(average_level))
+  for year in 0..3 {
+    expect averages.count(site => site.count(other => other >= site[year]) == 1) >= 40
+    expect averages.count(site => site.count(other => other <= site[year]) == 1) >= 40
+  }
+}
+
 // Nothing proves that the search ends, so this shows that it never has far to go.
 test "at least a tenth of the tries make a site, for every habit" {
-  habit = Habit.all[each(0..5)]
+  habit = each(Habit.all)
   var rng = random.new(1), made = 0
   for _ in 0..100 {
     site = propose_site(edit rng, habit) else continue
@@ -86,7 +113,7 @@ test "at least a tenth of the tries make a site, for every habit" {
 }
 
 test "a habit is recognized even at sites that were built against another" {
-  (habit, focus) = (Habit.all[each(0..5)], Habit.all[each(0..5)])
+  (habit, focus) = (each(Habit.all), each(Habit.all))
   for number in 1..=6 {
     site = build_site(11, number, focus)
 

@@ -18,13 +18,14 @@ pub fn diagnose(site: Site, plan: Plan) -> Habit? {
   }
 
   // Nobody is blamed for a plan that worked or only left ground bare, or for forgetting a hollow
-  // that isn't there.
+  // or earlier years that aren't there.
   claim if site.accepts(plan) { result is none }
   claim if every slot in 0..order_count { site.bank.holds(site.orders[slot].species, plan[slot]) } {
     result is none
   }
 
   claim if site.bank.hollow is none { result != Habit.hollow }
+  claim if site.bank.rivers.size == 1 { result != Habit.latest }
 
   suspects = Habit.all.filter(habit => is_suspect(habit, site, plan))
   suspects.max_by(habit => evidence(habit, site, plan))

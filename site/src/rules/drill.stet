@@ -7,6 +7,7 @@ import ./diagnosis { bands_explained, diagnose, has_rival }
 import ./habit { Habit }
 import ./progress { Hint, Outcome, Progress, stronger, takes_in }
 import ./site { Plan, Site, Slot, order_count }
+import ./years { needs_every_year }
 
 // A band for each order that has been given one so far.
 pub type Draft = List<Band?> where it.size == order_count
@@ -33,6 +34,8 @@ pub type Drill {
 }
   claim if @is_marked { @runs > 0 }
   claim @focus.fails_at(@site)
+  claim @site.bank.has_three_years() == (@focus == :latest)
+  claim if @site.bank.has_three_years() { needs_every_year(@site) }
   claim every method { credit_is_earned(old self, self) }
   claim every method { credit_is_lost_fairly(old self, self) }
   claim every method {

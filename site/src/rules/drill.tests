@@ -1,5 +1,5 @@
 import ./builder { habitual_plan }
-import ./samples { band, flood_site }
+import ./samples { band, flood_site, record, three_year_bank, three_year_site }
 
 fn play(edit drill: Drill, take plan: Plan) {
   for slot, band in plan { drill.place(slot, band) }
@@ -15,19 +15,21 @@ fn credits(drill: Drill) -> Int {
   Habit.all.sum(habit => Int(drill.progress.skill(habit).credits))
 }
 
-test "someone who reads every site rightly learns all five skills in ten sites" {
+test "someone who reads every site rightly learns all six skills in twelve sites" {
   var drill = Drill(3)
-  for _ in 0..10 {
+  for number in 1..=12 {
+    expect drill.site.bank.year_count() == if number % 6 == 0 { 3 } else { 1 }
     expect not drill.progress.is_complete()
     play(edit drill, drill.site.answer)
     drill.move_on(drill.seed)
   }
 
   expect drill.progress.is_complete()
+  expect drill.past_rivers.size == 16 and Set.of(drill.past_rivers).size == 16
 }
 
 test "someone with one habit is caught, kept on it, and never credited with that skill" {
-  habit = Habit.all[each(0..5)]
+  habit = each(Habit.all)
   var drill = Drill(each(1, 2, 3))
   for _ in 0..12 {
     play(edit drill, habitual_plan(habit, drill.site))
@@ -134,17 +136,31 @@ test "a saved drill is refused if its site doesn't test its focus" {
   expect json.try_decode<Drill>(saved.replace("average", "hollow")) is none
 }
 
+test "a saved drill is refused if its three years are for another skill, or one of them is enough" {
+  saved = json.encode(drill_at(three_year_site(), :latest, Progress()))
+  expect json.try_decode<Drill>(saved) is not none
+  expect json.try_decode<Drill>(saved.replace("latest", "average")) is none
+
+  // With no dry spring in year 2, year 1 sets both of the sedge's edges.
+  var bank = three_year_bank()
+  (dry, mild) = (bank.rivers[1], record([(24, 60), (6, 90)]))
+  bank.rivers[1] = mild
+  expect Habit.latest.fails_at(three_year_site(bank: bank))
+  easier = saved.replace(json.encode(dry), json.encode(mild)).replace(`"last":35`, `"last":40`)
+  expect json.decode<Drill>(easier) fails json.Error { path: "", .. }
+}
+
 test "a miss that two habits explain resets only the one that's named, and a replay resets neither" {
   var drill = Drill { ..Drill(3), site: flood_site() }
   for habit in Habit.all { drill.progress.record(habit, :unaided) }
 
   // The average explains all three of these bands, and the spring flood explains the last.
   play(edit drill, [band(29, 32), band(31, 36), band(32, 34)])
-  expect Habit.all.map(habit => drill.progress.skill(habit).credits) == [0, 1, 1, 1, 1]
+  expect Habit.all.map(habit => drill.progress.skill(habit).credits) == [0, 1, 1, 1, 1, 1]
 
   drill.replant()
   play(edit drill, [band(21, 24), band(22, 27), band(29, 31)])
-  expect drill.outcome() == Outcome.missed(:spring) and credits(drill) == 4
+  expect drill.outcome() == Outcome.missed(:spring) and credits(drill) == 5
 }
 
 test "a miss that two habits explain equally costs the named skill only at its own site" {
@@ -178,7 +194,7 @@ fn is_a_tie(site: Site, plan: Plan) -> Bool {
   counts = Habit.all
     .map(habit => [0, 1, 2].count(slot => habit.explains(site.bank, site.orders[slot], plan[slot])))
     .sorted()
-  counts[3] == counts[4]
+  counts[4] == counts[5]
 }
 
 // Going back through the notebook, it's the unaided sites since the habit was last caught at its
@@ -198,9 +214,12 @@ fn credits_in_notebook(entries: [Entry], ties: [Int], habit: Habit) -> Int {
 
 test "whatever she does, her skills match her notebook and the drill reloads" (
   seed: u32,
+  first: Habit,
   steps: Steps,
 ) {
-  var drill = Drill(seed), has_replanted = false, ties = List<Int>()
+  // She starts at any skill, or these few steps would seldom reach the last.
+  var drill = drill_at(build_site(seed, 1, first), first, Progress())
+  var has_replanted = false, ties = List<Int>()
   for step in steps {
     (number, was_marked) = (drill.number, drill.is_marked)
     match step {

@@ -9,7 +9,7 @@ import ./site { Order, Site }
 import ./species { Species }
 
 // They're in the order in which the drill first tries them. Avoiding each one is a skill.
-pub type Habit = average | spring | drawdown | peak | hollow
+pub type Habit = average | spring | drawdown | peak | hollow | latest
 pub Habit is Json
 
 pub const june_starts = 13
@@ -49,13 +49,14 @@ fn Habit.misread_record(self, levels: Record) -> Record {
     :drawdown => List.filled_by(season_weeks, week => {
       if week >= july_starts { max(levels[week], june) } else { levels[week] }
     })
-    :hollow => levels
+    :hollow | :latest => levels
   }
 }
 
 // The bank as someone with this habit sees it. She misreads each year by its own figures.
 pub fn Habit.misread(self, bank: Bank) -> Bank {
-  claim result.ground == bank.ground and result.rivers.size == bank.rivers.size
+  claim result.ground == bank.ground
+  claim result.rivers.size == if self == :latest { 1 } else { bank.rivers.size }
   claim every year in 0..result.rivers.size {
     every spot in 0..spot_count {
       every week in 0..season_weeks {
@@ -66,6 +67,7 @@ pub fn Habit.misread(self, bank: Bank) -> Bank {
   }
 
   if self == :hollow { return Bank { ..bank, hollow: none } }
+  if self == :latest { return bank.only(bank.latest_year()) }
   Bank {
     ground: bank.ground,
     rivers: @misread_years(bank.rivers),
@@ -86,8 +88,10 @@ pub fn Habit.explains(self, bank: Bank, order: Order, band: Band) -> Bool {
     == (dead_count(bank, order.species, band) >= 2
       and every spot in band.first..=band.last { survives(@misread(bank), order.species, spot) })
 
-  // Nobody is blamed for a band that held, or for forgetting a hollow that she didn't plant in.
+  // Nobody is blamed for a band that held, for trusting the only year that there is, or for
+  // forgetting a hollow that she didn't plant in.
   claim if bank.holds(order.species, band) { not result }
+  claim if result and self == :latest { bank.rivers.size == 3 }
   claim if result and self == :hollow {
     bank.hollow is some(hollow)
       and hollow.extent.first <= band.last
@@ -126,9 +130,7 @@ pub fn misleads(believed: Bank, bank: Bank, species: Species) -> Bool {
 
   // Leaving its ends bare, as she may, doesn't save her.
   claim every band: Band {
-    if result and Order.to_fill(species).is_met(believed, band) {
-      not bank.holds(species, band)
-    }
+    if result and Order.to_fill(species).is_met(believed, band) { not bank.holds(species, band) }
   }
 
   widest = believed.widest_living_ground(species) else return false
@@ -176,16 +178,18 @@ pub fn Habit.cannot_meet(self, bank: Bank, order: Order) -> Bool {
 
 fn shared_spots(a: Band, b: Band) -> Int { max(min(a.last, b.last) - max(a.first, b.first) + 1, 0) }
 
-// These two overlook one limit and read the other rightly. Someone who always plants hard against
-// that other limit is safe on any open slope, so only an order to fill ground can catch her.
-pub fn Habit.has_a_safe_side(self) -> Bool { self is :spring | :drawdown }
+// These only overlook some hard weeks, so they trust all of the living ground and more. Someone who
+// keeps to the right side of what she trusts is safe, and only an order to fill ground can catch
+// her.
+pub fn Habit.has_a_safe_side(self) -> Bool { self is :spring | :drawdown | :latest }
 
 // The rest of this file says what each habit believes about one week's water.
 spec fn record_consulted(habit: Habit, bank: Bank, spot: Int, year: Int) -> Record {
+  seen = if habit == :latest { bank.rivers.size - 1 } else { year }
   match bank.hollow {
     some(hollow) if habit != :hollow and hollow.extent.first <= spot <= hollow.extent.last =>
-      hollow.levels[year]
-    else => bank.rivers[year]
+      hollow.levels[seen]
+    else => bank.rivers[seen]
   }
 }
 

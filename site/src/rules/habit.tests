@@ -1,4 +1,4 @@
-import ./samples { band, even_bank, hollow_bank, three_year_hollow_bank }
+import ./samples { band, even_bank, hollow_bank, three_year_bank, three_year_hollow_bank }
 
 test "the average and the peak" {
   expect average_level(even_bank().rivers[0]) == 70
@@ -37,4 +37,10 @@ test "a habit misreads each year by that year's own figures" {
   believed = Habit.average.misread(three_year_hollow_bank())
   expect [0, 1, 2].map(year => believed.water_at(0, year)[0]) == [68, 63, 68]
   expect [0, 1, 2].map(year => believed.water_at(44, year)[0]) == [71, 73, 76]
+}
+
+test "trusting the latest year sees only year 3, and is no mistake where there's only one" {
+  expect Habit.latest.misread(three_year_bank()).living_ground(:ferry_sedge) == [band(20, 40)]
+  expect Habit.latest.misread(three_year_hollow_bank()).water_at(44, 0)[11] == 100
+  expect Habit.latest.misread(hollow_bank()) == hollow_bank()
 }

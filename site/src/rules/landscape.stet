@@ -1,4 +1,4 @@
-// Invents a bank and its season of water. Nothing here has to be right, since the builder checks
+// Invents a bank and its seasons of water. Nothing here has to be right, since the builder checks
 // each bank and throws out those that won't make an exercise.
 import random { Rng }
 import ./bank {
@@ -12,7 +12,13 @@ pub const reading_step = 5
 // Every season has a flood, a storm and a drawdown, and any bank may have a hollow, so their mere
 // presence doesn't give a site away. The feature that the habit misreads is just made stronger.
 pub fn invent_bank(edit rng: Rng, habit: Habit) -> Bank {
-  rivers: Records = [invent_river(edit rng, habit)]
+  usual = rng.between(55, 85)
+  rivers: Records = if habit == :latest {
+    invent_years(edit rng, usual)
+  } else {
+    [invent_river(edit rng, habit, usual)]
+  }
+
   if habit == :hollow or rng.chance(0.15) { return hollow_bank(edit rng, rivers) }
   Bank { ground: ground_through(open_slope(edit rng)), rivers }
 }
@@ -41,10 +47,31 @@ table swing(habit: Habit) -> (Int, Int) {
   :drawdown => (20, 35)
   :peak     => (20, 15)
   :hollow   => (40, 10)
+  :latest   => (20, 5)
 }
 
-fn invent_river(edit rng: Rng, habit: Habit) -> Record {
-  usual = rng.between(55, 85)
+// A dry year, a middling one and a wet one, in any order. One or two of them flood late.
+fn invent_years(edit rng: Rng, usual: Int) -> Records {
+  spread = rng.between(8, 14)
+  var years = List<Record>()
+  for level in [usual - spread, usual, usual + spread] {
+    years.push(invent_river(edit rng, :latest, level))
+  }
+
+  rng.shuffle(edit years)
+  for year in rng.sample([0, 1, 2], rng.between(1, 2)) {
+    years[year] = delayed(years[year], rng.between(11, 19))
+  }
+
+  years
+}
+
+// The flood comes this many weeks later, and the low water that followed it comes before it.
+fn delayed(river: Record, weeks: Int) -> Record {
+  List.filled_by(season_weeks, week => river[(week - weeks).floor_mod(season_weeks)])
+}
+
+fn invent_river(edit rng: Rng, habit: Habit, usual: Int) -> Record {
   (rise, fall) = swing(habit)
   crest = usual + rise + rng.between(0, 20)
   low = usual - fall - rng.between(0, 15)

@@ -44,7 +44,26 @@ pub fn Skill.is_learned(self) -> Bool {
 }
 
 pub type Progress { skills: List<Skill> } where skills.size == habit_count
-pub Progress is Json
+
+pub Progress is Json {
+  version = 2
+  fn upgrade(take old: ProgressV1) -> Progress { with_sixth_skill(old) }
+}
+
+// This is how it was saved before there was a skill for wet and dry years.
+type ProgressV1 { skills: List<Skill> } where skills.size == 5
+pub ProgressV1 is Json
+
+// Opening a saved drill never adds or removes a credit.
+fn with_sixth_skill(saved: ProgressV1) -> Progress {
+  claim every place, habit in [Habit.average, :spring, :drawdown, :peak, :hollow] {
+    result.skill(habit) == saved.skills[place]
+  }
+
+  claim result.skill(:latest) == Skill { credits: 0, hint: :unaided }
+
+  Progress { skills: saved.skills + [Skill {}] }
+}
 
 pub fn Progress.new() -> Progress {
   claim every habit: Habit { result.skill(habit).credits == 0 }

@@ -23,10 +23,11 @@ test "a skill takes two unaided sites, and is lost if its habit comes back anywh
 
 test "skills take turns, and a learned one is passed over" {
   var progress = Progress()
-  expect progress.next_focus(:hollow, :unaided) == :average
+  expect progress.next_focus(:hollow, :unaided) == :latest
+  expect progress.next_focus(:latest, :unaided) == :average
   progress.record(:average, :unaided)
   progress.record(:average, :unaided)
-  expect progress.next_focus(:hollow, :unaided) == :spring
+  expect progress.next_focus(:latest, :unaided) == :spring
   expect progress.next_focus(:hollow, :hinted) == :hollow
   expect progress.next_focus(:hollow, :missed(:average)) == :average
 }

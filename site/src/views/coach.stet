@@ -48,7 +48,9 @@ view Briefing() {
       ". Water below the tips of its roots is a "
       <b class="drought">"drought"</b>
       "."
-      if not drill.site.bank.has_three_years() { " Every plant in the band has to last the season." }
+      if not drill.site.bank.has_three_years() {
+        " Every plant in the band has to last the season."
+      }
     </p>
   } else {
     <h3>"Hint: {skill_name(drill.focus)}"</h3>

@@ -35,7 +35,7 @@ test "a band that lives but falls short is a miss with no habit, and she's told 
   expect coach_says(tab)[..2] == ["Every plant lived, but ground was left bare", could_have_filled]
   expect tab.texts(css(".slot-1 .fate")) == ["All {sedge.width()} lived", could_have_filled]
   expect tab.count(css(".lost, .faded")) == 0
-  expect tab.texts(css(".credits")) == ["1 of 2", "0 of 2", "0 of 2", "0 of 2", "0 of 2"]
+  expect tab.texts(css(".credits")) == ["1 of 2", "0 of 2", "0 of 2", "0 of 2", "0 of 2", "0 of 2"]
   expect tab.texts(css(".notebook tbody td:last-child")) == ["Missed"]
   tab.click("Next site")
   expect saved_drill(tab).focus == :average and saved_drill(tab).hint == :nudge
@@ -71,7 +71,7 @@ test "the ground to fill is that which lasts all three years" {
     (band(27, 36), "Not every plant made it", "9 of 10 lived, 1 dried out in year 2"),
   )
 
-  tab = open_at(three_year_site())
+  tab = open_at(three_year_site(), focus: :latest)
   plant(tab, three_year_plan(sedge: sedge))
   run_to_end(tab)
   expect coach_says(tab)[0] == heading and tab.texts(css(".slot-1 .fate")).last() == fate

@@ -10,6 +10,7 @@ pub table skill_name(habit: Habit) -> Str {
   :drawdown => "Follow the summer low"
   :peak     => "Let a brief peak pass"
   :hollow   => "Read a hollow’s own water"
+  :latest   => "Plan for wet and dry years"
 }
 
 pub table habit_name(habit: Habit) -> Str {
@@ -18,6 +19,7 @@ pub table habit_name(habit: Habit) -> Str {
   :drawdown => "missing the summer low"
   :peak     => "fearing the highest water"
   :hollow   => "forgetting that a hollow stays wet"
+  :latest   => "trusting the latest year"
 }
 
 // Why the habit explains a missed band. `bands` names those that it explains.
@@ -28,6 +30,7 @@ pub fn explanation(habit: Habit, bank: Bank, bands: Str) -> Text {
     :drawdown => "late summer had been no drier than June’s {level_text(bank, june_level)}"
     :peak => "the water had stayed at its peak of {level_text(bank, peak_level)}"
     :hollow => "the hollow had drained with the river"
+    :latest => "every year had been like year 3"
   }
 
   "{bands} would have held if {belief}. {lesson(habit)}"
@@ -36,7 +39,7 @@ pub fn explanation(habit: Habit, bank: Bank, bands: Str) -> Text {
 // A habit misreads each year by its own record, and a hollow too, so one figure may not do.
 fn level_text(bank: Bank, level_of: fn(Record) -> Height) -> Text {
   levels = bank.rivers.map(level_of)
-  in_hollow = bank.hollow.map(hollow => hollow.levels.map(level_of)) else levels
+  in_hollow = (bank.hollow?.levels else bank.rivers).map(level_of)
   var text = "{listed(levels)} cm"
   if bank.has_three_years() { text.add(" in years 1, 2 and 3") }
   if in_hollow != levels { text.add(" ({listed(in_hollow)} in the hollow)") }
@@ -53,6 +56,7 @@ pub table lesson(habit: Habit) -> Str {
   :drawdown => "From your highest plant, measure the roots down and compare them with August."
   :peak     => "A plant can sit out a short flood, but high above it the roots may never reach water."
   :hollow   => "A hollow fills in a flood and seeps away slowly, so read its dashed line there."
+  :latest   => "Find the longest flood and the longest drought in any year, and not just the latest."
 }
 
 // This is none unless the band lived but fell short.

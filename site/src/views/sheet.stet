@@ -24,6 +24,8 @@ pub view Sheet() {
       if session.current.is_marked { <Transport bank={@site.bank}/> } else { <Nudges/> }
     </div>
     <Figures bank={@site.bank}/>
-    <p class="sr-only" aria-live="polite">{help.counts.map(strain => tally_text(@site.bank, strain)).join(". ")}</p>
+    <p class="sr-only" aria-live="polite">
+      {help.counts.map(strain => tally_text(@site.bank, strain)).join(". ")}
+    </p>
   </section>
 }

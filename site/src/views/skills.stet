@@ -52,6 +52,6 @@ view Growth(skill: Skill) {
 pub view Ready() {
   <section class="panel ready" role="status">
     <h2>"You’re ready for planting season"</h2>
-    <p>"You’ve shown all five skills on fresh sites, with no help. Any more sites are review."</p>
+    <p>"You’ve shown all six skills on fresh sites, with no help. Any more sites are review."</p>
   </section>
 }

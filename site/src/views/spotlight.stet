@@ -14,6 +14,7 @@ fn highlighted(bank: Bank, year: Size, habit: Habit) -> Text {
     :spring => steps(river, to: june_starts)
     :drawdown => steps(river, from: july_starts)
     :hollow => bank.hollow.map(hollow => steps(hollow.levels[year])) else ""
+    :latest => if year < bank.latest_year() { steps(river) } else { "" }
     :peak => {
       week = river.find(peak_level(river)) else panic("the peak is one of the readings")
       steps(river, from: week, to: week + 1)

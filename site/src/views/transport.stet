@@ -21,6 +21,8 @@ pub view Transport(bank: Bank) {
       value={season.position + 1}
       on.input={season.seek(value - 1)}
     />
-    <span class="date" class.with-year={bank.has_three_years()}>"{week_text(bank, season.year, season.week)}, {month_of(season.week).label}"</span>
+    <span class="date" class.with-year={bank.has_three_years()}>
+      "{week_text(bank, season.year, season.week)}, {month_of(season.week).label}"
+    </span>
   </div>
 }

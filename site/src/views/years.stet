@@ -1,5 +1,6 @@
 // Chooses which year's record is on show, at a site that has three.
 import widgets/tabs
+import ../help
 import ../rules/bank { Bank }
 import ../season
 import ./chart { Chart }
@@ -13,7 +14,11 @@ pub view YearTabs(bank: Bank) {
     selected={season.year}
     on.select={season.choose_year(value)}
   >
-    view label(year) { "Year {year + 1}" }
+    view label(year) {
+      <span class.overlooked={help.spotlight == some(:latest) and year < bank.latest_year()}>
+        "Year {year + 1}"
+      </span>
+    }
   </tabs.Tabs>
 }
 

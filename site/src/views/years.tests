@@ -7,7 +7,7 @@ with test_tabs
 fn year_shown(tab: BrowserTab) -> List<Text> { tab.texts(css("[aria-selected=true]")) }
 
 test "a site opens on year 3, and each year shows its own records and its own water on the bank" {
-  tab = open_at(three_year_site(bank: three_year_hollow_bank()))
+  tab = open_at(three_year_site(bank: three_year_hollow_bank()), focus: :latest)
   expect tab.texts(role(:tab)) == ["Year 1", "Year 2", "Year 3"] and year_shown(tab) == ["Year 3"]
 
   // A height of h cm is at y = 352 - 1.5 h, and week w ends at x = 36 + 13 w.
@@ -27,7 +27,7 @@ test "a site opens on year 3, and each year shows its own records and its own wa
 }
 
 test "a year can be chosen by touch or keys, which is no hint and moves no band" {
-  tab = open_at(three_year_site())
+  tab = open_at(three_year_site(), focus: :latest)
   tab.click("Wider")
   before = saved_drill(tab)
   tab.tap("Year 1")
@@ -42,7 +42,7 @@ test "a year can be chosen by touch or keys, which is no hint and moves no band"
 
 test "a one-year site has no year to choose, even if it arrives from another tab" {
   one_year = open_at(flood_site()).stored(:local, "waterline")
-  tab = open_at(three_year_site())
+  tab = open_at(three_year_site(), focus: :latest)
   three_years = tab.stored(:local, "waterline")
   tab.click("Year 2")
   tab.store(:local, "waterline", one_year)
@@ -53,7 +53,7 @@ test "a one-year site has no year to choose, even if it arrives from another tab
 }
 
 test "the briefing says that plants must last all three years, with a hint or without" {
-  tab = open_at(three_year_site())
+  tab = open_at(three_year_site(), focus: :latest)
   if each(false, true) { tab.click("Take a hint") }
   expect coach_says(tab)[2]
     == "Every plant must last all three years. Winter ends any flood or drought."
@@ -61,7 +61,8 @@ test "the briefing says that plants must last all three years, with a hint or wi
 }
 
 test "a screen reader is given every year's figures" {
-  figures = open_at(three_year_site(bank: three_year_hollow_bank())).texts(css(".figures p"))
+  figures = open_at(three_year_site(bank: three_year_hollow_bank()), focus: :latest)
+    .texts(css(".figures p"))
   expect figures.size == 7
   expect figures[2].starts_with("The river in year 2. Week 1: 45.")
   expect figures[5].starts_with("The hollow in year 3, at 22–25 m. Week 1: 100.")
