@@ -1,6 +1,8 @@
 import test_tabs { BrowserTab, css, open_blank_tab, open_tab, role }
 import ./driver { coach_says, open_at, plant, run_to_end, saved_drill }
-import ./rules/samples { band, flood_site, hollow_site, with_sedge_to_fill }
+import ./rules/samples {
+  band, flood_site, hollow_site, three_year_plan, three_year_site, with_sedge_to_fill,
+}
 import ./rules/habit { Habit }
 
 with test_tabs
@@ -112,6 +114,44 @@ test "the debrief says that a skill stands just when it has kept a credit" {
   expect coach_says(tab)[0] == "This looks like missing the summer low"
   expect tab.texts(css(".credits"))[2] == "{left} of 2"
   expect tab.is_visible(skill_stands) == (left > 0)
+}
+
+test "looking at each year is no hint, so a plan that lasts all three earns the sixth skill a credit" {
+  tab = open_at(three_year_site(), focus: :latest)
+  plant(tab, three_year_plan())
+  for year in 1..=3 { tab.click("Year {year}") }
+  run_to_end(tab)
+  expect coach_says(tab)[0] == "Every name held"
+  expect tab.texts(css(".skills li:last-child :is(.skill-name, .credits)"))
+    == ["Plan for wet and dry years", "1 of 2"]
+}
+
+test "a band that's right for year 3 alone is put down to trusting the latest year" {
+  tab = open_at(three_year_site(), focus: :latest, credits: [:latest])
+  plant(tab, three_year_plan(sedge: band(20, 40)))
+  run_to_end(tab)
+  expect tab.texts(css(".slot-1 .fate"))
+    == ["9 of 21 lived, 7 drowned in year 1, 5 dried out in year 2"]
+  expect coach_says(tab)[0] == "This looks like trusting the latest year"
+  expect coach_says(tab)[1]
+    .starts_with("Ferry Sedge would have held if every year had been like year 3.")
+  expect tab.texts(css(".notebook tbody td:last-child")) == ["Missed by trusting the latest year"]
+  expect tab.texts(css(".credits"))[5] == "0 of 2"
+  tab.click("Next site")
+  expect tab.count(role(:tab)) == 3 and saved_drill(tab).hint == :count
+}
+
+test "another habit can be caught at a three-year site, and its next site has one year" {
+  tab = open_at(three_year_site(), focus: :latest, credits: [:average, :average, :latest])
+  plant(tab, three_year_plan(snipebell: band(28, 30)))
+  run_to_end(tab)
+  expect tab.texts(css(".slot-2 .fate"))
+    == ["0 of 3 lived, 2 drowned in year 2, 1 drowned in year 3"]
+  expect coach_says(tab)[0] == "This looks like trusting the average level"
+  expect coach_says(tab)[1].contains("its average of 68, 63 and 68 cm")
+  expect tab.texts(css(".credits")) == ["0 of 2", "0 of 2", "0 of 2", "0 of 2", "0 of 2", "1 of 2"]
+  tab.click("Next site")
+  expect tab.count(role(:tab)) == 0 and saved_drill(tab).focus == :average
 }
 
 test "twelve sites read rightly finish the drill, which then goes on as review" {
