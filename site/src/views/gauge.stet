@@ -8,5 +8,5 @@ pub view Gauge(width: F64) {
     <line class.numbered={cm % 20 == 0} x1={margin - 4.0} x2={width} y1={y} y2={y}/>
     if cm % 20 == 0 { <text x={margin - 7.0} y={y}>"{cm}"</text> }
   }
-  <text x={margin - 7.0} y={height_y(gauge_top + 13)}>"cm"</text>
+  <text class="unit" x={margin - 7.0} y={height_y(gauge_top + 13)}>"cm"</text>
 }

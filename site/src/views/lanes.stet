@@ -1,11 +1,11 @@
 // Under the bank, each plant has a lane, so that bands that overlap can be told apart and moved.
 import ../rules/bank { Band }
 import ../rules/site { Site, Slot }
-import ./scale { height_y, lane_height, lane_y, margin, plant_x, section_width, spot_width, spot_x }
+import ./scale { Layout, height_y, margin, plant_x, section_width, spot_width, spot_x }
 
-pub view Lane(site: Site, slot: Slot, band: Band?, is_chosen: Bool, shows_answer: Bool) {
-  (top, name) = (lane_y(slot), site.orders[slot].species.label)
-  middle = top + lane_height / 2.0
+pub view Lane(layout: Layout, site: Site, slot: Slot, band: Band?, is_chosen: Bool, shows_answer: Bool) {
+  (top, name) = (layout.lane_y(slot), site.orders[slot].species.label)
+  middle = top + layout.lane_height / 2.0
 
   <g class="lane slot-{slot}" class.chosen={is_chosen}>
     <rect
@@ -13,7 +13,7 @@ pub view Lane(site: Site, slot: Slot, band: Band?, is_chosen: Bool, shows_answer
       x={margin}
       y={top + 1.0}
       width={section_width - margin}
-      height={lane_height - 2.0}
+      height={layout.lane_height - 2.0}
     />
     if shows_answer {
       for ground in site.bank.living_ground(site.orders[slot].species) key ground.first {
@@ -22,7 +22,7 @@ pub view Lane(site: Site, slot: Slot, band: Band?, is_chosen: Bool, shows_answer
           x={spot_x(ground.first)}
           y={top + 1.0}
           width={F64(ground.width()) * spot_width}
-          height={lane_height - 2.0}
+          height={layout.lane_height - 2.0}
         />
       }
     }
@@ -40,8 +40,8 @@ pub view Lane(site: Site, slot: Slot, band: Band?, is_chosen: Bool, shows_answer
         width={F64(placed.width()) * spot_width}
         height="4"
       />
-      <circle cx={plant_x(placed.first)} cy={middle} r="5"/>
-      <circle cx={plant_x(placed.last)} cy={middle} r="5"/>
+      <circle cx={plant_x(placed.first)} cy={middle} r={layout.handle_radius}/>
+      <circle cx={plant_x(placed.last)} cy={middle} r={layout.handle_radius}/>
     } else if not shows_answer {
       <text x={margin + 6.0} y={middle}>
         if is_chosen { "Drag along the bank to plant {name}" } else { {name} }

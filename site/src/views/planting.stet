@@ -4,12 +4,12 @@ import ../rules/drill { Draft }
 import ../rules/site { Site, Slot }
 import ../rules/species { Species }
 import ./labels { Label, place_labels }
-import ./scale { height_y, plant_x, units_per_cm }
+import ./scale { Layout, height_y, plant_x, units_per_cm }
 import ./sprig { Sprig }
 
 // `week` is how far that year's season has run, and is none while she's still planting.
-pub view Plantings(site: Site, bands: Draft, chosen: Slot, year: Size, week: Size?) {
-  for label in place_labels(site, bands) key label.slot {
+pub view Plantings(layout: Layout, site: Site, bands: Draft, chosen: Slot, year: Size, week: Size?) {
+  for label in place_labels(site, bands, layout) key label.slot {
     band = bands[label.slot] else continue
     species = site.orders[label.slot].species
     lost = week.map(now => site.bank.lost_by(species, band, year, now)) else []

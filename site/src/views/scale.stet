@@ -40,10 +40,17 @@ pub fn steps(levels: Record, from: Int = 0, to: Int = season_weeks) -> Text {
   path
 }
 
-pub const lane_height = 20.0
+// A phone draws the cross section at half the record's scale, so its lettering and its lanes take
+// more units there. `left` is its left edge, and `name_scale` enlarges the names on the slope.
+pub table Layout | left: F64 | lane_height: F64 | handle_radius: F64 | tape_height: F64 | name_scale: F64 {
+  wide | 0.0 | 20.0 | 5.0 | 20.0 | 1.0
+  phone | -18.0 | 66.0 | 9.0 | 30.0 | 1.3
+}
 
-pub fn lane_y(slot: Slot) -> F64 { base_y + 4.0 + F64(slot) * lane_height }
+pub fn Layout.width(self) -> F64 { section_width - @left }
+pub fn Layout.height(self) -> F64 { @lane_y(order_count) + @tape_height }
+pub fn Layout.lane_y(self, lane: Int) -> F64 { base_y + 4.0 + F64(lane) * @lane_height }
 
-pub fn lane_at(y: F64) -> Slot? {
-  Slot.of(((y - lane_y(0)) / lane_height).floor().to_int_clamped(-1, order_count))
+pub fn Layout.lane_at(self, y: F64) -> Slot? {
+  Slot.of(((y - @lane_y(0)) / @lane_height).floor().to_int_clamped(-1, order_count))
 }

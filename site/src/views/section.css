@@ -8,7 +8,6 @@
   .section { --lettering: 13px }
 }
 
-@media (width < 32rem) {
-  .section { --lettering: 18px }
-  .eyebrow { font-size: 19px }
-}
+/* These come out as large as the record's. */
+.section.phone { --lettering: 24px }
+.phone .eyebrow { font-size: 20px }

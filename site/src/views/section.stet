@@ -3,22 +3,36 @@ import ../help
 import ../pencil
 import ../rules/bank { Spot, spot_count }
 import ../rules/gesture { Nudge }
-import ../rules/site { Site }
+import ../rules/site { Site, order_count }
 import ../season
 import ../session
 import ./gauge { Gauge }
 import ./ground { Ground }
 import ./lanes { Lane }
 import ./planting { Plantings }
-import ./scale { base_y, drawing_height, lane_at, margin, section_width, spot_at, spot_x }
+import ./scale { Layout, base_y, margin, section_width, spot_at, spot_x }
 import ./straightedge { Straightedge }
 import ./units { meters }
+
+var layout = layout_that_fits()
+
+fn layout_that_fits() -> Layout {
+  if Window.matches_media("(width < 32rem)") { :phone } else { :wide }
+}
+
+task follow_the_window {
+  loop {
+    await Window.wait_for(["resize"])
+    @layout = layout_that_fits()
+  }
+}
 
 pub view Section(site: Site) {
   <svg
     id="section"
     class="drawing section slot-{pencil.slot}"
-    viewBox="0 0 {section_width} {drawing_height}"
+    viewBox="{@layout.left} 0 {@layout.width()} {@layout.height()}"
+    class.phone={@layout == :phone}
     class.marked={session.current.is_marked}
     style.--week-time="{season.week_time.ms()}ms"
     role="application"
@@ -38,6 +52,7 @@ pub view Section(site: Site) {
     <Ground bank={site.bank} year={season.year} week={season.week}/>
     for slot, band in pencil.bands key slot {
       <Lane
+        layout={@layout}
         site={site}
         slot={slot}
         band={band}
@@ -46,13 +61,14 @@ pub view Section(site: Site) {
       />
     }
     <Plantings
+      layout={@layout}
       site={site}
       bands={pencil.bands}
       chosen={pencil.slot}
       year={season.year}
       week={if session.current.is_marked { season.week } else { none }}
     />
-    <Tape/>
+    <Tape layout={@layout}/>
     if help.shows_answer {
       <text class="key" x={section_width - 6.0} y={base_y - 7.0}>
         "Boxes below show where each plant can live"
@@ -61,11 +77,17 @@ pub view Section(site: Site) {
   </svg>
 }
 
-fn spot_under(event: PointerEvent) -> Spot { spot_at(event.x * section_width / event.width) }
+fn spot_under(event: PointerEvent) -> Spot {
+  spot_at(@layout.left + event.x * @layout.width() / event.width)
+}
 
 fn press(event: PointerEvent) {
   if event.button != 0 { return }
-  pencil.press(event.id, spot_under(event), lane_at(event.y * drawing_height / event.height))
+  pencil.press(
+    event.id,
+    spot_under(event),
+    @layout.lane_at(event.y * @layout.height() / event.height),
+  )
 }
 
 fn press_key(event: KeyEvent) {
@@ -84,15 +106,15 @@ table nudge_for(key: Str) -> Nudge? {
 }
 
 // The distance from the middle of the river.
-view Tape() {
+view Tape(layout: Layout) {
   for spot in 0..spot_count by 2 {
     is_numbered = spot % 10 == 0
     <path
       class="tick"
-      d="M{spot_x(spot)} {drawing_height - 18.0} v{if is_numbered { 14 } else { 3 }}"
+      d="M{spot_x(spot)} {layout.lane_y(order_count) + 2.0} v{if is_numbered { 14 } else { 3 }}"
     />
     if is_numbered {
-      <text x={spot_x(spot) + 4.0} y={drawing_height - 3.0}>"{meters(spot)} m"</text>
+      <text x={spot_x(spot) + 4.0} y={layout.height() - 3.0}>"{meters(spot)} m"</text>
     }
   }
 }
