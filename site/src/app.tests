@@ -229,6 +229,19 @@ test "each stage of a site fits a phone and a tablet" {
   }
 }
 
+test "each stage of a three-year site fits a phone and a tablet" {
+  set_time_limit(120s)
+  tab = open_at(three_year_site(), focus: :latest)
+  plant(tab, three_year_plan(sedge: band(20, 40)))
+  for label in ["Take a hint", "Run the seasons", "Skip to the end"] {
+    tab.click(label)
+    expect widths_that_overflow(tab) == []
+  }
+
+  tab.resize(390, 800)
+  expect tab.bounding_box("Week").width >= 270.0
+}
+
 test "the buttons that adjust a band fit a small phone" {
   tab = open_at(hollow_site())
   tab.click("Ottertongue")

@@ -90,12 +90,12 @@ test "a miss leads to sites built against its habit, with less help each time" {
 
 test "the first hint at a three-year site sends her to every year" {
   tab = open_at(three_year_site(), focus: :latest)
-  expect tab.count(css(".overlooked")) == 0
+  expect tab.count(css(".picked-out")) == 0
   tab.click("Take a hint")
   expect coach_says(tab)[0] == "Hint: Plan for wet and dry years"
   expect coach_says(tab)[1]
     .starts_with("Find the longest flood and the longest drought in any year")
-  expect tab.texts(css(".overlooked")) == ["Year 1", "Year 2"]
+  expect tab.count(css(".years.picked-out")) == 1
 }
 
 fn sedge_with_counts(first: Int, last: Int) -> BrowserTab {

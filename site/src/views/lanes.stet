@@ -3,7 +3,14 @@ import ../rules/bank { Band }
 import ../rules/site { Site, Slot }
 import ./scale { Layout, height_y, margin, plant_x, section_width, spot_width, spot_x }
 
-pub view Lane(layout: Layout, site: Site, slot: Slot, band: Band?, is_chosen: Bool, shows_answer: Bool) {
+pub view Lane(
+  layout: Layout,
+  site: Site,
+  slot: Slot,
+  band: Band?,
+  is_chosen: Bool,
+  shows_answer: Bool,
+) {
   (top, name) = (layout.lane_y(slot), site.orders[slot].species.label)
   middle = top + layout.lane_height / 2.0
 

@@ -8,7 +8,14 @@ import ./scale { Layout, height_y, plant_x, units_per_cm }
 import ./sprig { Sprig }
 
 // `week` is how far that year's season has run, and is none while she's still planting.
-pub view Plantings(layout: Layout, site: Site, bands: Draft, chosen: Slot, year: Size, week: Size?) {
+pub view Plantings(
+  layout: Layout,
+  site: Site,
+  bands: Draft,
+  chosen: Slot,
+  year: Size,
+  week: Size?,
+) {
   for label in place_labels(site, bands, layout) key label.slot {
     band = bands[label.slot] else continue
     species = site.orders[label.slot].species

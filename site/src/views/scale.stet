@@ -42,8 +42,9 @@ pub fn steps(levels: Record, from: Int = 0, to: Int = season_weeks) -> Text {
 
 // A phone draws the cross section at half the record's scale, so its lettering and its lanes take
 // more units there. `left` is its left edge, and `name_scale` enlarges the names on the slope.
-pub table Layout | left: F64 | lane_height: F64 | handle_radius: F64 | tape_height: F64 | name_scale: F64 {
-  wide | 0.0 | 20.0 | 5.0 | 20.0 | 1.0
+pub table Layout | left: F64 | lane_height: F64 | handle_radius: F64 | tape_height: F64
+    | name_scale: F64 {
+  wide  | 0.0   | 20.0 | 5.0 | 20.0 | 1.0
   phone | -18.0 | 66.0 | 9.0 | 30.0 | 1.3
 }
 

@@ -6,7 +6,7 @@
 }
 
 .tools { grid-area: tools }
-.title { grid-area: title; display: flex; flex-wrap: wrap; align-items: center; gap: 0 1.5rem; margin-left: 0.5rem }
+.title { grid-area: title; display: flex; flex-wrap: wrap; align-items: center; gap: 0.25rem 1rem; margin-left: 0.5rem }
 h2 { margin: 0; font-size: 1.35rem }
 h2 .eyebrow { margin-right: 0.4rem; font-family: var(--font-sans) }
 

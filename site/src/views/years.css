@@ -1,5 +1,5 @@
-.years { margin: 0 }
+.years { margin: 0; padding-inline: 0.5rem }
 .year { padding: 0 }
 
-/* The hint's highlighter, on the years that trusting the latest leaves out. */
-.overlooked { background: color-mix(in srgb, var(--highlighter) 60%, transparent); border-radius: 2px }
+/* The highlighter points her to the other years. */
+.picked-out { border-radius: var(--radius); box-shadow: 0 0 0 3px var(--highlighter) }

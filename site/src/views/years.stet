@@ -9,16 +9,13 @@ pub view YearTabs(bank: Bank) {
   <tabs.Tabs
     id="years"
     class="years"
+    class.picked-out={help.spotlight == some(:latest)}
     aria-label="Year of the record"
     items={List.filled_by(bank.year_count(), year => year)}
     selected={season.year}
     on.select={season.choose_year(value)}
   >
-    view label(year) {
-      <span class.overlooked={help.spotlight == some(:latest) and year < bank.latest_year()}>
-        "Year {year + 1}"
-      </span>
-    }
+    view label(year) { "Year {year + 1}" }
   </tabs.Tabs>
 }
 
