@@ -29,7 +29,8 @@ test "the water moves, and each name fades in the week that its plants die" {
   expect tab.attribute(css(".water"), "y") == "187" and tab.count(css(".faded")) == 0
   tab.type("Week", "7")
   expect tab.texts(css(".date, .faded")) == ["Snipebell", "Week 7, April"]
-  expect tab.attribute(css(".planting.slot-2 .name"), "opacity") == "0.25"
+  expect tab.attribute(css(".planting.slot-2 .name"), "opacity") == "0.8"
+  expect tab.attribute(css(".planting.slot-2 .name"), "style") == "--gray: 100%;"
   expect tab.attribute(css(".planting.slot-0 .name"), "opacity") == "1"
   tab.type("Week", "26")
   expect tab.attribute(css(".water"), "y") == "307"

@@ -46,12 +46,13 @@ fn roots(depth: F64) -> Text {
   "M0 0 q2 {depth / 4.0} 0 {depth / 2.0} t0 {depth / 2.0} M1 {depth / 4.0} l-4 {depth / 8.0} M0 {depth / 2.0} l3 {depth / 8.0}"
 }
 
-// The first loss dims a name plainly, and the last leaves just enough of it to read.
+// The first loss dims a name plainly, and the last leaves it gray, but still easy to read.
 view Name(label: Label, species: Species, lost_share: F64) {
   <g
     class="name"
     class.faded={lost_share > 0.0}
-    opacity={if lost_share > 0.0 { 0.6 - 0.35 * lost_share } else { 1.0 }}
+    opacity={if lost_share > 0.0 { 0.8 } else { 1.0 }}
+    style.--gray="{if lost_share > 0.0 { 50.0 + 50.0 * lost_share } else { 0.0 }}%"
   >
     <path class="leader" d="M{label.x} {label.y + 6.0} L{label.foot_x} {label.foot_y}"/>
     <text class="species-name rimmed" x={label.x} y={label.y}>{species.label}</text>
