@@ -65,16 +65,18 @@ fn press_key(event: KeyEvent) {
   event.prevent_default()
 }
 
-// The label sits above the band's ground, or higher if it would hide the record there.
+// The label sits above the band's ground, or higher if it would hide the record there, or a
+// flood's two rows of numbers.
 view GroundLabel(bank: Bank, year: Size, band: Band) {
   (_, ground) = bank.ground_range(band)
   levels = (bank.hollow?.levels else bank.rivers)[year]
   water = levels[july_starts + 2..].max() else 0
+  clearance = if help.counts.is_empty() { 6 } else { 14 }
 
   <text
     class="ground-label rimmed"
     x={chart_width - 4.0}
-    y={height_y(max(ground, water + 6)) - 5.0}
+    y={height_y(max(ground, water + clearance)) - 5.0}
   >
     {ground_text(bank, band)}
   </text>

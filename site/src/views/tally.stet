@@ -1,5 +1,5 @@
 // Counts a band's longest flood or drought on the record, week by week.
-import ../rules/bank { Bank }
+import ../rules/bank { Bank, Height, Stress }
 import ../rules/strain { Strain }
 import ./scale { base_y, chart_width, height_y, margin, week_width, week_x }
 import ./units { in_year }
@@ -8,8 +8,14 @@ import ./units { in_year }
 pub view Tally(bank: Bank, year: Size, strain: Strain) {
   <g class="tally {strain.stress.name}" class.fatal={strain.is_fatal()}>
     if strain.year == year {
-      for week in strain.spell.start..strain.spell.end {
-        <HardWeek strain={strain} week={week} level={bank.water_at(strain.spot, year)[week]}/>
+      levels = bank.water_at(strain.spot, year)[strain.spell.start..strain.spell.end]
+      for place, y in number_baselines(levels, strain.stress) key place {
+        <HardWeek
+          strain={strain}
+          week={strain.spell.start + place}
+          level={levels[place]}
+          number_y={y}
+        />
       }
     }
     if strain.stress == :drought and strain.line > 0 {
@@ -26,7 +32,30 @@ pub view Tally(bank: Bank, year: Size, strain: Strain) {
   </g>
 }
 
-view HardWeek(strain: Strain, week: Int, level: Int) {
+const number_height = 10.0
+
+// Each week's number goes above a flood's water, or below a drought's. Two digits nearly fill a
+// week, so from 10 on, one that would be level with the last steps a line further out.
+fn number_baselines(levels: [Height], stress: Stress) -> List<F64> {
+  var baselines = List<F64>()
+  for level in levels {
+    var y = height_y(level) + if stress == :flood { -4.0 } else { number_height }
+    if baselines.size >= 9 and baselines.last() is some(last) and (y - last).abs() < number_height {
+      has_room_below = last + number_height <= base_y
+      y = if stress == :drought and has_room_below {
+        last + number_height
+      } else {
+        last - number_height
+      }
+    }
+
+    baselines.push(y)
+  }
+
+  baselines
+}
+
+view HardWeek(strain: Strain, week: Int, level: Int, number_y: F64) {
   (top, bottom) = (height_y(max(level, strain.line)), height_y(min(level, strain.line)))
 
   <rect
@@ -36,11 +65,7 @@ view HardWeek(strain: Strain, week: Int, level: Int) {
     width={week_width - 2.0}
     height={bottom - top}
   />
-  <text
-    class="count"
-    x={week_x(week) + week_width / 2.0}
-    y={if strain.stress == :flood { top - 4.0 } else { bottom + 10.0 }}
-  >
+  <text class="count" x={week_x(week) + week_width / 2.0} y={number_y}>
     "{week - strain.spell.start + 1}"
   </text>
 }
