@@ -113,6 +113,7 @@ pub fn Bank.loss(self, species: Species, spot: Spot) -> Loss? {
     dries_out(self, species, spot, year, week)
   }
 
+  claim if result is some(loss) { loss.year < @rivers.size }
   claim every year in 0..@rivers.size {
     every week: Size {
       (result is some(loss) and loss.has_come_by(year, week))
@@ -129,6 +130,19 @@ pub fn Bank.loss(self, species: Species, spot: Spot) -> Loss? {
 
 // Winter ends any flood or drought, so each year's spells are counted by themselves.
 fn Bank.loss_in(self, species: Species, spot: Spot, year: Size) -> Loss? {
+  proved require year < @rivers.size
+  claim (result is none) == lasts_the_year(self, species, spot, year)
+  claim if result is some(loss) {
+    loss.year == year and match loss.cause {
+      :flood => drowns(self, species, spot, year, loss.week)
+      :drought => dries_out(self, species, spot, year, loss.week)
+    }
+  }
+
+  claim every week in 0..(result?.week else season_weeks) {
+    not drowns(self, species, spot, year, week) and not dries_out(self, species, spot, year, week)
+  }
+
   drowned = fatal_week(@hard_weeks(species, spot, year, :flood), species.flood_weeks)
   dried = fatal_week(@hard_weeks(species, spot, year, :drought), species.dry_weeks)
   if drowned is some(week) and week < (dried else season_weeks) {

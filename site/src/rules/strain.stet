@@ -31,6 +31,8 @@ pub fn worst_strain(bank: Bank, species: Species, band: Band, stress: Stress) ->
 }
 
 fn worst_in_year(bank: Bank, species: Species, band: Band, year: Size, stress: Stress) -> Strain {
+  proved require year < bank.rivers.size
+
   strains = band.spots().map(spot => strain_at(bank, species, spot, year, stress))
   strains.max_by(it => (it.spell.weeks(), if stress == :flood { -it.line } else { it.line }))
     else panic("a band is never empty")
@@ -43,7 +45,7 @@ pub proof fn a_band_holds_just_when_its_counts_are_safe(bank: Bank, species: Spe
 }
 
 fn strain_at(bank: Bank, species: Species, spot: Spot, year: Size, stress: Stress) -> Strain {
-  require year < bank.rivers.size
+  proved require year < bank.rivers.size
   claim result.stress == stress and result.spot == spot and result.year == year
   claim result.limit == if stress == :flood { species.flood_weeks } else { species.dry_weeks }
   claim result.is_fatal() == succumbs(bank, species, spot, year, stress)

@@ -1,11 +1,26 @@
 // What makes three years of records an exercise, and not just one year with two to spare.
-import ./bank { Bank, Record, season_weeks }
+import ./bank { Band, Bank, Record, dead_count, season_weeks }
 import ./habit { june_starts, misleads }
-import ./site { Plan, Site, order_count }
+import ./site { Order, Plan, Site, order_count }
 import ./species { Species }
 
 // Whether each year, if it's read alone, gets this species' widest ground wrong.
 pub fn no_year_is_enough(bank: Bank, species: Species) -> Bool {
+  claim every year in 0..bank.rivers.size {
+    if result {
+      bank.only(year).widest_living_ground(species) is some(widest)
+        and dead_count(bank, species, widest) >= 2
+    }
+  }
+
+  claim every year in 0..bank.rivers.size {
+    every band: Band {
+      if result and Order.to_fill(species).is_met(bank.only(year), band) {
+        not bank.holds(species, band)
+      }
+    }
+  }
+
   every year in 0..bank.year_count() { misleads(bank.only(year), bank, species) }
 }
 
