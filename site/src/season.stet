@@ -17,7 +17,7 @@ var before_run: Drill? = none
 
 live bank = session.current.site.bank
 
-// Three years leave a slow device some time to draw, and still play within 15 seconds.
+// Three years have to play within 15 seconds.
 pub live week_time = if @bank.has_three_years() { 140ms } else { 280ms }
 
 // A run goes through every year. While she's planting, the pointer or the keys can preview a week
@@ -64,8 +64,13 @@ pub action play() {
   restart if running
 
   if @position == @last_position { @playhead = 0 }
+
+  // The time that a week takes to draw comes out of its wait, so a slow device keeps pace.
+  var due = Clock.monotonic()
   while @playhead < @last_position {
-    await sleep(@week_time)
+    now = Clock.monotonic()
+    due = max(due + @week_time, now)
+    await sleep(due - now)
     @playhead += 1
   }
 
