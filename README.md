@@ -33,26 +33,27 @@ The plants are invented, and are labeled as practice species. The sites are inve
 **Marking** (`bank.stet`, `site.stet`, `strain.stet`)
 
 - Every site has a plan that the marking accepts.
-- A plan is accepted exactly when each band is wide enough and all of its plants survive by the rule above, on that site's own record and tolerances, and a band for all of the widest ground reaches to within 0.5 m of each end of that stretch.
+- A plan is accepted exactly when each band is wide enough and all of its plants survive by the rule above, in every year of that site's own records, with each year's weeks counted afresh, and a band for all of the widest ground reaches to within 0.5 m of each end of that stretch.
 - Ground that she's asked to fill is at least 3 m, and at least 1 m wider than the plant's other stretches. Its band's least width is 1 m.
 - A band is said to leave ground bare just when it should fill the widest stretch, and lives but doesn't.
 - The living ground is exactly the ground where a plant survives. A whole band lives just when it lies inside one stretch of it.
-- The plants that have faded by a given week are exactly those in the band that have died by then. None fades in a band that holds, and by the last week every dead one has.
-- A count is of the longest flood or drought that any plant in the band meets. The whole band lives just when both counts are within their limits.
+- The plants that have faded by a given week are exactly those in the band that have died by then, in that year or an earlier one. None fades in a band that holds, and by the last week every dead one has.
+- A count is of the longest flood or drought that any plant in the band meets in any year, and is from the earliest year on a tie. The whole band lives just when both counts are within their limits.
 
 **Diagnosis** (`habit.stet`, `diagnosis.stet`)
 
 - A habit explains a band exactly when the band lost two or more plants, and would have lost none on the same ground with the water as that habit sees it.
 - No habit explains more bands than the one that's named, and none is named just when none explains any.
-- A plan in which every plant lives is never blamed on a habit, and nobody is blamed for a hollow that she didn't plant in.
+- A plan in which every plant lives is never blamed on a habit, and nobody is blamed for a hollow that she didn't plant in, or for trusting the latest year at a one-year site.
 
-**The drill** (`drill.stet`, `builder.stet`, `progress.stet`). These hold for every method of `Drill`, including any that's added later.
+**The drill** (`drill.stet`, `builder.stet`, `years.stet`, `progress.stet`). These hold for every method of `Drill`, including any that's added later.
 
 - A skill rises only when the first run at a site built for it is accepted with no hint. It falls only when its own habit is named for a first try, and either explains more bands than any other or is the one that the site was built for. Then it always goes to nothing.
 - Every first try is counted, in her skills, her opening hints, her notebook and the choice of her next site. Nothing else changes those, so a replay doesn't.
 - Each success on a first try lowers that skill's opening hint by a level, down to none. After a habit is caught, the next site is built for it, and opens with at least the second hint. After a hinted success or a miss that no habit explains, the drill stays with the skill. After an unaided success, it goes to another unlearned skill if there is one.
 - While she's on a site, the site and the skill that it tests stay the same, and its hints and runs are never forgotten. She can't leave before a run, and always can after one.
-- A new site comes from the builder with no bands on it, and its river record differs from that of every earlier site in the drill.
+- A new site comes from the builder with no bands on it, and each of its river records differs from its others, and from those of every earlier site in the drill.
+- A site has three years just when it's for the sixth skill. There, the widest stretch that any single year allows loses two or more of the plant that has to fill its ground, and no plan that holds would also hold if one year were the whole record.
 - The builder's site refuses the plan that the drill's model of its habit would make, and names that habit for it.
 - A built site has exactly one card that asks for all of its widest ground. Each widest stretch that the site's habit trusts for that plant loses two plants or more, and no plan that holds would also hold with the water as the habit sees it.
 - At a site that's built against the average, the highest water or the hollow, every plan that holds has a band that the habit says would die.
@@ -60,7 +61,8 @@ The plants are invented, and are labeled as practice species. The sites are inve
 
 **The page** (`app.stet`, `progress.stet`, `gesture.stet`)
 
-- A skill is learned just when it has two credits, and the drill is complete just when all five are learned.
+- A skill is learned just when it has two credits, and the drill is complete just when all six are learned.
+- Upgrading five saved skills keeps each one's credits and hint, and starts the sixth with neither.
 - No drag or nudge leaves a band narrower than its least width.
 - "Start over" erases nothing until it's confirmed, and only eight named functions of `session.stet` write to the browser's storage.
 
@@ -74,25 +76,27 @@ The plants are invented, and are labeled as practice species. The sites are inve
 
 ## What's checked at run time
 
-- The builder proposes random sites, and checks each for a workable answer, a stretch that's plainly the widest to fill, the habit's failure and an unseen record. Except for the spring flood and the summer low, it also checks for a plant that the habit can't place even by luck.
-- A saved drill is checked as it loads, for a workable answer, for ground to fill that's plainly the widest, and for a site where its habit fails. If it's refused, the page says so and offers a new drill. Once she begins that, the old text is kept under `waterline.unread`.
+- The builder proposes random sites, and checks each for a workable answer, a stretch that's plainly the widest to fill, the habit's failure and an unseen record. For the average, the highest water and the hollow, it also checks for a plant that the habit can't place even by luck. For three years, it checks that no one of them is enough, and that one has a new shape.
+- A saved drill is checked as it loads, for a workable answer, for ground to fill that's plainly the widest, for a site where its habit fails, and for the years that its skill calls for, with no one of three being enough. If it's refused, the page says so and offers a new drill. Once she begins that, the old text is kept under `waterline.unread`.
 
 ## What's only tested
 
 - That the builder's search ends. It does on generated seeds, and for each habit at least a tenth of the tries pass.
 - That the drawings, boxes, fading plants, cards, counts and words show the values that the rules give, and that no help, nor the length of the ground to fill, shows before its hint or a run.
 - Which habit is named when several explain equally many bands. It's tried on plans worked by hand and on simulated learners, and hasn't been tried on real ones.
-- That a drill which was saved with three widths opens as it was.
+- That a drill which was saved with three widths, or with five skills and one year to a site, opens as it was.
+- What counts as a new shape, and that each year is the wettest, and the driest, at a fifth of the sites or more. In 500 sites, each share was between 26% and 47%.
+- That every year's records can be seen with no hint, and that looking changes nothing.
 - That a site has room to spare, and has no ground exactly level with a reading.
 - That a hint or a run which can't be saved is refused, so that a reload can't make its site fresh again. It's tried on random sessions in two tabs.
 - That the sites which follow a lost save are new to her. Each is built from a seed that's drawn when she moves on.
 - The order in which unlearned skills take turns, the count of learned skills, and when the page calls a run practice or says that a skill stands.
-- Dragging, touch, keys, playback, reloads, two tabs, damaged or full storage, and fitting a phone.
+- Dragging, touch, keys, playback, reloads, two tabs, damaged or full storage, fitting a phone, and the size and spacing of labels. The contrast of faded names was only checked by hand.
 
 ## The code
 
 `site/src/rules` has the rules, with no vars or views. `session.stet`, `pencil.stet`, `season.stet` and `help.stet` hold the page's state, and `site/src/views` draws it.
 
-The page uses Stet's look, icons, dialog and data table. It leaves out `widgets/range_slider`, because a band can be absent, has a least width, slides as a whole and is drawn on the slope itself. It leaves out `widgets/tabs` for choosing a plant, because the three cards are meant to be compared side by side.
+The page uses Stet's look, icons, dialog, data table and, for the years, tabs. It leaves out `widgets/range_slider`, because a band can be absent, has a least width, slides as a whole and is drawn on the slope itself. It leaves out `widgets/tabs` for choosing a plant, because the three cards are meant to be compared side by side.
 
-A saved site names its species, and is checked against their tolerances as it loads. So changing a tolerance in `species.stet` can make a saved drill unreadable, which starts it over. Add a new species instead. The site is also checked against its habit, so the same goes for a change to what a habit sees or explains, which `stet check` stops until it's accepted.
+A saved site names its species, and is checked against their tolerances as it loads. So changing a tolerance in `species.stet` can make a saved drill unreadable, which starts it over. Add a new species instead. The site is also checked against its habit, so the same goes for a change to what a habit sees or explains, which `stet check` stops until it's accepted. The page from before the sixth skill can't read what this one saves, so rolling back to it would start every drill over.
