@@ -8,8 +8,11 @@ import ./session
 // A position counts weeks on through the years. This one is at the end of any site's run.
 const farthest_position = 3 * season_weeks - 1
 
-var playhead: Size = farthest_position
-var pointed_at: Size? = none
+pub type Position = Int where 0 <= it <= farthest_position
+pub type Week = Int where 0 <= it < season_weeks
+
+var playhead: Position = farthest_position
+var pointed_at: Week? = none
 var chosen_year: Size? = none
 
 // The drill as it was before this run, for as long as the ending hasn't been seen.
@@ -25,14 +28,14 @@ pub live week_time = if @bank.has_three_years() { 140ms } else { 280ms }
 pub live last_position =
   (if session.current.is_marked { @bank.year_count() } else { 1 }) * season_weeks - 1
 
-pub live position: Size = if session.current.is_marked {
+pub live position: Position = if session.current.is_marked {
   min(@playhead, @last_position)
 } else {
   @pointed_at else 0
 }
 
 // The week and the year that the drawings show.
-pub live week: Size = @position % season_weeks
+pub live week: Week = @position % season_weeks
 
 pub live year: Size = if session.current.is_marked {
   @position / season_weeks
@@ -79,7 +82,7 @@ pub action play() {
 
 pub fn pause() { play.stop() }
 
-pub fn seek(to: Size) {
+pub fn seek(to: Position) {
   pause()
   @playhead = to
   if to >= @last_position { show_ending() }
@@ -96,9 +99,9 @@ fn show_ending() {
   if drill.site.first_miss(plan) is some(slot) { pencil.choose(slot) }
 }
 
-pub fn point_at(pointed: Size?) { @pointed_at = pointed }
+pub fn point_at(pointed: Week?) { @pointed_at = pointed }
 
-pub fn turn_to(to: Size) {
+pub fn turn_to(to: Position) {
   if session.current.is_marked { seek(to) } else { point_at(to) }
 }
 
