@@ -18,6 +18,7 @@ claim never uses Storage.set except [
   session.take_hint,
   session.run_season,
   session.replant,
+  session.reset,
   session.move_on,
   session.start_over,
 ]

@@ -111,13 +111,19 @@ pub fn choose_year(chosen: Size) {
   if session.current.is_marked { seek(chosen * season_weeks + @week) }
 }
 
+// Goes to the first week of the latest year.
+pub fn show_opening() {
+  @chosen_year = none
+  @pointed_at = none
+}
+
 task open_each_site_on_its_latest_year {
   restart on session.current.site
 
-  @chosen_year = none
+  show_opening()
 }
 
-// Replanting or moving on ends the playback, whichever tab does it.
+// Replanting, resetting or moving on ends the playback, whichever tab does it.
 task stop_once_unmarked {
   run while not session.current.is_marked
 

@@ -42,6 +42,7 @@ task renew_the_spare {
 pub fn place(slot: Slot, band: Band) { change(it => it.place(slot, band)) }
 pub fn run_season() { save_or_refuse(it => it.run_season()) }
 pub fn replant() { change(it => it.replant()) }
+pub fn reset() { change(it => it.reset()) }
 pub fn take_hint() { save_or_refuse(it => it.take_hint()) }
 
 pub fn start_over() {

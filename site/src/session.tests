@@ -21,7 +21,7 @@ test "opening the page leaves a save that it can't read as it was" {
   expect tab.stored(:local, "waterline") == "damaged"
 }
 
-type Step = look | plant_one | take_hint | run | replant | move_on | start_over
+type Step = look | plant_one | take_hint | run | replant | reset | move_on | start_over
 
 fn press_if_offered(tab: BrowserTab, label: Str) {
   if tab.is_visible(css("button", text: label)) { tab.click(label) }
@@ -41,6 +41,7 @@ fn take_step(tab: BrowserTab, step: Step) {
       for label in ["Run the season", "Skip to the end"] { press_if_offered(tab, label) }
     }
     :replant => press_if_offered(tab, "Replant for practice")
+    :reset => press_if_offered(tab, "Reset site")
     :move_on => press_if_offered(tab, "Next site")
     :start_over => for label in ["Start over", "Erase"] { tab.click(label) }
   }

@@ -48,7 +48,7 @@ pub type Drill {
   claim every method {
     stays_on_site(old self, self) or moves_to_fresh_site(old self, self)
   }
-  claim every method except [place] {
+  claim every method except [place, reset] {
     if @number == old @number { @bands == old @bands }
   }
   claim every method { verdict_stands(old self, self) }
@@ -257,6 +257,15 @@ pub fn Drill.run_season(edit self) {
 pub fn Drill.replant(edit self) {
   claim identical(self, Drill { ..old self, is_marked: false })
 
+  @is_marked = false
+}
+
+// Gives her a clean sheet. Her hints and runs stay on record, so the site doesn't become fresh.
+pub fn Drill.reset(edit self) {
+  claim not @is_marked and every band in @bands { band is none }
+  claim identical(self, Drill { ..old self, bands: @bands, is_marked: false })
+
+  @bands = [none, none, none]
   @is_marked = false
 }
 

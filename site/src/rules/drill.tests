@@ -177,7 +177,15 @@ test "a miss that two habits explain equally costs the named skill only at its o
   expect drill.focus == :drawdown and drill.hint == :count
 }
 
-type Step = plant_rightly | plant_by_habit | misplace_one(Habit) | take_hint | replant | move_on
+type Step =
+  | plant_rightly
+  | plant_by_habit
+  | misplace_one(Habit)
+  | take_hint
+  | replant
+  | reset
+  | move_on
+
 type Steps = List<Step> where it.size <= 24
 
 // The site's answer, but for the first band that the habit would get wrong.
@@ -228,6 +236,7 @@ test "whatever she does, her skills match her notebook and the drill reloads" (
       :misplace_one(habit) => play(edit drill, plan_with_one_miss(habit, drill.site))
       :take_hint => drill.take_hint()
       :replant => drill.replant()
+      :reset => drill.reset()
       :move_on => drill.move_on(drill.seed)
     }
 
@@ -238,7 +247,8 @@ test "whatever she does, her skills match her notebook and the drill reloads" (
       ties.push(number)
     }
 
-    has_replanted = drill.number == number and (has_replanted or (was_marked and step == :replant))
+    has_replanted =
+      drill.number == number and (has_replanted or (was_marked and step is :replant | :reset))
     expect drill.is_replay() == has_replanted
     expect json.try_decode<Drill>(json.encode(drill)) == drill
     for habit in Habit.all {

@@ -17,6 +17,9 @@
 .alert { margin: 0; font-size: inherit }
 .actions { display: flex; flex-wrap: wrap; justify-content: end; gap: 0.4rem }
 
+/* It doesn't ask first, so it mustn't slide under the pointer when the last hint's button goes. */
+.reset { margin-inline-end: auto }
+
 @media (width < 68rem) {
   .coach { grid-column: 1 / -1 }
 }

@@ -24,6 +24,9 @@ pub view Coach() {
       </p>
     }
     <div class="actions">
+      if season.is_revealed or not session.current.is_marked {
+        <button class="reset" on.click={reset()}>"Reset site"</button>
+      }
       if season.is_revealed {
         <button on.click={replant()}>"Replant for practice"</button>
         <button class="primary" on.click={move_on()}>"Next site"</button>
@@ -117,6 +120,13 @@ fn run() {
 
 fn replant() {
   session.replant()
+  return_to_bank()
+}
+
+fn reset() {
+  session.reset()
+  pencil.choose(0)
+  season.show_opening()
   return_to_bank()
 }
 
