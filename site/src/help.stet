@@ -8,7 +8,7 @@ import ./rules/strain { Strain, worst_strain }
 import ./season
 import ./session
 
-live level = session.current.hint.level
+live level = session.current.hint_on_show().level
 
 live shows_counts = season.is_revealed or @level >= Hint.count.level
 pub live shows_answer = season.is_revealed or @level >= Hint.answer.level

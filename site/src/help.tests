@@ -88,6 +88,64 @@ test "a miss leads to sites built against its habit, with less help each time" {
   expect coach_says(tab)[2] == "That’s 1 of 2 unaided sites for “Count the spring flood”."
 }
 
+test "a reset puts her hints away, but the site still earns no credit, and the coach says so" {
+  set_time_limit(120s)
+  tab = open_at(flood_site())
+  briefing = coach_says(tab)
+  for label in ["Take a hint", "More help", "More help", "Reset site"] { tab.click(label) }
+  if each(false, true) { tab.reload() }
+  plant(tab, flood_site().answer)
+  expect help_shown(tab) == [false, false, false] and tab.is_visible("Take a hint")
+  expect coach_says(tab)
+    == briefing[..2] + ["You’ve had a hint, so this site won’t count toward the skill."]
+  run_to_end(tab)
+  expect tab.texts(css(".credits"))[0] == "0 of 2"
+  expect tab.texts(css(".notebook tbody td:last-child")) == ["Held, with a hint"]
+}
+
+// She misses the first site by trusting the average.
+fn at_a_site_with_the_second_hint() -> BrowserTab {
+  tab = open_at(flood_site())
+  plant(tab, [band(29, 32), band(31, 36), band(32, 34)])
+  run_to_end(tab)
+  tab.click("Next site")
+  tab
+}
+
+test "a reset keeps the hint that the site opened with, and no more" {
+  set_time_limit(120s)
+  tab = at_a_site_with_the_second_hint()
+  on_arrival = tab.screen()
+  draw(tab, 20, 30)
+  expect help_shown(tab) == [true, true, false]
+  if each(false, true) { tab.click("More help") }
+  tab.click("Reset site")
+  expect tab.screen() == on_arrival and help_shown(tab) == [true, false, false]
+  expect coach_says(tab)[0] == "Hint: Look past the average"
+  draw(tab, 20, 30)
+  expect help_shown(tab) == [true, true, false]
+}
+
+test "a run changes the next site's hint, but not the one that a reset goes back to" {
+  set_time_limit(120s)
+  tab = at_a_site_with_the_second_hint()
+  tab.click("More help")
+  plant(tab, saved_drill(tab).site.answer)
+  run_to_end(tab)
+
+  // The page from before resets didn't save the hint that a site opened with.
+  if each(false, true) {
+    older = (tab.stored(:local, "waterline") else "").replace(`"opened_with":"count",`, "")
+    expect not older.contains("opened_with")
+    tab.store(:local, "waterline", older)
+    tab.reload()
+  }
+
+  tab.click("Reset site")
+  draw(tab, 20, 30)
+  expect help_shown(tab) == [true, true, false]
+}
+
 test "the first hint at a three-year site sends her to every year" {
   tab = open_at(three_year_site(), focus: :latest)
   expect tab.count(css(".picked-out")) == 0

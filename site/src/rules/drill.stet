@@ -21,7 +21,12 @@ pub type Drill {
   pub readonly number: Int,
   pub readonly site: Site,
   pub readonly focus: Habit,
+  // The strongest hint that she has had here, which is what her credit goes by.
   pub readonly hint: Hint,
+  // The hint on show, while a reset has left that weaker.
+  lesser_hint: Hint? = none,
+  // This is none if she arrived before the drill kept it.
+  opened_with: Hint? = none,
   pub readonly bands: Draft = [none, none, none],
   // How many times the season has been run at this site, and whether that's so of these bands.
   pub readonly runs: Size = 0,
@@ -33,6 +38,7 @@ pub type Drill {
   past_rivers: List<Record> = [],
 }
   claim if @is_marked { @runs > 0 }
+  claim if @lesser_hint is some(lesser) { lesser.level < @hint.level }
   claim @focus.fails_at(@site)
   claim @site.bank.has_three_years() == (@focus == :latest)
   claim if @site.bank.has_three_years() { needs_every_year(@site) }
@@ -120,6 +126,7 @@ spec fn stays_on_site(was: Drill, now: Drill) -> Bool {
     and now.past_rivers == was.past_rivers
     and now.runs >= was.runs
     and now.hint.level >= was.hint.level
+    and now.opening_hint() == was.opening_hint()
 }
 
 // She leaves a site only after a run, and only for seasons that this drill has never shown her.
@@ -131,6 +138,8 @@ spec fn moves_to_fresh_site(was: Drill, now: Drill) -> Bool {
     and now.focus == was.next_focus
     and identical(now.site, build_site(now.seed, now.number, now.focus, seen: now.past_rivers))
     and now.hint == now.progress.skill(now.focus).hint
+    and now.hint_on_show() == now.hint
+    and now.opening_hint() == now.hint
     and now.runs == 0
     and every band in now.bands { band is none }
 }
@@ -140,6 +149,7 @@ spec fn verdict_stands(was: Drill, now: Drill) -> Bool {
   if now.is_marked {
     now.bands == was.bands
       and now.hint == was.hint
+      and now.hint_on_show() == was.hint_on_show()
       and now.runs == was.runs + if was.is_marked { 0 } else { 1 }
   }
 }
@@ -147,10 +157,20 @@ spec fn verdict_stands(was: Drill, now: Drill) -> Bool {
 pub fn Drill.new(seed: Int) -> Drill {
   claim every habit: Habit { result.progress.skill(habit).credits == 0 }
   claim identical(result.site, build_site(seed, 1, result.focus))
+  claim result.hint_on_show() == :unaided and result.opening_hint() == :unaided
 
   focus = Habit.average
   site = build_site(seed, 1, focus)
-  Drill { seed, number: 1, site, focus, hint: :unaided, progress: Progress(), next_focus: focus }
+  Drill {
+    seed,
+    number: 1,
+    site,
+    focus,
+    hint: :unaided,
+    opened_with: Hint.unaided,
+    progress: Progress(),
+    next_focus: focus,
+  }
 }
 
 // This is none until every order has a band.
@@ -167,6 +187,25 @@ pub fn Drill.plan(self) -> Plan? {
 // Whether the bands were drawn after she'd seen this site's season run.
 pub fn Drill.is_replay(self) -> Bool {
   @runs > if @is_marked { 1 } else { 0 }
+}
+
+pub fn Drill.hint_on_show(self) -> Hint {
+  // She's never shown help that her credit doesn't take into account.
+  claim result.level <= @hint.level
+
+  @lesser_hint else @hint
+}
+
+// The hint that was on show when she arrived. In an older save, a run may since have changed her
+// skill's hint, so it's worked out again from the earlier sites in the notebook.
+fn Drill.opening_hint(self) -> Hint {
+  @opened_with else hint_after(@notebook.filter(entry => entry.number < @number), @focus)
+}
+
+fn hint_after(entries: [Entry], habit: Habit) -> Hint {
+  var progress = Progress()
+  for entry in entries { progress.record(entry.focus, entry.outcome) }
+  progress.skill(habit).hint
 }
 
 // How the bands did, once they've been marked.
@@ -208,10 +247,17 @@ pub fn Drill.place(edit self, slot: Slot, band: Band) {
 }
 
 pub fn Drill.take_hint(edit self) {
-  claim if not @is_marked { @hint.level == min(old @hint.level + 1, 3) }
-  claim identical(self, Drill { ..old self, hint: @hint })
+  claim if not @is_marked {
+    @hint_on_show().level == min(old @hint_on_show().level + 1, 3)
+  }
 
-  if not @is_marked { @hint = stronger(@hint) }
+  claim @hint.level == max(old @hint.level, @hint_on_show().level)
+  claim identical(self, Drill { ..old self, hint: @hint, lesser_hint: @lesser_hint })
+
+  if @is_marked { return }
+  next = stronger(@hint_on_show())
+  if next.level > @hint.level { @hint = next }
+  @lesser_hint = if next == @hint { none } else { next }
 }
 
 pub fn Drill.run_season(edit self) {
@@ -263,8 +309,16 @@ pub fn Drill.replant(edit self) {
 // Gives her a clean sheet. Her hints and runs stay on record, so the site doesn't become fresh.
 pub fn Drill.reset(edit self) {
   claim not @is_marked and every band in @bands { band is none }
-  claim identical(self, Drill { ..old self, bands: @bands, is_marked: false })
+  claim @hint_on_show().level == min(@opening_hint().level, @hint.level)
+  claim identical(self, Drill {
+    ..old self,
+    bands: @bands,
+    is_marked: false,
+    lesser_hint: @lesser_hint,
+  })
 
+  opening = @opening_hint()
+  @lesser_hint = if opening.level < @hint.level { opening } else { none }
   @bands = [none, none, none]
   @is_marked = false
 }
@@ -285,6 +339,8 @@ pub fn Drill.move_on(edit self, seed: Int) {
   @past_rivers.extend(@site.bank.rivers)
   @site = build_site(@seed, @number, @focus, seen: @past_rivers)
   @hint = @progress.skill(@focus).hint
+  @lesser_hint = none
+  @opened_with = @hint
   @bands = [none, none, none]
   @runs = 0
   @is_marked = false

@@ -100,6 +100,16 @@ test "a replay, a second press and a hinted answer earn nothing" {
   expect drill.notebook.map(entry => entry.outcome) == [:missed(:average), :hinted]
 }
 
+test "after a reset, hints come one at a time again, and the strongest is never forgotten" {
+  var drill = Drill(3)
+  for _ in 0..2 { drill.take_hint() }
+  drill.reset()
+  for (on_show, had) in [(0, 2), (1, 2), (2, 2), (3, 3), (3, 3)] {
+    expect drill.hint_on_show().level == on_show and drill.hint.level == had
+    drill.take_hint()
+  }
+}
+
 test "an unfinished plan can't be run or skipped, and a narrow band is refused" {
   var drill = Drill(3)
   drill.place(0, drill.site.answer[0])
@@ -227,7 +237,7 @@ test "whatever she does, her skills match her notebook and the drill reloads" (
 ) {
   // She starts at any skill, or these few steps would seldom reach the last.
   var drill = drill_at(build_site(seed, 1, first), first, Progress())
-  var has_replanted = false, ties = List<Int>()
+  var has_replanted = false, ties = List<Int>(), on_arrival = drill.hint
   for step in steps {
     (number, was_marked) = (drill.number, drill.is_marked)
     match step {
@@ -246,6 +256,13 @@ test "whatever she does, her skills match her notebook and the drill reloads" (
         and is_a_tie(drill.site, plan) {
       ties.push(number)
     }
+
+    // A reset finds the hint that she arrived with, even in a save that didn't keep it.
+    if drill.number != number { on_arrival = drill.hint }
+    if step == :reset { expect drill.hint_on_show() == on_arrival }
+    var older = Drill { ..drill, opened_with: none, lesser_hint: none }
+    older.reset()
+    expect older.hint_on_show() == on_arrival
 
     has_replanted =
       drill.number == number and (has_replanted or (was_marked and step is :replant | :reset))

@@ -42,8 +42,9 @@ pub view Coach() {
 // The site's skill is only named along with a hint, since its name says where to look.
 view Briefing() {
   drill = session.current
+  hint = drill.hint_on_show()
 
-  if drill.hint == :unaided {
+  if hint == :unaided {
     <h3>"Where will each plant live?"</h3>
     <p>
       "Choose a plant, and drag along the bank to mark its band. Water above its ground is a "
@@ -57,7 +58,7 @@ view Briefing() {
     </p>
   } else {
     <h3>"Hint: {skill_name(drill.focus)}"</h3>
-    <p>"{lesson(drill.focus)} {hint_guide(drill.hint)}"</p>
+    <p>"{lesson(drill.focus)} {hint_guide(hint)}"</p>
   }
   if drill.site.bank.has_three_years() {
     <p>"Every plant must last " <b>"all three years"</b> ". Winter ends any flood or drought."</p>
@@ -68,7 +69,9 @@ view Briefing() {
       ": the widest unbroken stretch where it can live, with at most 0.5 m left bare at each end."
     </p>
   }
-  <p class="muted">{stakes(drill.is_replay(), drill.hint, drill.site.bank.has_three_years())}</p>
+  <p class="muted">
+    {stakes(drill.is_replay(), drill.hint, hint, drill.site.bank.has_three_years())}
+  </p>
 }
 
 table hint_guide(hint: Hint) -> Str {
@@ -77,20 +80,22 @@ table hint_guide(hint: Hint) -> Str {
   :answer            => "The boxes under the bank show the living ground. Try a band in and out of one."
 }
 
-table stakes(is_replay: Bool, hint: Hint, has_three_years: Bool) -> Str {
-  true  | _        | false => "You’ve seen this season, so this is just practice."
-  true  | _        | true  => "You’ve seen these seasons, so this is just practice."
-  false | :unaided | _     => "This site is fresh, so it counts if you take no hint."
-  false | _        | _     => "With a hint, this site won’t count toward the skill."
+// This goes by the hint that she has had, even if a reset has put it away.
+table stakes(is_replay: Bool, had: Hint, on_show: Hint, has_three_years: Bool) -> Str {
+  true  | _        | _        | false => "You’ve seen this season, so this is just practice."
+  true  | _        | _        | true  => "You’ve seen these seasons, so this is just practice."
+  false | :unaided | _        | _     => "This site is fresh, so it counts if you take no hint."
+  false | _        | :unaided | _     => "You’ve had a hint, so this site won’t count toward the skill."
+  false | _        | _        | _     => "With a hint, this site won’t count toward the skill."
 }
 
 view PlantingActions() {
   live unplaced = session.current.bands.find_where(band => band is none)
 
-  if session.current.hint != :answer {
+  if session.current.hint_on_show() != :answer {
     // A double click takes just one hint.
     <button on.click={if event.click_count <= 1 { session.take_hint() }}>
-      if session.current.hint == :unaided { "Take a hint" } else { "More help" }
+      if session.current.hint_on_show() == :unaided { "Take a hint" } else { "More help" }
     </button>
   }
   if session.current.is_replay() {
