@@ -29,6 +29,7 @@ button::after { content: ""; position: absolute; inset: 0 }
 .notes { display: grid; gap: 0.1rem; padding-top: 0.4rem; border-top: 1px solid var(--rule) }
 .placement { color: var(--soft-ink) }
 .fate { color: var(--good); font-weight: 600; text-wrap: balance }
+.fate span { white-space: nowrap }
 .missed { color: var(--bad) }
 
 /* On a phone only the chosen card is open, which keeps the coach near the drawings. */

@@ -49,7 +49,11 @@ pub view PlantCard(site: Site, slot: Slot) {
       if season.is_revealed and pencil.bands[slot] is some(band) {
         losses = site.bank.losses(species, band)
         <p class="fate" class.missed={not losses.is_empty()}>
-          {fate_text(site.bank, losses, band.width())}
+          counts = fate_counts(site.bank, losses, band.width())
+          for place, count in counts key place {
+            <span>{count}</span>
+            if place + 1 < counts.size { ", " }
+          }
         </p>
         if shortfall_text(site.bank, order, band) is some(text) {
           <p class="fate missed">{text}</p>
@@ -61,15 +65,15 @@ pub view PlantCard(site: Site, slot: Slot) {
 
 fn limit_text(weeks: Int) -> Text { "{weeks.with_noun("week", "weeks")} in a row" }
 
-fn fate_text(bank: Bank, losses: [Loss], planted: Int) -> Text {
-  if losses.is_empty() { return "All {planted} lived" }
-  var text = "{planted - losses.size} of {planted} lived"
+fn fate_counts(bank: Bank, losses: [Loss], planted: Int) -> List<Text> {
+  if losses.is_empty() { return ["All {planted} lived"] }
+  var counts: List<Text> = ["{planted - losses.size} of {planted} lived"]
   for year in 0..bank.year_count() {
     drowned = losses.count(loss => loss.year == year and loss.cause == :flood)
     dried = losses.count(loss => loss.year == year and loss.cause == :drought)
-    if drowned > 0 { text.add(", {drowned} drowned{in_year(bank, year)}") }
-    if dried > 0 { text.add(", {dried} dried out{in_year(bank, year)}") }
+    if drowned > 0 { counts.push("{drowned} drowned{in_year(bank, year)}") }
+    if dried > 0 { counts.push("{dried} dried out{in_year(bank, year)}") }
   }
 
-  text
+  counts
 }
