@@ -5,4 +5,3 @@ rect { fill: currentColor; opacity: 0.45 }
 .total { dominant-baseline: central }
 .fatal .total { fill: var(--bad); font-weight: 600 }
 .root-line { stroke: var(--dry); stroke-width: 0.8 }
-.root-label { fill: var(--dry) }

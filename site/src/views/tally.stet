@@ -1,14 +1,14 @@
 // Counts a band's longest flood or drought on the record, week by week.
 import ../rules/bank { Bank, Height, Stress }
 import ../rules/strain { Strain }
-import ./scale { base_y, chart_width, height_y, margin, week_width, week_x }
+import ./scale { Area, base_y, chart_width, height_y, margin, week_width, week_x }
 import ./units { in_year }
 
 // `year` is the one on show.
 pub view Tally(bank: Bank, year: Size, strain: Strain) {
   <g class="tally {strain.stress.name}" class.fatal={strain.is_fatal()}>
     if strain.year == year {
-      levels = bank.water_at(strain.spot, year)[strain.spell.start..strain.spell.end]
+      levels = hard_levels(bank, strain)
       for place, y in number_baselines(levels, strain.stress) key place {
         <HardWeek
           strain={strain}
@@ -18,12 +18,8 @@ pub view Tally(bank: Bank, year: Size, strain: Strain) {
         />
       }
     }
-    if strain.stress == :drought and strain.line > 0 {
-      y = height_y(strain.line)
-      <path class="root-line" d="M{margin} {y} H{chart_width}"/>
-      <text class="root-label rimmed" x={margin + 4.0} y={y - 4.0}>
-        "roots end at {strain.line} cm"
-      </text>
+    if has_root_line(strain) {
+      <path class="root-line" d="M{margin} {height_y(strain.line)} H{chart_width}"/>
     }
     <g transform="translate({margin} {base_y + 56.0 + 18.0 * F64(Int(strain.stress))})">
       <rect y="-5" width="22" height="10"/>
@@ -32,7 +28,29 @@ pub view Tally(bank: Bank, year: Size, strain: Strain) {
   </g>
 }
 
+pub fn has_root_line(strain: Strain) -> Bool { strain.stress == :drought and strain.line > 0 }
+
+fn hard_levels(bank: Bank, strain: Strain) -> List<Height> {
+  bank.water_at(strain.spot, strain.year)[strain.spell.start..strain.spell.end]
+}
+
 const number_height = 10.0
+
+// The room that each week's number takes up on this year's record, with its bar in a drought. A
+// flood's bars are left out, since they can fill all the room that's near the roots' line.
+pub fn counted_areas(bank: Bank, year: Size, strain: Strain) -> List<Area> {
+  if strain.year != year { return [] }
+  baselines = number_baselines(hard_levels(bank, strain), strain.stress)
+  List.filled_by(baselines.size, place => {
+    (week, top) = (strain.spell.start + place, baselines[place] - number_height)
+    Area {
+      left: week_x(week),
+      right: week_x(week + 1),
+      top: if strain.stress == :drought { min(top, height_y(strain.line)) } else { top },
+      bottom: baselines[place] + 3.0,
+    }
+  })
+}
 
 // Each week's number goes above a flood's water, or below a drought's. Two digits nearly fill a
 // week, so from 10 on, one that would be level with the last steps a line further out.

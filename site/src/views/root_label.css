@@ -1,0 +1,1 @@
+.root-label { fill: var(--dry) }
