@@ -59,14 +59,16 @@ The plants are invented, and are labeled as practice species. The sites are inve
 - The builder's site refuses the plan that the drill's model of its habit would make, and names that habit for it.
 - A built site has exactly one card that asks for all of its widest ground. Each widest stretch that the site's habit trusts for that plant loses two plants or more, and no plan that holds would also hold with the water as the habit sees it.
 - At a site that's built against the average, the highest water or the hollow, every plan that holds has a band that the habit says would die.
-- Placing a band keeps it as given and changes nothing else, unless it's too narrow or a verdict is showing, when nothing changes. No other method moves a band on a site, and the bands and the hint can't change under a verdict.
+- Placing a band keeps it as given and changes nothing else, unless it's too narrow or a verdict is showing, when nothing changes. No other method but a reset changes a band on a site, and the bands and the hint can't change under a verdict.
+- A reset leaves no band and no verdict, and shows the hint that the site opened with. It changes nothing else, so the site, her skills and her notebook stay, and a site where she has seen a hint or a run can't raise a skill. For a site that she reached before resets existed, finding that hint is only tested.
+- The hint on show is never stronger than the one that her credit goes by, and asking for more raises it by one level, up to the third.
 
 **The page** (`app.stet`, `progress.stet`, `gesture.stet`)
 
 - A skill is learned just when it has two credits, and the drill is complete just when all six are learned.
 - Upgrading five saved skills keeps each one's credits and hint, and starts the sixth with neither.
 - No drag or nudge leaves a band narrower than its least width.
-- "Start over" erases nothing until it's confirmed, and only eight named functions of `session.stet` write to the browser's storage.
+- "Start over" erases nothing until it's confirmed, and only nine named functions of `session.stet` write to the browser's storage.
 
 ### Where the proofs stop
 
@@ -87,13 +89,15 @@ The plants are invented, and are labeled as practice species. The sites are inve
 - That the drawings, boxes, fading plants, cards, counts and words show the values that the rules give, and that no help, nor the length of the ground to fill, shows before its hint or a run.
 - Which habit is named when several explain equally many bands. It's tried on plans worked by hand and on simulated learners, and hasn't been tried on real ones.
 - That a drill which was saved with three widths, or with five skills and one year to a site, opens as it was.
+- That a reset finds an older save's opening hint from its notebook, and puts back the chosen plant, the year, the week and the focus.
+- That the roots' label is off the records' lines, the counted weeks' numbers and the ground's label, and that a card's lines break only between counts. The label stays on its own line where there's room, and at 1,800 sites it was never more than 32 cm from it.
 - What counts as a new shape, and that each year is the wettest, and the driest, at a fifth of the sites or more. In 500 sites, each share was between 26% and 47%.
 - That every year's records can be seen with no hint, and that looking changes nothing.
 - That a site has room to spare, and has no ground exactly level with a reading.
 - That a hint or a run which can't be saved is refused, so that a reload can't make its site fresh again. It's tried on random sessions in two tabs.
 - That the sites which follow a lost save are new to her. Each is built from a seed that's drawn when she moves on.
 - The order in which unlearned skills take turns, the count of learned skills, and when the page calls a run practice or says that a skill stands.
-- Dragging, touch, keys, playback, reloads, two tabs, damaged or full storage, fitting a phone, and the size and spacing of labels. The contrast of faded names was only checked by hand.
+- Dragging, touch, keys, playback, reloads, two tabs, damaged or full storage, fitting a phone, and the size and spacing of labels. The contrast of faded names and the color of the notebook's table were only checked by hand.
 
 ## The code
 
@@ -101,4 +105,4 @@ The plants are invented, and are labeled as practice species. The sites are inve
 
 The page uses Stet's look, icons, dialog, data table and, for the years, tabs. It leaves out `widgets/range_slider`, because a band can be absent, has a least width, slides as a whole and is drawn on the slope itself. It leaves out `widgets/tabs` for choosing a plant, because the three cards are meant to be compared side by side.
 
-A saved site names its species, and is checked against their tolerances as it loads. So changing a tolerance in `species.stet` can make a saved drill unreadable, which starts it over. Add a new species instead. The site is also checked against its habit, so the same goes for a change to what a habit sees or explains, which `stet check` stops until it's accepted. The page from before the sixth skill can't read what this one saves, so rolling back to it would start every drill over.
+A saved site names its species, and is checked against their tolerances as it loads. So changing a tolerance in `species.stet` can make a saved drill unreadable, which starts it over. Add a new species instead. The site is also checked against its habit, so the same goes for a change to what a habit sees or explains, which `stet check` stops until it's accepted. The page from before the sixth skill can't read what this one saves, so rolling back to it would start every drill over. The page from before resets can read it, and shows any hint that a reset had put away.

@@ -317,6 +317,9 @@ pub fn Drill.reset(edit self) {
     lesser_hint: @lesser_hint,
   })
 
+  // A skill rises only with no hint and no run, so clearing away what she saw can't earn her one.
+  claim if old @hint_on_show() != :unaided or old @is_marked { @hint != :unaided or @runs > 0 }
+
   opening = @opening_hint()
   @lesser_hint = if opening.level < @hint.level { opening } else { none }
   @bands = [none, none, none]
