@@ -32,51 +32,59 @@ The plants are invented, and are labeled as practice species. The sites are inve
 
 ## What's proved
 
+The proofs are about the rules. That the page hands them the right band, year and week, draws their answers and saves them is only tested. The other gaps are under "Where the proofs stop".
+
 **Marking** (`bank.stet`, `site.stet`, `strain.stet`)
 
 - Every site has a plan that the marking accepts.
-- A plan is accepted exactly when each band is wide enough and all of its plants survive by the rule above, in every year of that site's own records, with each year's weeks counted afresh, and a band for all of the widest ground reaches to within 0.5 m of each end of that stretch.
-- Ground that she's asked to fill is at least 3 m, and at least 1 m wider than the plant's other stretches. Its band's least width is 1 m.
+- A plan is accepted exactly when each band is wide enough, and all of its plants survive every year of that site's own records by the rule above. A band for all of the widest ground also has to reach to within 0.5 m of each end of that stretch.
+- Ground that she's asked to fill is at least 3 m, and at least 1 m wider than the plant's other stretches. Its band can be as narrow as 1 m.
 - A band is said to leave ground bare just when it should fill the widest stretch, and lives but doesn't.
 - The living ground is exactly the ground where a plant survives. A whole band lives just when it lies inside one stretch of it.
 - The plants that have faded by a given week are exactly those in the band that have died by then, in that year or an earlier one. None fades in a band that holds, and by the last week every dead one has.
-- A count is of the longest flood or drought that any plant in the band meets in any year, and is from the earliest year on a tie. The whole band lives just when both counts are within their limits.
+- A count of hard weeks is of the longest flood or drought that any plant in the band meets in any year, and is from the earliest year on a tie. The whole band lives just when both counts are within their limits.
 
 **Diagnosis** (`habit.stet`, `diagnosis.stet`)
 
 - A habit explains a band exactly when the band lost two or more plants, and would have lost none on the same ground with the water as that habit sees it.
-- No habit explains more bands than the one that's named, and none is named just when none explains any.
+- A habit is named exactly when one explains a band, and no other habit explains more bands than the one that's named.
 - A plan in which every plant lives is never blamed on a habit, and nobody is blamed for a hollow that she didn't plant in, or for trusting the latest year at a one-year site.
 
-**The drill** (`drill.stet`, `builder.stet`, `years.stet`, `progress.stet`). These hold for every method of `Drill`, including any that's added later.
+**Skills and hints** (`drill.stet`, `progress.stet`). A first try is her first run at a site, and a credit is one of the two successes that a skill takes.
 
-- A skill rises only when the first run at a site built for it is accepted with no hint. It falls only when its own habit is named for a first try, and either explains more bands than any other or is the one that the site was built for. Then it always goes to nothing.
-- Every first try is counted, in her skills, her opening hints, her notebook and the choice of her next site. Nothing else changes those, so a replay doesn't.
-- Each success on a first try lowers that skill's opening hint by a level, down to none. After a habit is caught, the next site is built for it, and opens with at least the second hint. After a hinted success or a miss that no habit explains, the drill stays with the skill. After an unaided success, it goes to another unlearned skill if there is one.
-- While she's on a site, the site and the skill that it tests stay the same, and its hints and runs are never forgotten. She can't leave before a run, and always can after one.
-- A new site comes from the builder with no bands on it, and each of its river records differs from its others, and from those of every earlier site in the drill.
-- A site has three years just when it's for the sixth skill. There, the widest stretch that any single year allows loses two or more of the plant that has to fill its ground, and no plan that holds would also hold if one year were the whole record.
-- The builder's site refuses the plan that the drill's model of its habit would make, and names that habit for it.
-- A built site has exactly one card that asks for all of its widest ground. Each widest stretch that the site's habit trusts for that plant loses two plants or more, and no plan that holds would also hold with the water as the habit sees it.
-- At a site that's built against the average, the highest water or the hollow, every plan that holds has a band that the habit says would die.
-- Placing a band keeps it as given and changes nothing else, unless it's too narrow or a verdict is showing, when nothing changes. No other method but a reset changes a band on a site, and the bands and the hint can't change under a verdict.
-- A reset leaves no band and no verdict, and shows the hint that the site opened with. It changes nothing else, so the site, her skills and her notebook stay, and a site where she has seen a hint or a run can't raise a skill. For a site that she reached before resets existed, finding that hint is only tested.
-- The hint on show is never stronger than the one that her credit goes by, and asking for more raises it by one level, up to the third.
-
-**The page** (`app.stet`, `progress.stet`, `gesture.stet`)
-
+- A skill gains a credit only when she holds a site built for it on her first try, with no hint. Then it always does, up to two.
 - A skill is learned just when it has two credits, and the drill is complete just when all six are learned.
-- Upgrading five saved skills keeps each one's credits and hint, and starts the sixth with neither.
-- No drag or nudge leaves a band narrower than its least width.
-- "Start over" erases nothing until it's confirmed, and only nine named functions of `session.stet` write to the browser's storage.
+- A skill falls only when its own habit is named for a first try, and either explains more bands than any other or is the one that the site was built for. Then it always goes to nothing.
+- Every first try is counted, in her skills, her opening hints, her notebook and the choice of her next site. Nothing else changes those, so a replay doesn't.
+- Each success on a first try lowers that skill's opening hint by a level, down to none. After a habit is caught, the next site is built for it, and opens with at least the second hint.
+- After a hinted success or a miss that no habit explains, the drill stays with the skill. After an unaided success, it goes to another unlearned skill if there is one.
+- A site where a hint has shown earns no credit. Asking for more help raises the hint by one level, up to the third.
+- A drill that was saved with five skills keeps each one's credits and hint, and starts the sixth with neither.
+
+**New sites** (`builder.stet`, `years.stet`, `drill.stet`). These hold because the builder checks each site, and tries another until one passes.
+
+- Each of a site's river records differs from its others, and from those of every earlier site in the drill.
+- The habit that a site is built against fails there. At least one plan misses and is put down to that habit, and no plan that holds would also hold with the water as the habit sees it.
+- Exactly one card asks for all of its widest ground. Marking the widest stretch that the habit trusts for that plant loses two plants or more.
+- At a site that's built against the average, the highest water or the hollow, every plan that holds has a band that the habit says would die. The proof asks the code which habits those are, so it wouldn't notice if one of the three were left out.
+- A site has three years just when it's for the sixth skill. There, the widest stretch that any single year allows loses two or more of the plant that has to fill its ground, and no plan that holds would also hold if one year were the whole record.
+
+**Working at a site** (`drill.stet`, `gesture.stet`, `app.stet`)
+
+- Each site that she moves on to opens with no bands. For a drill's first site, that's only tested.
+- While she's on a site, the site and the skill that it tests stay the same, and its hints and runs are never forgotten. She can't leave before a run, and always can after one.
+- No drag or nudge makes a band narrower than its card allows.
+- Placing a band keeps it as given and changes nothing else, unless it's too narrow or a verdict is showing, when nothing changes. Only placing and resetting change a site's bands, and neither the bands nor the hint can change while a verdict shows.
+- A reset leaves no band and no verdict, and shows the hint that the site opened with. It changes nothing else, so the site, her skills and her notebook stay, and a site where she has seen a hint or a run can't raise a skill. For a site that she reached before resets existed, finding that hint is only tested.
+- "Start over" erases nothing until it's confirmed.
 
 ### Where the proofs stop
 
-- They're about the values that the views are given, and not about what's drawn.
 - A fresh record differs in at least one reading. Nothing says how different a site looks, or that its answer lies elsewhere. "Start over" forgets the earlier records, and a drill that was saved before they were kept knows only those from its current site on.
 - A site for the spring flood or the summer low can still be held by someone who reads one edge and guesses the length. The best guess, 3 m, filled the ground at about 3 in 10 of 300 sites of each kind.
-- The drill's claims don't bind code that replaces the whole drill, or a plain function added to `drill.stet`. That each function of `session.stet` just calls its method or refuses it, and that opening the page never writes over a saved drill, are only tested.
-- They take what's saved on trust. Someone who edits the browser's storage can read a site's answer or change her own skills. If the browser can't save, a reload goes back to the last save.
+- That no button but "Start over" wipes her progress is only tested, and so is that opening the page never writes over a saved drill. It's proved that only nine functions of `session.stet` can write to the browser's storage, but not what they write.
+- The rules for skills and for staying on a site bind every method of `Drill`, including any that's added later. They don't bind code that replaces the whole drill, or a plain function added to `drill.stet`.
+- The proofs take what's saved on trust. Someone who edits the browser's storage can read a site's answer or change her own skills. If the browser can't save, a reload goes back to the last save.
 
 ## What's checked at run time
 
