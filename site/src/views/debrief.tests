@@ -76,3 +76,49 @@ test "the ground to fill is that which lasts all three years" {
   run_to_end(tab)
   expect coach_says(tab)[0] == heading and tab.texts(css(".slot-1 .fate")).last() == fate
 }
+
+// It's a first try for the sixth skill, which has one credit. "Look past the average" is learned.
+fn run_three_years(plan: [Band]) -> BrowserTab {
+  tab = open_at(three_year_site(), focus: :latest, credits: [:average, :average, :latest])
+  plant(tab, plan)
+  run_to_end(tab)
+  tab
+}
+
+const credits_on_arrival: List<Text> = ["Learned", "0 of 2", "0 of 2", "0 of 2", "0 of 2", "1 of 2"]
+
+test "a band that runs one plant past its ground at each end is a slip, on any card" {
+  (plan, card, fate) = each(
+    (
+      three_year_plan(sedge: band(26, 36)),
+      ".slot-1",
+      "9 of 11 lived, 1 drowned in year 1, 1 dried out in year 2",
+    ),
+    (
+      three_year_plan(snipebell: band(33, 41)),
+      ".slot-2",
+      "7 of 9 lived, 1 dried out in year 1, 1 drowned in year 3",
+    ),
+  )
+
+  tab = run_three_years(plan)
+  expect tab.texts(css("{card} .fate")) == [fate]
+  expect coach_says(tab)[0] == "Not every plant made it"
+  expect tab.texts(css(".notebook tbody td:last-child")) == ["Missed"]
+  expect tab.texts(css(".credits")) == credits_on_arrival
+  tab.click("Next site")
+  expect saved_drill(tab).focus == :latest and saved_drill(tab).hint == :nudge
+}
+
+test "a slip at each end of one band doesn't count toward the habit that's named for another" {
+  tab = run_three_years(three_year_plan(sedge: band(26, 36), snipebell: band(32, 35)))
+  expect coach_says(tab)[0].starts_with("This looks like ")
+  expect coach_says(tab)[1].starts_with("Snipebell would have held")
+  expect tab.texts(css(".credits")) == credits_on_arrival
+}
+
+test "two plants lost at one end, or with none alive between them, still show a habit" {
+  tab = run_three_years(three_year_plan(sedge: each(band(25, 36), band(25, 26))))
+  expect coach_says(tab)[0] == "This looks like trusting the latest year"
+  expect tab.texts(css(".credits"))[5] == "0 of 2"
+}
