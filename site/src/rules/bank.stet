@@ -271,6 +271,12 @@ pub spec fn dead_count(bank: Bank, species: Species, band: Band) -> Int {
   band.spots().count(spot => not survives(bank, species, spot))
 }
 
+// Taking half a meter off each end would leave a band whose plants all live.
+pub spec fn is_nearly_right(bank: Bank, species: Species, band: Band) -> Bool {
+  band.first + 1 <= band.last - 1
+    and every spot in band.first + 1..=band.last - 1 { survives(bank, species, spot) }
+}
+
 spec fn drowns(bank: Bank, species: Species, spot: Spot, year: Int, week: Int) -> Bool {
   species.flood_weeks <= week < season_weeks
     and every earlier in week - species.flood_weeks..=week {

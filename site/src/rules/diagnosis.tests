@@ -1,3 +1,4 @@
+import ./builder { build_site }
 import ./samples { band, flood_site, hollow_site, with_sedge_to_fill }
 
 test "each habit is recognized from a plan that's typical of it" {
@@ -31,4 +32,17 @@ test "no habit explains a band that falls short, and the other bands are still d
   site = with_sedge_to_fill(flood_site())
   expect diagnose(site, [band(21, 24), band(22, 27), band(37, 39)]) is none
   expect diagnose(site, [band(21, 24), band(22, 27), band(29, 31)]) == Habit.spring
+}
+
+test "at any site, bands that are half a meter too long at each end show no habit" (
+  seed: u32,
+  focus: Habit,
+) {
+  site = build_site(seed, 1, focus)
+  plan = site.orders.map(order => {
+    ground = site.bank.widest_living_ground(order.species) else panic("every site has an answer")
+    band(max(ground.first - 1, 0), min(ground.last + 1, 59))
+  })
+
+  expect not site.accepts(plan) and diagnose(site, plan) is none
 }

@@ -1,7 +1,7 @@
 // The whole state of the drill. Only the methods here can change it, and the claims on the type
 // bind every one of them, including any that's added later.
 import json { Json }
-import ./bank { Band, Record }
+import ./bank { Band, Record, is_nearly_right }
 import ./builder { build_site }
 import ./diagnosis { bands_explained, diagnose, has_rival }
 import ./habit { Habit }
@@ -44,6 +44,7 @@ pub type Drill {
   claim if @site.bank.has_three_years() { needs_every_year(@site) }
   claim every method { credit_is_earned(old self, self) }
   claim every method { credit_is_lost_fairly(old self, self) }
+  claim every method { near_miss_costs_nothing(old self, self) }
   claim every method {
     if old @runs == 0 and @runs > 0 {
       is_counted(old self, self)
@@ -92,6 +93,19 @@ spec fn credit_is_lost_fairly(was: Drill, now: Drill) -> Bool {
             or bands_explained(other, was.site, plan) < bands_explained(habit, was.site, plan)
         })
     }
+  }
+}
+
+// Someone who read the water to within half a meter at the ends of every band keeps her credits.
+spec fn near_miss_costs_nothing(was: Drill, now: Drill) -> Bool {
+  plan = was.plan() else return true
+  is_near_miss = every slot in 0..order_count {
+    was.site.bank.holds(was.site.orders[slot].species, plan[slot])
+      or is_nearly_right(was.site.bank, was.site.orders[slot].species, plan[slot])
+  }
+
+  if is_near_miss {
+    every habit: Habit { now.progress.skill(habit).credits >= was.progress.skill(habit).credits }
   }
 }
 

@@ -3,7 +3,7 @@
 import json { Json }
 import ./bank {
   Band, Bank, Height, Hollow, Record, Records, a_band_holds_just_on_living_ground, dead_count,
-  season_weeks, spot_count, survives,
+  is_nearly_right, season_weeks, spot_count, survives,
 }
 import ./site { Order, Site }
 import ./species { Species }
@@ -88,9 +88,10 @@ pub fn Habit.explains(self, bank: Bank, order: Order, band: Band) -> Bool {
     == (dead_count(bank, order.species, band) >= 2
       and every spot in band.first..=band.last { survives(@misread(bank), order.species, spot) })
 
-  // Nobody is blamed for a band that held, for trusting the only year that there is, or for
-  // forgetting a hollow that she didn't plant in.
+  // Nobody is blamed for a band that held or nearly did, for trusting the only year that there is,
+  // or for forgetting a hollow that she didn't plant in.
   claim if bank.holds(order.species, band) { not result }
+  claim if is_nearly_right(bank, order.species, band) { not result }
   claim if result and self == :latest { bank.rivers.size == 3 }
   claim if result and self == :hollow {
     bank.hollow is some(hollow)
