@@ -22,7 +22,7 @@ The plants are invented, and are labeled as practice species. The sites are inve
 - **Three years.** A site for "Plan for wet and dry years" has one bank and three years of 30 weeks, and every other site has one year. A hollow has a record for each. A plant has to survive all three, and winter ends any flood or drought. Living ground and the cards go by that. A card counts each plant once, by its first death, in order of year, drowned before dried out.
 - **No one year is enough.** For the plant that needs all of its widest ground, marking the widest stretch that any single year allows loses two plants or more, and no plan that holds would also hold on one of the years alone. At least one year has a new shape: the river's highest four weeks in a row start after May, or its lowest four end before June. Any of the three may be the wettest or the driest, and no year's river record repeats another in the drill.
 - **The year on show.** A site opens on year 3. Looking at another is no hint, and moves no band. "Run the seasons" plays all 90 weeks within 15 seconds, and the record and the date follow. Once they've been run, choosing a year goes to the same week of that year, so the record, the date and the plants always agree.
-- **Diagnosis.** A habit explains a band that lost two or more plants, and would have lost none if the water had been as that habit sees it. The drill names a habit that explains the most bands. A miss that no habit explains isn't pinned on one, and no habit explains a band that lives but falls short.
+- **Diagnosis.** A habit explains a band that lost two or more plants, and would have lost none if the water had been as that habit sees it. But on any card, a band that loses only its first and last plants, with at least one alive between them, is a slip that no habit explains. The drill names a habit that explains the most bands. A miss that no habit explains isn't pinned on one, and no habit explains a band that lives but falls short.
 - **Habits.** Trusting the average sees the water at its mean all season, and fearing the highest water sees it at its peak. Overlooking the spring flood sees no week before June above June's lowest reading, and missing the summer low sees no week after June below it. These four misread each year, and a hollow's record, by its own figures. Forgetting the hollow sees the river's record there. Trusting the latest year sees only year 3, so it explains nothing at a one-year site.
 - **Hints** have three levels: where to look, a count of the band's hard weeks, and the living ground itself. At a three-year site, each count gives its year, which is the earliest on a tie and none for zero weeks, and its weeks are numbered only on that year's record. After a habit is caught, its next site opens with at least the second. Each success takes one level away. She can ask for more at any time.
 - **Skills.** A skill is learned after two fresh sites that were built for it are held with no hint. It goes back to nothing if its habit is named for a later first try, and either explains more bands than any other or is the one that the site was built for. Otherwise it keeps its credits, though the notebook, the next site and its hint still follow the named habit. A habit that isn't named never loses its skill. The drill stays with a skill until a site is held unaided or another habit shows, and otherwise the unlearned skills take turns. A site can't be skipped. She's ready for planting season once all six are learned.
@@ -46,7 +46,7 @@ The proofs are about the rules. That the page hands them the right band, year an
 
 **Diagnosis** (`habit.stet`, `diagnosis.stet`)
 
-- A habit explains a band exactly when the band lost two or more plants, and would have lost none on the same ground with the water as that habit sees it.
+- A habit explains a band exactly when the band lost two or more plants, they weren't just its first and last with living ones between, and it would have lost none on the same ground with the water as that habit sees it.
 - A habit is named exactly when one explains a band, and no other habit explains more bands than the one that's named.
 - A plan in which every plant lives is never blamed on a habit, and nobody is blamed for a hollow that she didn't plant in, or for trusting the latest year at a one-year site.
 
@@ -55,6 +55,7 @@ The proofs are about the rules. That the page hands them the right band, year an
 - A skill gains a credit only when she holds a site built for it on her first try, with no hint. Then it always does, up to two.
 - A skill is learned just when it has two credits, and the drill is complete just when all six are learned.
 - A skill falls only when its own habit is named for a first try, and either explains more bands than any other or is the one that the site was built for. Then it always goes to nothing.
+- No skill falls if every band either lives whole, or would with half a meter taken off each end.
 - Every first try is counted, in her skills, her opening hints, her notebook and the choice of her next site. Nothing else changes those, so a replay doesn't.
 - Each success on a first try lowers that skill's opening hint by a level, down to none. After a habit is caught, the next site is built for it, and opens with at least the second hint.
 - After a hinted success or a miss that no habit explains, the drill stays with the skill. After an unaided success, it goes to another unlearned skill if there is one.
@@ -64,7 +65,7 @@ The proofs are about the rules. That the page hands them the right band, year an
 **New sites** (`builder.stet`, `years.stet`, `drill.stet`). These hold because the builder checks each site, and tries another until one passes.
 
 - Each of a site's river records differs from its others, and from those of every earlier site in the drill.
-- The habit that a site is built against fails there. At least one plan misses and is put down to that habit, and no plan that holds would also hold with the water as the habit sees it.
+- The habit that a site is built against fails there. Planting as that habit would loses plants that it explains, and is put down to it. No plan that holds would also hold with the water as the habit sees it.
 - Exactly one card asks for all of its widest ground. Marking the widest stretch that the habit trusts for that plant loses two plants or more.
 - At a site that's built against the average, the highest water or the hollow, every plan that holds has a band that the habit says would die. The proof asks the code which habits those are, so it wouldn't notice if one of the three were left out.
 - A site has three years just when it's for the sixth skill. There, the widest stretch that any single year allows loses two or more of the plant that has to fill its ground, and no plan that holds would also hold if one year were the whole record.
@@ -89,7 +90,7 @@ The proofs are about the rules. That the page hands them the right band, year an
 ## What's checked at run time
 
 - The builder proposes random sites, and checks each for a workable answer, a stretch that's plainly the widest to fill, the habit's failure and an unseen record. For the average, the highest water and the hollow, it also checks for a plant that the habit can't place even by luck. For three years, it checks that no one of them is enough, and that one has a new shape.
-- A saved drill is checked as it loads, for a workable answer, for ground to fill that's plainly the widest, for a site where its habit fails, and for the years that its skill calls for, with no one of three being enough. If it's refused, the page says so and offers a new drill. Once she begins that, the old text is kept under `waterline.unread`.
+- A saved drill is checked as it loads, for a workable answer, for ground to fill that's plainly the widest, for a site where its habit loses two plants of a band, and for the years that its skill calls for, with no one of three being enough. If it's refused, the page says so and offers a new drill. Once she begins that, the old text is kept under `waterline.unread`.
 
 ## What's only tested
 
@@ -113,4 +114,4 @@ The proofs are about the rules. That the page hands them the right band, year an
 
 The page uses Stet's look, icons, dialog, data table and, for the years, tabs. It leaves out `widgets/range_slider`, because a band can be absent, has a least width, slides as a whole and is drawn on the slope itself. It leaves out `widgets/tabs` for choosing a plant, because the three cards are meant to be compared side by side.
 
-A saved site names its species, and is checked against their tolerances as it loads. So changing a tolerance in `species.stet` can make a saved drill unreadable, which starts it over. Add a new species instead. The site is also checked against its habit, so the same goes for a change to what a habit sees or explains, which `stet check` stops until it's accepted. The page from before the sixth skill can't read what this one saves, so rolling back to it would start every drill over. The page from before resets can read it, and shows any hint that a reset had put away.
+A saved site names its species, and is checked against their tolerances as it loads. So changing a tolerance in `species.stet` can make a saved drill unreadable, which starts it over. Add a new species instead. The site is also checked against its habit, so the same goes for a change to what a habit sees or to `Habit.fails_at`, which `stet check` stops until it's accepted. The page from before the sixth skill can't read what this one saves, so rolling back to it would start every drill over. The page from before resets can read it, and shows any hint that a reset had put away.

@@ -105,7 +105,9 @@ spec fn near_miss_costs_nothing(was: Drill, now: Drill) -> Bool {
   }
 
   if is_near_miss {
-    every habit: Habit { now.progress.skill(habit).credits >= was.progress.skill(habit).credits }
+    every habit: Habit {
+      now.progress.skill(habit).credits >= was.progress.skill(habit).credits
+    }
   }
 }
 

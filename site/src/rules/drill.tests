@@ -146,6 +146,18 @@ test "a saved drill is refused if its site doesn't test its focus" {
   expect json.try_decode<Drill>(saved.replace("average", "hollow")) is none
 }
 
+test "a saved drill still opens if its habit loses only a band's first and last plants there" {
+  // Overlooking the spring flood puts Snipebell on spots 29 to 31, and it lives on this hummock.
+  var bank = flood_site().bank
+  bank.ground[30] = 111
+  site = Site.of("Sample Bank", bank, flood_site().orders) else panic("it has an answer")
+  plan = habitual_plan(:spring, site)
+  expect plan[2] == band(29, 31) and not site.accepts(plan) and diagnose(site, plan) is none
+
+  drill = drill_at(site, :spring, Progress())
+  expect json.try_decode<Drill>(json.encode(drill)) == drill
+}
+
 test "a saved drill is refused if its three years are for another skill, or one of them is enough" {
   saved = json.encode(drill_at(three_year_site(), :latest, Progress()))
   expect json.try_decode<Drill>(saved) is not none

@@ -82,10 +82,16 @@ fn Habit.misread_years(self, years: Records) -> Records {
 // A band that loses just one plant is a slip of the hand, and says nothing about a habit.
 pub const telling_losses = 2
 
+// Nor does one that has plants between its first and its last, if all of those live.
+fn has_living_middle(bank: Bank, species: Species, band: Band) -> Bool {
+  band.width() > 2 and bank.holds(species, Band { first: band.first + 1, last: band.last - 1 })
+}
+
 // Whether the band lost plants that it would have kept, had the habit's view been right.
 pub fn Habit.explains(self, bank: Bank, order: Order, band: Band) -> Bool {
   claim result
     == (dead_count(bank, order.species, band) >= 2
+      and not is_nearly_right(bank, order.species, band)
       and every spot in band.first..=band.last { survives(@misread(bank), order.species, spot) })
 
   // Nobody is blamed for a band that held or nearly did, for trusting the only year that there is,
@@ -100,6 +106,7 @@ pub fn Habit.explains(self, bank: Bank, order: Order, band: Band) -> Bool {
   }
 
   bank.losses(order.species, band).size >= telling_losses
+    and not has_living_middle(bank, order.species, band)
     and @misread(bank).holds(order.species, band)
 }
 
@@ -110,8 +117,14 @@ pub fn Habit.misplaces(self, bank: Bank, order: Order) -> Bool {
   @choice(bank, order) is some(band) and @explains(bank, order, band)
 }
 
+// A saved site is checked against this as it loads, so it asks less than `misplaces` does. At an
+// older site, the plants that the habit loses may be just a band's first and last.
 pub fn Habit.fails_at(self, site: Site) -> Bool {
-  site.orders.any(order => @misplaces(site.bank, order))
+  site.orders.any(order => {
+    @choice(site.bank, order) is some(band)
+      and site.bank.losses(order.species, band).size >= telling_losses
+      and @misread(site.bank).holds(order.species, band)
+  })
 }
 
 pub fn Habit.misjudges(self, bank: Bank, species: Species) -> Bool {

@@ -44,3 +44,18 @@ test "trusting the latest year sees only year 3, and is no mistake where there's
   expect Habit.latest.misread(three_year_hollow_bank()).water_at(44, 0)[11] == 100
   expect Habit.latest.misread(hollow_bank()) == hollow_bank()
 }
+
+test "a habit explains a band's two ends only if nothing lives between them, or more is lost" {
+  // Ferry Sedge lives on spots 27 to 35, and by year 3 alone it would live on 20 to 40.
+  sedge = Order.to_fill(:ferry_sedge)
+  expect not Habit.latest.explains(three_year_bank(), sedge, band(26, 36))
+  for planted in [band(25, 36), band(26, 37), band(25, 26), band(24, 26)] {
+    expect Habit.latest.explains(three_year_bank(), sedge, planted)
+  }
+
+  // It drowns in these two dips, and lives on the one spot between them.
+  var bank = three_year_bank()
+  for spot in [28, 30] { bank.ground[spot] = 75 }
+  expect not Habit.latest.explains(bank, sedge, band(28, 30))
+  expect Habit.latest.explains(bank, sedge, band(26, 30))
+}
