@@ -22,7 +22,7 @@ The plants are invented, and are labeled as practice species. The sites are inve
 - **Three years.** A site for "Plan for wet and dry years" has one bank and three years of 30 weeks, and every other site has one year. A hollow has a record for each. A plant has to survive all three, and winter ends any flood or drought. Living ground and the cards go by that. A card counts each plant once, by its first death, in order of year, drowned before dried out.
 - **No one year is enough.** For the plant that needs all of its widest ground, marking the widest stretch that any single year allows loses two plants or more, and no plan that holds would also hold on one of the years alone. At least one year has a new shape: the river's highest four weeks in a row start after May, or its lowest four end before June. Any of the three may be the wettest or the driest, and no year's river record repeats another in the drill.
 - **The year on show.** A site opens on year 3. Looking at another is no hint, and moves no band. "Run the seasons" plays all 90 weeks within 15 seconds, and the record and the date follow. Once they've been run, choosing a year goes to the same week of that year, so the record, the date and the plants always agree.
-- **Diagnosis.** A habit explains a band that lost two or more plants, and would have lost none if the water had been as that habit sees it. But on any card, a band that loses only its first and last plants, with at least one alive between them, is a slip that no habit explains. The drill names a habit that explains the most bands. A miss that no habit explains isn't pinned on one, and no habit explains a band that lives but falls short.
+- **Diagnosis.** A habit explains a band that lost two or more plants, and would have lost none if the water had been as that habit sees it. But on any card, a band that loses only its first and last plants, with at least one alive between them, is a slip that no habit explains. The drill names a habit that explains the most bands. A miss that no habit explains isn't pinned on one, and no habit explains a band that lives but falls short. A try that an older page marked keeps its notebook entry, its credits and its next site, and if its debrief now differs, the coach says so.
 - **Habits.** Trusting the average sees the water at its mean all season, and fearing the highest water sees it at its peak. Overlooking the spring flood sees no week before June above June's lowest reading, and missing the summer low sees no week after June below it. These four misread each year, and a hollow's record, by its own figures. Forgetting the hollow sees the river's record there. Trusting the latest year sees only year 3, so it explains nothing at a one-year site.
 - **Hints** have three levels: where to look, a count of the band's hard weeks, and the living ground itself. At a three-year site, each count gives its year, which is the earliest on a tie and none for zero weeks, and its weeks are numbered only on that year's record. After a habit is caught, its next site opens with at least the second. Each success takes one level away. She can ask for more at any time.
 - **Skills.** A skill is learned after two fresh sites that were built for it are held with no hint. It goes back to nothing if its habit is named for a later first try, and either explains more bands than any other or is the one that the site was built for. Otherwise it keeps its credits, though the notebook, the next site and its hint still follow the named habit. A habit that isn't named never loses its skill. The drill stays with a skill until a site is held unaided or another habit shows, and otherwise the unlearned skills take turns. A site can't be skipped. She's ready for planting season once all six are learned.

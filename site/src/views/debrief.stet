@@ -14,7 +14,7 @@ pub view Debrief(drill: Drill, outcome: Outcome) {
       <h3>"This looks like {habit_name(habit)}"</h3>
       <p>{explanation(habit, drill.site.bank, explained_names(drill, habit))}</p>
       // Only a doubtful miss leaves the named skill with a credit after a first try.
-      if not drill.is_replay() and drill.progress.skill(habit).credits > 0 {
+      if is_in_notebook(drill, outcome) and drill.progress.skill(habit).credits > 0 {
         <p>"Another habit would explain this too, so your skill stands."</p>
       }
     }
@@ -31,6 +31,12 @@ pub view Debrief(drill: Drill, outcome: Outcome) {
     if shortfall_text(drill.site.bank, order, band) is some(text) { <p>{text}</p> }
   }
   <p class="consequence muted">{consequence(drill, outcome)}</p>
+}
+
+// Whether this is the verdict that her skills and her next site went by. A first try that an older
+// page marked may have been given another.
+fn is_in_notebook(drill: Drill, outcome: Outcome) -> Bool {
+  not drill.is_replay() and drill.notebook.last()?.outcome == outcome
 }
 
 fn every_plant_lived(drill: Drill) -> Bool {
@@ -52,6 +58,10 @@ fn explained_names(drill: Drill, habit: Habit) -> Text {
 
 fn consequence(drill: Drill, outcome: Outcome) -> Text {
   if drill.is_replay() { return "That was practice, so your skills haven’t changed." }
+  if not is_in_notebook(drill, outcome) {
+    return "This try stays in your notebook as it was first marked. The next site is for “{skill_name(drill.next_focus)}”."
+  }
+
   skill = drill.progress.skill(drill.focus)
   name = skill_name(drill.focus)
   match outcome {

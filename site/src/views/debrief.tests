@@ -122,3 +122,20 @@ test "two plants lost at one end, or with none alive between them, still show a 
   expect coach_says(tab)[0] == "This looks like trusting the latest year"
   expect tab.texts(css(".credits"))[5] == "0 of 2"
 }
+
+test "a slip that an older page put down to a habit stays so in the notebook, and sets the next site" {
+  tab = run_three_years(three_year_plan(snipebell: band(33, 41)))
+  older = (tab.stored(:local, "waterline") else "")
+    .replace(`"outcome":"slipped"`, `"outcome":{"missed":"average"}`)
+    .replace(`"next_focus":"latest"`, `"next_focus":"average"`)
+    .replace(`{"credits":2,"hint":"unaided"}`, `{"credits":0,"hint":"count"}`)
+  tab.store(:local, "waterline", older)
+  tab.reload()
+  expect tab.texts(css(".notebook tbody td:last-child")) == ["Missed by trusting the average level"]
+  expect tab.texts(css(".credits"))[0] == "0 of 2"
+  expect coach_says(tab)[0] == "Not every plant made it"
+  expect coach_says(tab)[2]
+    == "This try stays in your notebook as it was first marked. The next site is for “Look past the average”."
+  tab.click("Next site")
+  expect coach_says(tab)[0] == "Hint: Look past the average"
+}
