@@ -1,5 +1,5 @@
 import random
-import test_tabs { BrowserTab, css, open_tab, role, wait }
+import test_tabs { BrowserTab, css, open_blank_tab, open_tab, role, wait }
 import ./driver { coach_says, draw, plant, run_to_end, saved_drill }
 import ./rules/habit { Habit }
 
@@ -255,6 +255,46 @@ test "a save that this page can't read still counts as an earlier save" {
   if each(false, true) { tab.reload() }
   tab.click("Take a hint")
   expect tab.is_visible(paused) and not shows_hint_or_run(tab)
+}
+
+const lost = "Work that couldn’t be saved has been lost."
+
+fn open_with_storage_full() -> BrowserTab {
+  tab = open_blank_tab()
+  tab.set_storage_full(true)
+  tab.visit("/")
+  tab
+}
+
+test "a drill that was never saved outlasts the opening of a second tab, which shows it too" {
+  set_time_limit(120s)
+  tab = open_with_storage_full()
+  for _ in 0..3 { _ = finish_site(tab) }
+  work = work_shown(tab)
+  tab.set_storage_full(false)
+  other = open_tab("/")
+  for reloads in [false, true] {
+    for either in [tab, other] {
+      if reloads { either.reload() }
+      expect either.has_text(css(".sheet h2"), "Site 4") and work_shown(either) == work
+      expect either.count(css(".notebook tbody tr")) == 3 and not either.is_visible(lost)
+    }
+  }
+}
+
+test "a tab whose band gives way to another tab's hint says so, until she goes on there" {
+  (tab, other) = (open_tab("/"), open_tab("/"))
+  tab.set_storage_full(true)
+  tab.click("Wider")
+  tab.set_storage_full(false)
+  other.click("Take a hint")
+  expect coach_says(tab)[0] == "Hint: Look past the average"
+  expect tab.texts(css(".placement")) == ["No band yet"; 3]
+  expect tab.is_visible(lost) and not other.is_visible(lost)
+  other.click("More help")
+  expect tab.is_visible(lost)
+  tab.click("Wider")
+  expect not tab.is_visible(lost)
 }
 
 // The page wrote this before any card asked for all of its widest ground.
