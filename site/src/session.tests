@@ -297,6 +297,86 @@ test "a tab whose band gives way to another tab's hint says so, until she goes o
   expect not tab.is_visible(lost)
 }
 
+// What a tab shows of a drill.
+data Sight { site: List<Text>, work: List<Text>, is_blank: Bool }
+
+fn sight(tab: BrowserTab) -> Sight {
+  is_blank = tab.texts(css(".sheet h2 .eyebrow")) == ["Site 1"]
+    and tab.texts(css(".placement")) == ["No band yet"; 3]
+    and tab.is_visible("This site is fresh, so it counts if you take no hint.")
+  Sight { site: site_shown(tab), work: work_shown(tab), is_blank }
+}
+
+// What's saved, as it shows in `mirror`, which is in a browser of its own.
+fn sight_of_save(tab: BrowserTab, mirror: BrowserTab) -> Sight? {
+  mirror.store(:local, "waterline", try tab.stored(:local, "waterline"))
+  sight(mirror)
+}
+
+// Whether the other tab steps, opens afresh or clears the storage, this one is held to account.
+test "work is lost only to work or with its own save, and then its tab says so" {
+  set_time_limit(120s)
+  mirror = open_tab("/", browser: "mirror")
+  tabs = [open_with_storage_full(), open_tab("/")]
+  var rng = random.new(each(1..=16)), is_never_saved = [true, true], spoiled = Set<List<Int>>()
+  for turn in 0..10 {
+    watcher = rng.below(2)
+    (tab, other) = (tabs[watcher], tabs[1 - watcher])
+    (before, said_lost) = (sight(tab), tab.is_visible(lost))
+    saved_before = sight_of_save(tab, mirror)
+
+    tab.set_storage_full(turn < 2 or rng.chance(0.5))
+    match rng.below(6) {
+      0 => other.reload()
+      1 => tab.store(:local, "waterline", none)
+      else => take_step(other, Step.all[rng.below(Step.all.size)])
+    }
+
+    (after, saved_after) = (sight(tab), sight_of_save(tab, mirror))
+    was_unsaved =
+      before != saved_before and not (before.is_blank and (saved_before?.is_blank else true))
+    expect tab.is_visible(lost) == (said_lost or (was_unsaved and after != before))
+    if is_never_saved[watcher] and not before.is_blank and after != before {
+      expect not after.is_blank
+    }
+
+    for place, either in tabs {
+      shown = sight(either)
+      if shown.is_blank and shown.site != saved_after?.site { is_never_saved[place] = true }
+      if shown == saved_after { is_never_saved[place] = false }
+      if shows_hint_or_run(either) { spoiled.add(river_shown(either)) }
+    }
+
+    if saved_after is not none and could_raise_a_skill(saved_drill(tab)) {
+      expect not spoiled.has(river_shown(mirror))
+    }
+  }
+}
+
+test "once there's room, a drill that was never saved is saved, and every tab shows it" {
+  set_time_limit(120s)
+  tab = open_with_storage_full()
+  take_step(tab, each(Step.plant_one, :take_hint, :run))
+  work = work_shown(tab)
+
+  // There may have been room for another tab's empty drill, but not yet for this one.
+  if each(false, true) {
+    tab.store(:local, "waterline", json.encode(Drill(1)), is_heard: each(false, true))
+  }
+
+  other = open_tab("/")
+  wait(3s)
+  expect work_shown(tab) == work
+  tab.set_storage_full(false)
+  wait(3s)
+  for either in [tab, other] {
+    expect work_shown(either) == work and not either.is_visible(lost)
+  }
+
+  tab.reload()
+  expect work_shown(tab) == work
+}
+
 // The page wrote this before any card asked for all of its widest ground.
 const three_widths: [u8] = embed "three_widths.json"
 
