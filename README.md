@@ -28,7 +28,8 @@ The plants are invented, and are labeled as practice species. The sites are inve
 - **Skills.** A skill is learned after two fresh sites that were built for it are held with no hint. It goes back to nothing if its habit is named for a later first try, and either explains more bands than any other or is the one that the site was built for. Otherwise it keeps its credits, though the notebook, the next site and its hint still follow the named habit. A habit that isn't named never loses its skill. The drill stays with a skill until a site is held unaided or another habit shows, and otherwise the unlearned skills take turns. A site can't be skipped. She's ready for planting season once all six are learned.
 - **Resetting.** "Reset site" is there while she plants and once the verdict shows, and doesn't ask first. It takes off the bands and the verdict, chooses the first plant, goes to week 1 of the latest year, where every site opens, and shows just the hint that the site opened with. Further hints come one at a time from there. It never changes the site, her skills or her notebook. Her other tabs lose the bands, the verdict and the hints too, and keep their own plant, year and week.
 - **A reset doesn't make a site fresh.** She can't unsee a hint or a run, so after a hint the site still earns no credit, and after a run it's still practice and "Next site" stays. The coach's last line says so, where on her arrival it may have called the site fresh. A notice that hints and runs are paused stays until saving works.
-- **Saving.** While the browser holds an earlier save, even one that can't be read, a hint or a run that can't be saved doesn't happen, and the page says so. She can still draw bands, reset the site and go to the next site, and the same buttons work as soon as saving does. A browser with no save at all goes on, with a notice. If another tab saves, or the storage is cleared, work that this tab couldn't save gives way. A drill that was saved with five skills keeps them, with its notebook, site, bands, hint and next site's skill, and starts the sixth at nothing.
+- **Saving.** While the browser holds an earlier save, even one that can't be read, a hint or a run that can't be saved doesn't happen, and the page says so. She can still draw bands, reset the site and go to the next site, and the same buttons work as soon as saving does. A browser with no save at all goes on, with a notice. A drill that was saved with five skills keeps them, with its notebook, site, bands, hint and next site's skill, and starts the sixth at nothing.
+- **Work that couldn't be saved** gives way if another tab saves, or the storage is cleared. The tab that held it then says "Work that couldn’t be saved has been lost." until her next step there. But a drill that was never saved doesn't give way to cleared storage, or to a drill that's at site 1 with no band, hint or run. It's saved in that one's place, and every tab shows it. If there's no room for it yet, its tab tries again each second while it's in view.
 
 ## What's proved
 
@@ -104,6 +105,7 @@ The proofs are about the rules. That the page hands them the right band, year an
 - That every year's records can be seen with no hint, and that looking changes nothing.
 - That a site has room to spare, and has no ground exactly level with a reading.
 - That a hint or a run which can't be saved is refused, so that a reload can't make its site fresh again. It's tried on random sessions in two tabs.
+- That a drill which was never saved outlasts an empty one and is saved once there's room, and that a tab says so just when its work is lost. That's tried on random sessions in two tabs too.
 - That the sites which follow a lost save are new to her. Each is built from a seed that's drawn when she moves on.
 - The order in which unlearned skills take turns, the count of learned skills, and when the page calls a run practice or says that a skill stands.
 - Dragging, touch, keys, playback, reloads, two tabs, damaged or full storage, fitting a phone, and the size and spacing of labels. The contrast of faded names and the color of the notebook's table were only checked by hand.

@@ -12,6 +12,9 @@ header {
 h1 { margin: 0 auto 0 0; font-size: 1.6rem }
 main { display: grid; grid-template-columns: minmax(0, 1fr); gap: 0.75rem }
 
+/* It comes from another tab, so she may have scrolled anywhere. */
+.lost-work { position: sticky; top: 0.5rem; z-index: 2 }
+
 footer {
   display: flex;
   align-items: center;

@@ -36,6 +36,11 @@ view Page() {
           "what was saved."
         </p>
       }
+      if session.has_lost_work {
+        <p class="alert warning lost-work" role="alert">
+          "Work that couldn’t be saved has been lost."
+        </p>
+      }
       if season.standing.progress.is_complete() { <Ready/> }
       <Sheet/>
       <div class="bench">

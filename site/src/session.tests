@@ -297,6 +297,37 @@ test "a tab whose band gives way to another tab's hint says so, until she goes o
   expect not tab.is_visible(lost)
 }
 
+test "a refused hint is no work to lose, and a band is, even if her own step finds the newer save" {
+  tab = open_tab("/")
+  var elsewhere = saved_drill(tab)
+  elsewhere.take_hint()
+  tab.set_storage_full(true)
+  label = each("Take a hint", "Wider")
+  tab.click(label)
+  is_heard = each(false, true)
+  tab.store(:local, "waterline", json.encode(elsewhere), is_heard: is_heard)
+  if not is_heard { tab.click("Reset site") }
+  expect tab.is_visible(lost) == (label == "Wider")
+}
+
+test "trying again for room disturbs nothing, and waits until she can see the tab" {
+  tab = open_with_storage_full()
+  for label in ["Take a hint", "Dismiss"] { tab.click(label) }
+  take_step(tab, :look)
+  tab.press_in(css(".chart"), "end")
+  shown = tab.screen()
+  wait(5s)
+  expect tab.screen() == shown
+
+  tab.hide()
+  tab.set_storage_full(false)
+  wait(5s)
+  expect tab.stored(:local, "waterline") is none
+  tab.show()
+  wait(2s)
+  expect saved_drill(tab).hint == :nudge and tab.screen() == shown
+}
+
 // What a tab shows of a drill.
 data Sight { site: List<Text>, work: List<Text>, is_blank: Bool }
 
@@ -318,7 +349,7 @@ test "work is lost only to work or with its own save, and then its tab says so" 
   set_time_limit(120s)
   mirror = open_tab("/", browser: "mirror")
   tabs = [open_with_storage_full(), open_tab("/")]
-  var rng = random.new(each(1..=16)), is_never_saved = [true, true], spoiled = Set<List<Int>>()
+  var rng = random.new(each(1..=16)), never_saved = [true, true], spoiled = Set<List<Int>>()
   for turn in 0..10 {
     watcher = rng.below(2)
     (tab, other) = (tabs[watcher], tabs[1 - watcher])
@@ -336,14 +367,14 @@ test "work is lost only to work or with its own save, and then its tab says so" 
     was_unsaved =
       before != saved_before and not (before.is_blank and (saved_before?.is_blank else true))
     expect tab.is_visible(lost) == (said_lost or (was_unsaved and after != before))
-    if is_never_saved[watcher] and not before.is_blank and after != before {
+    if never_saved[watcher] and not before.is_blank and after != before {
       expect not after.is_blank
     }
 
     for place, either in tabs {
       shown = sight(either)
-      if shown.is_blank and shown.site != saved_after?.site { is_never_saved[place] = true }
-      if shown == saved_after { is_never_saved[place] = false }
+      if shown.is_blank and shown.site != saved_after?.site { never_saved[place] = true }
+      if shown == saved_after { never_saved[place] = false }
       if shows_hint_or_run(either) { spoiled.add(river_shown(either)) }
     }
 

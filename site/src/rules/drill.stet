@@ -200,6 +200,11 @@ pub fn Drill.plan(self) -> Plan? {
   Plan.of([first, second, third])
 }
 
+// Whether nothing has been done in this drill, or only bands were drawn and a reset took them off.
+pub fn Drill.is_untouched(self) -> Bool {
+  @number == 1 and @runs == 0 and @hint == :unaided and @bands.all(band => band is none)
+}
+
 // Whether the bands were drawn after she'd seen this site's season run.
 pub fn Drill.is_replay(self) -> Bool {
   @runs > if @is_marked { 1 } else { 0 }
