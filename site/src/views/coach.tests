@@ -1,4 +1,4 @@
-import test_tabs { BrowserTab, css, open_tab, wait }
+import test_tabs { BoundingBox, BrowserTab, becomes_true, css, open_tab, wait }
 import ../driver { coach_says, draw, open_at, plant, point_at_spot, run_to_end, saved_drill }
 import ../rules/samples { band, flood_site, three_year_plan, three_year_site }
 
@@ -160,4 +160,46 @@ test "the coach's buttons fit a phone at every stage" {
       expect boxes.count(other => other.overlaps(box)) == 1
     }
   }
+}
+
+// Lets the run end by itself, and gives the place in the window where "Skip to the end" was.
+fn play_to_the_end(tab: BrowserTab) -> BoundingBox {
+  tab.click(css(".coach .primary"))
+  tab.focus("Skip to the end")
+  skip = tab.bounding_box("Skip to the end")
+  expect becomes_true(15s, () => tab.is_visible("Next site"))
+  skip
+}
+
+// `across` and `down` are shares of the box's width and height.
+fn press_at(tab: BrowserTab, box: BoundingBox, across: F64, down: F64, is_touch: Bool = false) {
+  page = tab.bounding_box(css("body"))
+  (x, y) = (box.x + across * box.width - page.x, box.y + down * box.height - page.y)
+  if is_touch {
+    tab.finger_down(css("body"), x, y)
+    tab.finger_up()
+  } else {
+    tab.point_at(css("body"), x, y)
+    tab.pointer_down()
+    tab.pointer_up()
+  }
+}
+
+test "a late click on Skip to the end leaves the debrief on show" {
+  set_time_limit(120s)
+  tab = open_at(flood_site())
+  tab.resize(1280, 900)
+  plant(tab, flood_site().answer)
+  skip = play_to_the_end(tab)
+  wait(250ms)
+  for across in [0.95, 0.5, 0.05] {
+    for down in [0.95, 0.5, 0.05] {
+      press_at(tab, skip, across, down)
+      expect tab.has_text(css(".sheet h2"), "Site 1") and coach_says(tab)[0] == "Every name held"
+    }
+  }
+
+  wait(750ms)
+  tab.click("Next site")
+  expect tab.has_text(css(".sheet h2"), "Site 2")
 }
