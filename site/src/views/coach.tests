@@ -1,5 +1,7 @@
 import test_tabs { BoundingBox, BrowserTab, becomes_true, css, open_tab, wait }
 import ../driver { coach_says, draw, open_at, plant, point_at_spot, run_to_end, saved_drill }
+import ../rules/builder { habitual_plan }
+import ../rules/habit { Habit }
 import ../rules/samples { band, flood_site, three_year_plan, three_year_site }
 
 with test_tabs
@@ -201,5 +203,64 @@ test "a late click on Skip to the end leaves the debrief on show" {
 
   wait(750ms)
   tab.click("Next site")
+  expect tab.has_text(css(".sheet h2"), "Site 2")
+}
+
+// Any of them could come to lie where Skip was, in some window or after some verdict.
+test "for half a second after a run ends by itself, no click or tap on a button takes the debrief" {
+  set_time_limit(120s)
+  (site, focus, plan, width, is_touch) = each(
+    (flood_site(), Habit.average, habitual_plan(:average, flood_site()), 1280, false),
+    (flood_site(), Habit.average, flood_site().answer, 1024, true),
+    (three_year_site(), Habit.latest, three_year_plan(), 390, true),
+  )
+
+  tab = open_at(site, focus: focus)
+  plant(tab, plan)
+  tab.resize(width, 900)
+  for _ in 0..2 {
+    skip = play_to_the_end(tab)
+    debrief = coach_says(tab)
+    wait(450ms)
+    press_at(tab, skip, 0.5, 0.5, is_touch: is_touch)
+    for label in buttons(tab) {
+      if is_touch { tab.tap(label) } else { tab.click(label) }
+      expect coach_says(tab) == debrief
+    }
+
+    // A practice run ends in the same way.
+    wait(550ms)
+    tab.click("Replant for practice")
+  }
+}
+
+test "a finger that lands within that half second doesn't take the debrief as it lifts" {
+  set_time_limit(120s)
+  tab = open_at(flood_site())
+  plant(tab, flood_site().answer)
+  _ = play_to_the_end(tab)
+  wait(450ms)
+  tab.finger_down("Next site", 20.0, 10.0)
+  wait(100ms)
+  tab.finger_up()
+  expect coach_says(tab)[0] == "Every name held"
+  wait(450ms)
+  tab.tap("Next site")
+  expect tab.has_text(css(".sheet h2"), "Site 2")
+}
+
+type Ending = skipped | scrubbed | watched_again | by_itself
+
+test "there's no wait after she skips, or for the keys" {
+  set_time_limit(120s)
+  tab = open_at(flood_site())
+  plant(tab, flood_site().answer)
+  ending = each(Ending.all)
+  tab.click("Run the season")
+  if ending is :skipped | :watched_again { tab.click("Skip to the end") }
+  if ending == :scrubbed { tab.type("Week", "30") }
+  if ending == :watched_again { tab.click("Play") }
+  expect becomes_true(15s, () => tab.is_visible("Play"))
+  if ending == :by_itself { tab.press_in("Next site", "enter") } else { tab.click("Next site") }
   expect tab.has_text(css(".sheet h2"), "Site 2")
 }
