@@ -48,6 +48,9 @@ pub live year: Size = if session.current.is_marked {
 pub live is_playing = play.running
 pub live is_revealed = session.current.is_marked and @before_run is none
 
+// A run has only just ended by itself, so she may still be reaching for "Skip to the end".
+pub live has_just_ended = allow_for_a_late_skip.running
+
 // Her skills are drawn from this, so that they don't give the ending away.
 pub live standing = @before_run else session.current
 
@@ -77,7 +80,14 @@ pub action play() {
     @playhead += 1
   }
 
+  if not @is_revealed { allow_for_a_late_skip() }
   show_ending()
+}
+
+action allow_for_a_late_skip() {
+  restart if running
+
+  await sleep(500ms)
 }
 
 pub fn pause() { play.stop() }

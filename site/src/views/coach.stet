@@ -7,6 +7,15 @@ import ./debrief { Debrief }
 import ./lessons { lesson, skill_name }
 
 pub view Coach() {
+  // A press is judged by when it began too, since a tap only clicks as the finger lifts.
+  var is_late_press = false
+
+  // The debrief's buttons take the place of "Skip to the end". A key can't hit one by mistake, and
+  // its click has no count.
+  fn is_meant(event: PointerEvent) -> Bool {
+    event.click_count == 0 or not (@is_late_press or season.has_just_ended)
+  }
+
   <section class="panel coach" tabindex="-1" aria-label="Coach">
     <div class="words" aria-live="polite">
       if season.is_revealed and session.current.outcome() is some(outcome) {
@@ -23,13 +32,19 @@ pub view Coach() {
         "This browser can’t save just now, so hints and runs are paused. Free some space and try again."
       </p>
     }
-    <div class="actions">
+    <div class="actions" on.pointerdown={@is_late_press = season.has_just_ended}>
       if season.is_revealed or not session.current.is_marked {
-        <button class="reset" on.click={reset()}>"Reset site"</button>
+        <button class="reset" on.click={if is_meant(event) { reset() }}>
+          "Reset site"
+        </button>
       }
       if season.is_revealed {
-        <button on.click={replant()}>"Replant for practice"</button>
-        <button class="primary" on.click={move_on()}>"Next site"</button>
+        <button on.click={if is_meant(event) { replant() }}>
+          "Replant for practice"
+        </button>
+        <button class="primary" on.click={if is_meant(event) { move_on() }}>
+          "Next site"
+        </button>
       } else if session.current.is_marked {
         <button on.click={season.skip_to_end()}>"Skip to the end"</button>
       } else {
