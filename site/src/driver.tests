@@ -1,6 +1,6 @@
 // Steps that the page tests share.
 import json
-import test_tabs { BrowserTab, css, open_tab }
+import test_tabs { BrowserTab, css, open_blank_tab, open_tab }
 import ./rules/bank { Band }
 import ./rules/drill { Drill, drill_at }
 import ./rules/habit { Habit }
@@ -18,6 +18,27 @@ pub fn open_at(site: Site, focus: Habit = :average, credits: [Habit] = []) -> Br
   tab
 }
 
+// The same on a touch screen, with a window that's short enough to scroll.
+pub fn open_by_touch(site: Site, width: Int = 390, focus: Habit = :average) -> BrowserTab {
+  tab = open_blank_tab()
+  tab.add_touch_screen()
+  tab.resize(width, 800)
+  tab.store(:local, "waterline", json.encode(drill_at(site, focus, Progress())))
+  tab.visit("/")
+  tab
+}
+
+// This falls as the page scrolls down.
+pub fn page_top(tab: BrowserTab) -> F64 { tab.bounding_box(css("body")).y }
+
+// One finger goes straight from one point of a drawing to another, and lifts.
+pub fn slide(tab: BrowserTab, drawing: Str, from: (F64, F64), to: (F64, F64)) {
+  tab.finger_down(css(drawing), from.0, from.1)
+  tab.finger_move(css(drawing), to.0, to.1)
+  tab.finger_up()
+}
+
+pub fn y_of(cm: Int) -> F64 { 352.0 - 1.5 * F64(cm) }
 pub fn x_of(spot: Int) -> F64 { 42.0 + 12.0 * F64(spot) }
 
 pub fn point_at_spot(tab: BrowserTab, spot: Int) {

@@ -1,5 +1,5 @@
 import test_tabs { BrowserTab, css }
-import ../driver { open_at, saved_drill, x_of }
+import ../driver { open_at, open_by_touch, page_top, saved_drill, slide, x_of, y_of }
 import ../rules/samples { band, flood_site, hollow_site }
 
 with test_tabs
@@ -33,4 +33,14 @@ test "on a phone, a thumb anywhere in a lane plants that lane's species at the s
   }
 
   expect saved_drill(tab).bands == [some(band(20, 25)), some(band(30, 39)), some(band(54, 59))]
+}
+
+test "a finger that goes steeply up from the ground's line draws, and one from the sky scrolls" {
+  tab = open_by_touch(flood_site())
+  top = page_top(tab)
+  slide(tab, "#section", (x_of(20), y_of(60)), (x_of(25), y_of(112)))
+  expect tab.texts(css(".placement"))[0] == "10–13 m, ground at 60–75 cm" and page_top(tab) == top
+
+  slide(tab, "#section", (156.0, y_of(150)), (156.0, y_of(250)))
+  expect tab.texts(css(".placement"))[0] == "10–13 m, ground at 60–75 cm" and page_top(tab) < top
 }
