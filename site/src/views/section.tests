@@ -1,5 +1,5 @@
 import test_tabs { BrowserTab, css }
-import ../driver { open_at, open_by_touch, page_top, saved_drill, slide, x_of, y_of }
+import ../driver { open_at, open_by_touch, page_top, run_to_end, saved_drill, slide, x_of, y_of }
 import ../rules/samples { band, flood_site, hollow_site }
 
 with test_tabs
@@ -43,4 +43,55 @@ test "a finger that goes steeply up from the ground's line draws, and one from t
 
   slide(tab, "#section", (156.0, y_of(150)), (156.0, y_of(250)))
   expect tab.texts(css(".placement"))[0] == "10–13 m, ground at 60–75 cm" and page_top(tab) < top
+}
+
+// Slides 60 px straight up or down, from `offset` pixels off the ground's line at this spot.
+fn swipe_near_ground(tab: BrowserTab, spot: Int, offset: (F64, F64), is_upward: Bool) {
+  (page, drawing) = (tab.bounding_box(css("body")), tab.bounding_box(css("#section")))
+  left = if tab.count(css(".section.phone")) == 1 { -18.0 } else { 0.0 }
+  scale = drawing.width / (756.0 - left)
+  x = drawing.x - page.x + (x_of(spot) - left) * scale + offset.0
+  y = drawing.y - page.y + y_of(saved_drill(tab).site.bank.ground[spot]) * scale + offset.1
+  slide(tab, "body", (x, y), (x, y + if is_upward { -60.0 } else { 60.0 }))
+}
+
+// The spots are the two ends of the bank, a slope and a hollow's wall, and plants soon cover them.
+test "any stroke from within 16 px of the ground's line draws, at any size of drawing" {
+  set_time_limit(120s)
+  tab = open_by_touch(hollow_site(), width: each(390, 768, 1280))
+  top = page_top(tab)
+  for turn, offset in [(0.0, -16.0), (16.0, 0.0), (-16.0, 0.0), (0.0, 16.0)] {
+    for spot in [20, 34, 59, 0] {
+      before = saved_drill(tab).bands
+      swipe_near_ground(tab, spot, offset, turn % 2 == 0)
+      expect saved_drill(tab).bands != before and page_top(tab) == top
+    }
+  }
+}
+
+test "a swipe scrolls and plants nothing from well clear of the line, or from it after the run" {
+  set_time_limit(120s)
+  tab = open_by_touch(flood_site())
+  for slot in 0..3 {
+    for label in [css(".plant-card.slot-{slot} button"), "Wider"] { tab.click(label) }
+  }
+
+  bands = saved_drill(tab).bands
+  gap = each(-40.0, 40.0, 0.0)
+  if gap == 0.0 { run_to_end(tab) }
+  tab.focus(css(".chart"))
+  top = page_top(tab)
+  swipe_near_ground(tab, 40, (0.0, gap), true)
+  expect page_top(tab) < top and saved_drill(tab).bands == bands
+}
+
+test "a pinch on the ground's line is left to the browser, and plants nothing" {
+  tab = open_by_touch(flood_site())
+  section = css("#section")
+  tab.finger_down(section, x_of(25), y_of(75))
+  tab.finger_down(section, x_of(35), y_of(105), finger: 2)
+  tab.finger_move(section, x_of(10), y_of(30))
+  tab.finger_move(section, x_of(50), y_of(150), finger: 2)
+  for finger in [2, 1] { tab.finger_up(finger: finger) }
+  expect tab.texts(css(".placement")) == ["No band yet"; 3]
 }
