@@ -6,8 +6,7 @@ const whole_bank = Band { first: 0, last: spot_count - 1 }
 
 // The water is drawn first, right across, and shows faintly through the soil as the water table.
 pub view Ground(bank: Bank, year: Size, week: Size) {
-  live outline =
-    "M{margin} {height_y(bank.ground[0])} L{surface(bank, whole_bank)} H{section_width}"
+  live outline = ground_line(bank)
 
   for reach in reaches(bank) key reach.first {
     <Water reach={reach} level={bank.water_at(reach.first, year)[week]}/>
@@ -22,6 +21,14 @@ pub view Ground(bank: Bank, year: Size, week: Size) {
       "clay-lined hollow"
     </text>
   }
+}
+
+// An unseen strip along the ground's line, where a finger draws and doesn't scroll. The browser goes
+// by the topmost thing that's touched, so this has to be drawn last.
+pub view TracingStrip(bank: Bank) { <path class="tracing-strip" d={ground_line(bank)}/> }
+
+fn ground_line(bank: Bank) -> Text {
+  "M{margin} {height_y(bank.ground[0])} L{surface(bank, whole_bank)} H{section_width}"
 }
 
 // The parts of the bank that each follow one record.

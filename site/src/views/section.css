@@ -1,5 +1,6 @@
-/* A finger can still scroll the page up and down, which cancels its stroke. */
-.section { cursor: crosshair; touch-action: pan-y pinch-zoom }
+/* Off the tracing strip, a finger can scroll the page up and down, which cancels its stroke. The
+   strip reaches past the drawing's edge. */
+.section { cursor: crosshair; touch-action: pan-y pinch-zoom; overflow: visible }
 .marked { cursor: default }
 .key { font-style: italic; text-anchor: end }
 .tick { stroke: var(--soft-ink); stroke-width: 0.6 }

@@ -7,7 +7,7 @@ import ../rules/site { Site, order_count }
 import ../season
 import ../session
 import ./gauge { Gauge }
-import ./ground { Ground }
+import ./ground { Ground, TracingStrip }
 import ./lanes { Lane }
 import ./planting { Plantings }
 import ./scale { Layout, base_y, margin, section_width, spot_at, spot_x }
@@ -74,6 +74,7 @@ pub view Section(site: Site) {
         "Boxes below show where each plant can live"
       </text>
     }
+    if not session.current.is_marked { <TracingStrip bank={site.bank}/> }
   </svg>
 }
 
