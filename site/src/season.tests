@@ -1,5 +1,7 @@
 import test_tabs { BrowserTab, css, open_tab, wait }
-import ./driver { coach_says, draw, open_at, plant, point_at_spot, run_to_end }
+import ./driver {
+  coach_says, draw, open_at, open_by_touch, plant, point_at_spot, run_to_end, slide,
+}
 import ./rules/samples { band, flood_site, hollow_site, three_year_plan, three_year_site }
 
 with test_tabs
@@ -123,6 +125,29 @@ test "the keys can show all that pointing at the record can" {
     tab.press(key)
     expect water_shown(tab) == by_pointer[week]
   }
+}
+
+// The middle of a week on the record, counting from 1.
+fn on_week(week: Int) -> (F64, F64) { (29.5 + 13.0 * F64(week), 200.0) }
+
+fn tap_week(tab: BrowserTab, week: Int) {
+  tab.finger_down(css(".chart"), on_week(week).0, on_week(week).1)
+  tab.finger_up()
+}
+
+fn week_shown(tab: BrowserTab) -> (Text, Text) {
+  (tab.texts(css(".reading"))[0], tab.attribute(css(".water"), "y") else "")
+}
+
+test "a tap or a slide on the record shows that week's water, which stays until a reset" {
+  tab = open_by_touch(flood_site())
+  tap_week(tab, 24)
+  expect week_shown(tab) == ("Week 24: river 30 cm", "307")
+  slide(tab, ".chart", on_week(24), on_week(5))
+  expect week_shown(tab) == ("Week 5: river 110 cm", "187")
+  expect tab.is_visible("This site is fresh, so it counts if you take no hint.")
+  tab.tap("Reset site")
+  expect week_shown(tab) == ("Week 1: river 60 cm", "262")
 }
 
 test "a miss is explained by its habit, naming only the plants that it explains" {
