@@ -1,6 +1,7 @@
 import test_tabs { BrowserTab, css, open_tab, wait }
 import ./driver {
-  coach_says, draw, open_at, open_by_touch, plant, point_at_spot, run_to_end, slide,
+  coach_says, draw, open_at, open_by_touch, page_top, plant, point_at_spot, run_to_end, saved_drill,
+  slide,
 }
 import ./rules/samples { band, flood_site, hollow_site, three_year_plan, three_year_site }
 
@@ -148,6 +149,71 @@ test "a tap or a slide on the record shows that week's water, which stays until 
   expect tab.is_visible("This site is fresh, so it counts if you take no hint.")
   tab.tap("Reset site")
   expect week_shown(tab) == ("Week 1: river 60 cm", "262")
+}
+
+test "a finger can show all that a mouse can, as it moves and once it has lifted" {
+  set_time_limit(120s)
+  tab = open_by_touch(hollow_site(), width: each(390, 1024))
+  before = saved_drill(tab)
+  weeks = [30, 2, 16, 11, 23, 1]
+  by_mouse = weeks.map(week => {
+    tab.point_at(css(".chart"), on_week(week).0, on_week(week).1)
+    water_shown(tab)
+  })
+
+  tab.hover(css("h1"))
+  for turn, week in weeks {
+    tap_week(tab, week)
+    expect water_shown(tab) == by_mouse[turn]
+  }
+
+  tab.finger_down(css(".chart"), on_week(8).0, on_week(8).1)
+  for turn, week in weeks {
+    tab.finger_move(css(".chart"), on_week(week).0, on_week(week).1 + 10.0 * F64(turn))
+    expect water_shown(tab) == by_mouse[turn]
+  }
+
+  tab.finger_up()
+  expect saved_drill(tab) == before
+}
+
+test "the week that a finger chose stays while she scrolls, plants, takes a hint or changes year" {
+  set_time_limit(120s)
+  tab = open_by_touch(three_year_site(), focus: :latest)
+  tap_week(tab, 24)
+  top = page_top(tab)
+  slide(tab, ".chart", on_week(5), (on_week(5).0, 60.0))
+  expect page_top(tab) < top
+  for label in ["Wider", "Take a hint", "Year 1"] { tab.tap(label) }
+  expect week_shown(tab) == ("Year 1, week 24: river 80 cm", "232")
+}
+
+test "the keys and the mouse take over from a finger, and a run or a new site forgets its week" {
+  set_time_limit(120s)
+  tab = open_at(flood_site())
+  plant(tab, right_plan)
+  tap_week(tab, 24)
+  tab.press_in(css(".chart"), "right")
+  expect week_shown(tab).0 == "Week 25: river 30 cm"
+
+  // A mouse only points while it's over the record, even if its button is down.
+  tab.point_at(css(".chart"), on_week(5).0, on_week(5).1)
+  tab.pointer_down()
+  expect week_shown(tab).0 == "Week 5: river 110 cm"
+  point_at_spot(tab, 30)
+  expect week_shown(tab).0 == "Week 1: river 60 cm"
+  tab.pointer_up()
+
+  tap_week(tab, 24)
+  run_to_end(tab)
+  tap_week(tab, 5)
+  expect week_shown(tab).0 == "Week 30: river 60 cm"
+  tab.click("Replant for practice")
+  expect week_shown(tab).0 == "Week 1: river 60 cm"
+
+  tap_week(tab, 24)
+  tab.click("Next site")
+  expect week_shown(tab).0.starts_with("Week 1: ")
 }
 
 test "a miss is explained by its habit, naming only the plants that it explains" {
