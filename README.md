@@ -9,7 +9,7 @@ An adaptive drill that teaches wetland crew leaders to place plants on a slope b
 
 ## Using it
 
-Each site has a water record and a cross section, drawn on one gauge, and three plants. Two cards ask for a width, and one for all of its plant's widest ground. Choose a plant, and drag along the bank to mark its band. The arrow keys and the buttons by the drawing do the same. To see a week's water on the bank, point at the record, or tab to it and use the arrow keys. Then run the season, and watch the names hold or fade. Some sites have three years of records, and a tab for each. "Reset site" takes every band off, for a clean sheet at the same site.
+Each site has a water record and a cross section, drawn on one gauge, and three plants. Two cards ask for a width, and one for all of its plant's widest ground. Choose a plant, and drag along the bank to mark its band. The arrow keys and the buttons by the drawing do the same. To see a week's water on the bank, point at the record, tap it or slide a finger along it, or tab to it and use the arrow keys. Then run the season, and watch the names hold or fade. Some sites have three years of records, and a tab for each. "Reset site" takes every band off, for a clean sheet at the same site.
 
 If plants die, the drill names the habit that best explains it, and builds the next site so that the habit fails. It knows six: trusting the average level, overlooking the spring flood, missing the summer low, fearing the highest water, forgetting that a hollow stays wet, and trusting the latest year. Avoiding each one is a skill. Progress is kept in the browser.
 
@@ -26,7 +26,7 @@ The plants are invented, and are labeled as practice species. The sites are inve
 - **Habits.** Trusting the average sees the water at its mean all season, and fearing the highest water sees it at its peak. Overlooking the spring flood sees no week before June above June's lowest reading, and missing the summer low sees no week after June below it. These four misread each year, and a hollow's record, by its own figures. Forgetting the hollow sees the river's record there. Trusting the latest year sees only year 3, so it explains nothing at a one-year site.
 - **Hints** have three levels: where to look, a count of the band's hard weeks, and the living ground itself. At a three-year site, each count gives its year, which is the earliest on a tie and none for zero weeks, and its weeks are numbered only on that year's record. After a habit is caught, its next site opens with at least the second. Each success takes one level away. She can ask for more at any time.
 - **Skills.** A skill is learned after two fresh sites that were built for it are held with no hint. It goes back to nothing if its habit is named for a later first try, and either explains more bands than any other or is the one that the site was built for. Otherwise it keeps its credits, though the notebook, the next site and its hint still follow the named habit. A habit that isn't named never loses its skill. The drill stays with a skill until a site is held unaided or another habit shows, and otherwise the unlearned skills take turns. A site can't be skipped. She's ready for planting season once all six are learned.
-- **Touch.** While she plants, a stroke that starts within 16 px of the ground's line draws, however steeply it goes. From well clear of that line, a swipe up or down scrolls the page and changes no band. A pinch always zooms.
+- **Touch.** While she plants, a stroke that starts within 16 px of the ground's line draws, however steeply it goes. From well clear of that line, a swipe up or down scrolls the page and changes no band. A pinch always zooms. Before the run, a tap or a slide on the record shows the week under the finger, on the record and on the bank, and is no hint. That week stays until she picks another, runs, resets or moves on, and a swipe up or down scrolls without picking one.
 - **A late skip.** For half a second after a run ends by itself, the coach's buttons take no click or tap, since they appear where "Skip to the end" was. There's no such wait for the keys, or after she skips, though a double click on that button only skips.
 - **Resetting.** "Reset site" is there while she plants and once the verdict shows, and doesn't ask first. It takes off the bands and the verdict, chooses the first plant, goes to week 1 of the latest year, where every site opens, and shows just the hint that the site opened with. Further hints come one at a time from there. It never changes the site, her skills or her notebook. Her other tabs lose the bands, the verdict and the hints too, and keep their own plant, year and week.
 - **A reset doesn't make a site fresh.** She can't unsee a hint or a run, so after a hint the site still earns no credit, and after a run it's still practice and "Next site" stays. The coach's last line says so, where on her arrival it may have called the site fresh. A notice that hints and runs are paused stays until saving works.

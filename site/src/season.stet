@@ -13,6 +13,11 @@ pub type Week = Int where 0 <= it < season_weeks
 
 var playhead: Position = farthest_position
 var pointed_at: Week? = none
+
+// A finger's week only stays once it has lifted, since the touch may turn out to be a scroll.
+var under_finger: Week? = none
+var lifted_at: Week? = none
+
 var chosen_year: Size? = none
 
 // The drill as it was before this run, for as long as the ending hasn't been seen.
@@ -31,7 +36,7 @@ pub live last_position =
 pub live position: Position = if session.current.is_marked {
   min(@playhead, @last_position)
 } else {
-  @pointed_at else 0
+  @under_finger else @pointed_at else @lifted_at else 0
 }
 
 // The week and the year that the drawings show.
@@ -109,7 +114,31 @@ fn show_ending() {
   if drill.site.first_miss(plan) is some(slot) { pencil.choose(slot) }
 }
 
-pub fn point_at(pointed: Week?) { @pointed_at = pointed }
+pub fn point_at(pointed: Week?) {
+  @pointed_at = pointed
+  if pointed is not none { @lifted_at = none }
+}
+
+pub fn touch(touched: Week?) {
+  if not session.current.is_marked { @under_finger = touched }
+}
+
+pub fn lift_finger() {
+  @lifted_at = @under_finger else return
+  @under_finger = none
+  @pointed_at = none
+}
+
+fn forget_finger() {
+  @under_finger = none
+  @lifted_at = none
+}
+
+task forget_finger_once_run {
+  run while session.current.is_marked
+
+  forget_finger()
+}
 
 pub fn turn_to(to: Position) {
   if session.current.is_marked { seek(to) } else { point_at(to) }
@@ -125,6 +154,7 @@ pub fn choose_year(chosen: Size) {
 pub fn show_opening() {
   @chosen_year = none
   @pointed_at = none
+  forget_finger()
 }
 
 task open_each_site_on_its_latest_year {

@@ -1,3 +1,6 @@
+/* A finger slides along the record, and can still scroll the page up and down. */
+.chart { touch-action: pan-y pinch-zoom }
+
 .river { stroke: var(--water); stroke-width: 1.6 }
 .river-fill { fill: var(--water); opacity: 0.13 }
 .week-line { stroke: var(--water); stroke-width: 0.5; opacity: 0.4 }

@@ -30,8 +30,11 @@ pub view Chart(bank: Bank, year: Size) {
     aria-valuenow={season.position + 1}
     aria-valuetext={reading_text(bank, year, season.week)}
     on.keydown={press_key(event)}
-    on.pointermove={season.point_at(week_at(event.x * chart_width / event.width))}
-    on.pointerleave={season.point_at(none)}
+    on.pointerdown={if event.touch { follow(event) }}
+    on.pointermove={follow(event)}
+    on.pointerup={if event.touch { season.lift_finger() }}
+    on.pointercancel={season.touch(none)}
+    on.pointerleave={if not event.touch { season.point_at(none) }}
   >
     <text class="eyebrow" x={margin} y="20">"Water record, one step a week"</text>
     <Gauge width={chart_width}/>
@@ -56,6 +59,14 @@ pub view Chart(bank: Bank, year: Size) {
     }
     <Legend average={@average} has_hollow={bank.hollow is not none}/>
   </svg>
+}
+
+// A mouse whose button is down is heard outside the record too, where it points at nothing.
+fn follow(event: PointerEvent) {
+  week = week_at(event.x * chart_width / event.width)
+  if event.touch { return season.touch(week) }
+  is_inside = 0.0 <= event.x <= event.width and 0.0 <= event.y <= event.height
+  season.point_at(if is_inside { week } else { none })
 }
 
 fn press_key(event: KeyEvent) {
