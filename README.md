@@ -28,10 +28,20 @@ The plants are invented, and are labeled as practice species. The sites are inve
 - **Skills.** A skill is learned after two fresh sites that were built for it are held with no hint. It goes back to nothing if its habit is named for a later first try, and either explains more bands than any other or is the one that the site was built for. Otherwise it keeps its credits, though the notebook, the next site and its hint still follow the named habit. A habit that isn't named never loses its skill. The drill stays with a skill until a site is held unaided or another habit shows, and otherwise the unlearned skills take turns. A site can't be skipped. She's ready for planting season once all six are learned.
 - **Touch.** While she plants, a stroke that starts within 16 px of the ground's line draws, however steeply it goes. From well clear of that line, a swipe up or down scrolls the page and changes no band. A pinch always zooms. Before the run, a tap or a slide on the record shows the week under the finger, on the record and on the bank, and is no hint. That week stays until she picks another, runs, resets or moves on, and a swipe up or down scrolls without picking one.
 - **A late skip.** For half a second after a run ends by itself, the coach's buttons take no click or tap, since they appear where "Skip to the end" was. There's no such wait for the keys, or after she skips, though a double click on that button only skips.
-- **Resetting.** "Reset site" is there while she plants and once the verdict shows, and doesn't ask first. It takes off the bands and the verdict, chooses the first plant, goes to week 1 of the latest year, where every site opens, and shows just the hint that the site opened with. Further hints come one at a time from there. It never changes the site, her skills or her notebook. Her other tabs lose the bands, the verdict and the hints too, and keep their own plant, year and week.
+- **Resetting.** "Reset site" is there while she plants and once the verdict shows, and doesn't ask first. It takes off the bands and the verdict, chooses the first plant, goes to week 1 of the latest year, where every site opens, and shows just the hint that the site opened with. Further hints come one at a time from there. It never changes the site, her skills or her notebook. Her other tabs lose the bands, the verdict and the hints too, and keep their own plant. One that showed the verdict may go to week 1 of the latest year, and the rest keep their year and week.
 - **A reset doesn't make a site fresh.** She can't unsee a hint or a run, so after a hint the site still earns no credit, and after a run it's still practice and "Next site" stays. The coach's last line says so, where on her arrival it may have called the site fresh. A notice that hints and runs are paused stays until saving works.
 - **Saving.** While the browser holds an earlier save, even one that can't be read, a hint or a run that can't be saved doesn't happen, and the page says so. She can still draw bands, reset the site and go to the next site, and the same buttons work as soon as saving does. A browser with no save at all goes on, with a notice. A drill that was saved with five skills keeps them, with its notebook, site, bands, hint and next site's skill, and starts the sixth at nothing.
 - **Work that couldn't be saved** gives way if another tab saves, or the storage is cleared. The tab that held it then says "Work that couldn’t be saved has been lost." until her next step there. But a drill that was never saved doesn't give way to cleared storage, or to a drill that's at site 1 with no band, hint or run. It's saved in that one's place, and every tab shows it. If there's no room for it yet, its tab tries again each second while it's in view.
+
+## Limits
+
+- The wrong habit is sometimes named, and can cost that habit's skill: of 177 misses by simulated learners with one known habit, 5 were put down to another, and 2 of those wiped its skill.
+- The coach can say that a band "would have held" when its plants would have lived, but it would still have fallen short of its card.
+- The third hint gives a screen reader nothing new, since no words say where the living ground is.
+- Tablets and sideways phones, from 736 to 844 px wide, get lanes of 11 or 12 px and labels of about 8 px, so a tap can land in the next lane and replace that plant's band.
+- From 736 to 750 px wide, a three-year site spills out of its panel once it's run.
+- On an upright phone, a run and a new site both open with the water record off the screen.
+- Choosing enough "Rows per page" to show the whole notebook takes that control away until a reload.
 
 ## What's proved
 
@@ -85,7 +95,7 @@ The proofs are about the rules. That the page hands them the right band, year an
 ### Where the proofs stop
 
 - A fresh record differs in at least one reading. Nothing says how different a site looks, or that its answer lies elsewhere. "Start over" forgets the earlier records, and a drill that was saved before they were kept knows only those from its current site on.
-- A site for the spring flood or the summer low can still be held by someone who reads one edge and guesses the length. The best guess, 3 m, filled the ground at about 3 in 10 of 300 sites of each kind.
+- A site for the spring flood or the summer low can still be held, and earn a credit, by someone who reads one edge and guesses the length. The best guess, 3 m, filled the ground at about 3 in 10 of 300 sites of each kind.
 - That no button but "Start over" wipes her progress is only tested, and so is that opening the page never writes over a saved drill. It's proved that only nine functions of `session.stet` can write to the browser's storage, but not what they write.
 - The rules for skills and for staying on a site bind every method of `Drill`, including any that's added later. They don't bind code that replaces the whole drill, or a plain function added to `drill.stet`.
 - The proofs take what's saved on trust. Someone who edits the browser's storage can read a site's answer or change her own skills. If the browser can't save, a reload goes back to the last save.
@@ -110,7 +120,7 @@ The proofs are about the rules. That the page hands them the right band, year an
 - That a drill which was never saved outlasts an empty one and is saved once there's room, and that a tab says so just when its work is lost. That's tried on random sessions in two tabs too.
 - That the sites which follow a lost save are new to her. Each is built from a seed that's drawn when she moves on.
 - The order in which unlearned skills take turns, the count of learned skills, and when the page calls a run practice or says that a skill stands.
-- Dragging, touch, keys, playback, reloads, two tabs, damaged or full storage, fitting a phone, and the size and spacing of labels. The contrast of faded names and the color of the notebook's table were only checked by hand.
+- Dragging, touch, keys, playback, a late skip, reloads, two tabs, damaged or full storage, fitting a phone, and the size and spacing of labels. Touch is emulated, and hasn't been tried on a real screen. That a pinch zooms, the contrast of faded names and the color of the notebook's table were only checked by hand.
 
 ## The code
 
@@ -118,4 +128,4 @@ The proofs are about the rules. That the page hands them the right band, year an
 
 The page uses Stet's look, icons, dialog, data table and, for the years, tabs. It leaves out `widgets/range_slider`, because a band can be absent, has a least width, slides as a whole and is drawn on the slope itself. It leaves out `widgets/tabs` for choosing a plant, because the three cards are meant to be compared side by side.
 
-A saved site names its species, and is checked against their tolerances as it loads. So changing a tolerance in `species.stet` can make a saved drill unreadable, which starts it over. Add a new species instead. The site is also checked against its habit, so the same goes for a change to what a habit sees or to `Habit.fails_at`, which `stet check` stops until it's accepted. The page from before the sixth skill can't read what this one saves, so rolling back to it would start every drill over. The page from before resets can read it, and shows any hint that a reset had put away.
+A saved site names its species, and is checked against their tolerances as it loads. So changing a tolerance in `species.stet` can make a saved drill unreadable, which starts it over. Add a new species instead. The site is also checked against its habit, so the same goes for a change to what a habit sees or to `Habit.fails_at`, which `stet check` stops until it's accepted. The page from before the sixth skill can't read what this one saves, so rolling back to it would start every drill over, and once she has worked there, this page neither brings her drill back from `waterline.unread` nor mentions it. The page from before resets can read it, and shows any hint that a reset had put away.
