@@ -23,8 +23,8 @@ pub view Ground(bank: Bank, year: Size, week: Size) {
   }
 }
 
-// An unseen strip along the ground's line, where a finger draws and doesn't scroll. The browser goes
-// by the topmost thing that's touched, so this has to be drawn last.
+// An unseen strip along the ground's line, where a finger draws and doesn't scroll. The browser
+// goes by the topmost thing that's touched, so this has to be drawn last.
 pub view TracingStrip(bank: Bank) { <path class="tracing-strip" d={ground_line(bank)}/> }
 
 fn ground_line(bank: Bank) -> Text {
