@@ -1,9 +1,11 @@
 import test_tabs { BrowserTab, css, open_blank_tab, open_tab, role }
-import ./driver { coach_says, open_at, plant, run_to_end, saved_drill }
+import ./driver { coach_says, open_at, placements, plant, run_to_end, saved_drill }
 import ./rules/samples {
-  band, flood_site, hollow_site, three_year_plan, three_year_site, with_sedge_to_fill,
+  band, doubtful_plan, flood_site, hollow_site, three_year_plan, three_year_site,
+  with_sedge_to_fill,
 }
 import ./rules/habit { Habit }
+import ./rules/site { Plan }
 
 with test_tabs
 
@@ -26,7 +28,7 @@ test "a card that asks for all of its widest ground gives no length, and the bri
   for label in ["Narrower", "Narrower", "Take a hint", "More help"] {
     tab.click(label)
     expect tab.texts(css(".plant-card.slot-1 dd"))[3] == "all of its widest ground"
-    expect tab.texts(css(".placement"))[1] == "14.5–15.5 m, ground at 87–90 cm"
+    expect placements(tab)[1] == "14.5–15.5 m, ground at 87–90 cm"
     expect coach_says(tab)[2]
       == "Ferry Sedge needs all of its widest ground: the widest unbroken stretch where it can live, with at most 0.5 m left bare at each end."
     expect tab.count(css(".living, .fate")) == 0
@@ -77,9 +79,6 @@ test "a replay that holds changes neither the skills nor the notebook" {
 
 const skill_stands = "Another habit would explain this too, so your skill stands."
 
-// All of the Pewter Rush dries out, which the average and the summer low both explain.
-const doubtful_plan = [band(26, 29), band(20, 30), band(37, 39)]
-
 test "a doubtful miss leaves her skill standing, and still sets her next site" {
   tab = open_at(with_sedge_to_fill(flood_site()), credits: [:drawdown, :drawdown])
   plant(tab, doubtful_plan)
@@ -101,7 +100,7 @@ test "the debrief says that a skill stands just when it has kept a credit" {
     (Habit.average, 0, doubtful_plan, 0),
     (Habit.drawdown, 2, doubtful_plan, 0),
     // Ten of the Ferry Sedge dry out, which only the summer low explains.
-    (Habit.average, 2, [band(21, 24), band(20, 40), band(37, 39)], 0),
+    (Habit.average, 2, Plan([band(21, 24), band(20, 40), band(37, 39)]), 0),
   )
 
   tab = open_at(

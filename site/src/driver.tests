@@ -38,8 +38,23 @@ pub fn slide(tab: BrowserTab, drawing: Str, from: (F64, F64), to: (F64, F64)) {
   tab.finger_up()
 }
 
+// These three are measured by hand, so that a slip in views/scale.stet can't move the tests too.
 pub fn y_of(cm: Int) -> F64 { 352.0 - 1.5 * F64(cm) }
 pub fn x_of(spot: Int) -> F64 { 42.0 + 12.0 * F64(spot) }
+
+// The middle of a week on the record, counting from 1.
+pub fn on_week(week: Int) -> (F64, F64) { (29.5 + 13.0 * F64(week), 200.0) }
+
+pub fn point_at_week(tab: BrowserTab, week: Int) {
+  (x, y) = on_week(week)
+  tab.point_at(css(".chart"), x, y)
+}
+
+pub fn tap_week(tab: BrowserTab, week: Int) {
+  (x, y) = on_week(week)
+  tab.finger_down(css(".chart"), x, y)
+  tab.finger_up()
+}
 
 pub fn point_at_spot(tab: BrowserTab, spot: Int) {
   tab.point_at(css("#section"), x_of(spot), 200.0)
@@ -73,3 +88,8 @@ pub fn run_to_end(tab: BrowserTab) {
 }
 
 pub fn coach_says(tab: BrowserTab) -> List<Text> { tab.texts(css(".coach h3, .coach p")) }
+
+// What each card says of its band.
+pub fn placements(tab: BrowserTab) -> List<Text> { tab.texts(css(".placement")) }
+
+pub const no_bands: List<Text> = ["No band yet", "No band yet", "No band yet"]

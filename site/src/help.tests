@@ -1,12 +1,23 @@
 import test_tabs { BrowserTab, css, open_tab }
 import ./driver { coach_says, draw, open_at, plant, run_to_end, saved_drill }
-import ./rules/samples { band, dipped_site, flood_site, three_year_site }
+import ./rules/samples {
+  average_plan, band, dipped_site, flood_site, spring_flood_plan, three_year_site,
+}
 
 with test_tabs
 
 // Whether the nudge, the counts and the answer are each on show.
 fn help_shown(tab: BrowserTab) -> List<Bool> {
   [".spotlight", ".tally", ".living"].map(selector => tab.count(css(selector)) > 0)
+}
+
+// Each box is a slot, and its first and last spots.
+fn expect_just_these_boxes(tab: BrowserTab, boxes: [(Int, Int, Int)]) {
+  expect tab.count(css(".living")) == boxes.size
+  for (slot, first, last) in boxes {
+    (x, width) = (36 + 12 * first, 12 * (last - first + 1))
+    expect tab.count(css(".lane.slot-{slot} .living[x='{x}'][width='{width}']")) == 1
+  }
 }
 
 test "nothing helps until she asks, and then each hint adds to the last" {
@@ -31,12 +42,7 @@ test "the last hint and the debrief box all of each plant's living ground, and n
     run_to_end(tab)
   }
 
-  boxes = [(0, 20, 25), (0, 50, 52), (1, 20, 30), (1, 50, 52), (2, 37, 40)]
-  expect tab.count(css(".living")) == boxes.size
-  for (slot, first, last) in boxes {
-    (x, width) = (36 + 12 * first, 12 * (last - first + 1))
-    expect tab.count(css(".lane.slot-{slot} .living[x='{x}'][width='{width}']")) == 1
-  }
+  expect_just_these_boxes(tab, [(0, 20, 25), (0, 50, 52), (1, 20, 30), (1, 50, 52), (2, 37, 40)])
 }
 
 test "the counts are those of the band's worst plants" {
@@ -74,7 +80,7 @@ test "a hint can't be hidden by taking it in another tab, or by reloading" {
 test "a miss leads to sites built against its habit, with less help each time" {
   set_time_limit(120s)
   tab = open_at(flood_site())
-  plant(tab, [band(21, 24), band(22, 27), band(29, 31)])
+  plant(tab, spring_flood_plan)
   run_to_end(tab)
   for expected in [[true, true, false], [true, false, false], [false, false, false]] {
     tab.click("Next site")
@@ -106,7 +112,7 @@ test "a reset puts her hints away, but the site still earns no credit, and the c
 // She misses the first site by trusting the average.
 fn at_a_site_with_the_second_hint() -> BrowserTab {
   tab = open_at(flood_site())
-  plant(tab, [band(29, 32), band(31, 36), band(32, 34)])
+  plant(tab, average_plan)
   run_to_end(tab)
   tab.click("Next site")
   tab
@@ -186,9 +192,5 @@ test "a count gives the earliest year on a tie, and none for zero weeks" {
 test "the last hint boxes the ground that lasts all three years" {
   tab = sedge_with_counts(27, 35)
   tab.click("More help")
-  expect tab.count(css(".living")) == 3
-  for (slot, first, last) in [(0, 20, 30), (1, 27, 35), (2, 34, 40)] {
-    (x, width) = (36 + 12 * first, 12 * (last - first + 1))
-    expect tab.count(css(".lane.slot-{slot} .living[x='{x}'][width='{width}']")) == 1
-  }
+  expect_just_these_boxes(tab, [(0, 20, 30), (1, 27, 35), (2, 34, 40)])
 }

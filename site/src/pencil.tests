@@ -1,10 +1,8 @@
 import test_tabs { BrowserTab, css }
-import ./driver { draw, open_at, point_at_spot, x_of }
+import ./driver { draw, open_at, placements, point_at_spot, x_of }
 import ./rules/samples { flood_site, hollow_site }
 
 with test_tabs
-
-fn placements(tab: BrowserTab) -> List<Text> { tab.texts(css(".placement")) }
 
 test "a drag plants the chosen species, and the band outlasts a reload" {
   tab = open_at(flood_site())

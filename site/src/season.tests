@@ -1,15 +1,16 @@
 import test_tabs { BrowserTab, css, open_tab, wait }
 import ./driver {
-  coach_says, draw, open_at, open_by_touch, page_top, plant, point_at_spot, run_to_end, saved_drill,
-  slide,
+  coach_says, draw, on_week, open_at, open_by_touch, page_top, plant, point_at_spot, point_at_week,
+  run_to_end, saved_drill, slide, tap_week, x_of, y_of,
 }
-import ./rules/samples { band, flood_site, hollow_site, three_year_plan, three_year_site }
+import ./rules/samples {
+  band, flood_site, hollow_site, right_plan, three_year_plan, three_year_site,
+}
 
 with test_tabs
 
 // Two rushes are too high, and dry out in week 26. All of the Snipebell drowns in week 7.
 const mixed_plan = [band(22, 27), band(22, 27), band(29, 31)]
-const right_plan = [band(21, 24), band(22, 27), band(37, 39)]
 
 test "the season can't be run until every plant has a band" {
   tab = open_at(flood_site())
@@ -60,7 +61,7 @@ test "just the plants that have died are faded, whichever way she scrubs" {
     dead = deaths.filter(death => death.2 <= week)
     expect tab.count(css(".lost")) == dead.size
     for (slot, spot, _) in dead {
-      place = "translate({42 + 12 * spot} "
+      place = "translate({x_of(spot)} "
       expect tab.count(css(".planting.slot-{slot} .lost[transform^='{place}']")) == 1
     }
   }
@@ -69,7 +70,7 @@ test "just the plants that have died are faded, whichever way she scrubs" {
 test "pointing at a late week before the run gives no deaths away" {
   tab = open_at(flood_site())
   plant(tab, mixed_plan)
-  tab.point_at(css(".chart"), 36.0 + 13.0 * 29.5, 100.0)
+  point_at_week(tab, 30)
   expect tab.texts(css(".reading")) == ["Week 30: river 60 cm"]
   expect tab.count(css(".plant")) == 15 and tab.count(css(".lost, .faded")) == 0
 }
@@ -90,7 +91,7 @@ test "Pause holds the week, and Play goes on from it" {
 
 test "pointing at the record shows that week's water, with the hollow still full" {
   tab = open_at(hollow_site())
-  tab.point_at(css(".chart"), 36.0 + 13.0 * 18.5, 100.0)
+  point_at_week(tab, 19)
   expect tab.texts(css(".reading")) == ["Week 19: river 60 cm, hollow 90 cm"]
   expect tab.attribute(css(`.water[x="36"]`), "y") == "262"
   expect tab.attribute(css(`.water[x="444"]`), "y") == "217"
@@ -111,7 +112,7 @@ test "the keys can show all that pointing at the record can" {
   set_time_limit(120s)
   tab = open_at(hollow_site())
   by_pointer = List.filled_by(30, week => {
-    tab.point_at(css(".chart"), 42.5 + 13.0 * F64(week), 100.0)
+    point_at_week(tab, week + 1)
     water_shown(tab)
   })
 
@@ -126,14 +127,6 @@ test "the keys can show all that pointing at the record can" {
     tab.press(key)
     expect water_shown(tab) == by_pointer[week]
   }
-}
-
-// The middle of a week on the record, counting from 1.
-fn on_week(week: Int) -> (F64, F64) { (29.5 + 13.0 * F64(week), 200.0) }
-
-fn tap_week(tab: BrowserTab, week: Int) {
-  tab.finger_down(css(".chart"), on_week(week).0, on_week(week).1)
-  tab.finger_up()
 }
 
 fn week_shown(tab: BrowserTab) -> (Text, Text) {
@@ -157,7 +150,7 @@ test "a finger can show all that a mouse can, as it moves and once it has lifted
   before = saved_drill(tab)
   weeks = [30, 2, 16, 11, 23, 1]
   by_mouse = weeks.map(week => {
-    tab.point_at(css(".chart"), on_week(week).0, on_week(week).1)
+    point_at_week(tab, week)
     water_shown(tab)
   })
 
@@ -197,7 +190,7 @@ test "the keys and the mouse take over from a finger, and a run or a new site fo
   expect week_shown(tab).0 == "Week 25: river 30 cm"
 
   // A mouse only points while it's over the record, even if its button is down.
-  tab.point_at(css(".chart"), on_week(5).0, on_week(5).1)
+  point_at_week(tab, 5)
   tab.pointer_down()
   expect week_shown(tab).0 == "Week 5: river 110 cm"
   point_at_spot(tab, 30)
@@ -268,7 +261,7 @@ test "a stroke that's still held when the season is run isn't shown as the band 
 }
 
 // The sedge's band is right for year 3 alone.
-fn run_three_years() -> BrowserTab {
+fn start_three_years_playing() -> BrowserTab {
   tab = open_at(three_year_site(), focus: :latest)
   plant(tab, three_year_plan(sedge: band(20, 40)))
   tab.click("Year 2")
@@ -282,7 +275,7 @@ fn moment_shown(tab: BrowserTab) -> List<Text> {
 
 test "three years play in order within 15 seconds, and the record and the date follow" {
   set_time_limit(120s)
-  tab = run_three_years()
+  tab = start_three_years_playing()
   for year in 1..=3 {
     expect moment_shown(tab)[0] == "Year {year}"
       and moment_shown(tab)[2].starts_with("Year {year}, ")
@@ -297,7 +290,7 @@ test "three years play in order within 15 seconds, and the record and the date f
 
 test "she can scrub through all 90 weeks, and dead plants stay dead" {
   set_time_limit(120s)
-  tab = run_three_years()
+  tab = start_three_years_playing()
   for (year, week, level, month, dead) in [
     (1, 24, 80, "August", 0),
     (1, 25, 80, "August", 7),
@@ -310,13 +303,13 @@ test "she can scrub through all 90 weeks, and dead plants stay dead" {
     tab.type("Week", "{(year - 1) * 30 + week}")
     date = "Year {year}, week {week}"
     expect moment_shown(tab) == ["Year {year}", "{date}: river {level} cm", "{date}, {month}"]
-    expect tab.attribute(css(".water"), "y") == "{352.0 - 1.5 * F64(level)}"
+    expect tab.attribute(css(".water"), "y") == "{y_of(level)}"
     expect tab.count(css(".lost")) == dead and tab.count(css(".slot-1 .lost")) == dead
   }
 }
 
 test "the end of year 1 isn't the ending, and the keys and the years' tabs scrub too" {
-  tab = run_three_years()
+  tab = start_three_years_playing()
   tab.type("Week", "30")
   expect coach_says(tab)[0] == "Watch the names" and tab.count(css(".fate")) == 0
   tab.press_in(css(".chart"), "right")

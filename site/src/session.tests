@@ -1,6 +1,6 @@
 import random
 import test_tabs { BrowserTab, css, open_blank_tab, open_tab, role, wait }
-import ./driver { coach_says, draw, plant, run_to_end, saved_drill }
+import ./driver { coach_says, draw, no_bands, placements, plant, run_to_end, saved_drill }
 import ./rules/habit { Habit }
 
 with test_tabs
@@ -289,7 +289,7 @@ test "a tab whose band gives way to another tab's hint says so, until she goes o
   tab.set_storage_full(false)
   other.click("Take a hint")
   expect coach_says(tab)[0] == "Hint: Look past the average"
-  expect tab.texts(css(".placement")) == ["No band yet"; 3]
+  expect placements(tab) == no_bands
   expect tab.is_visible(lost) and not other.is_visible(lost)
   other.click("More help")
   expect tab.is_visible(lost)
@@ -333,7 +333,7 @@ data Sight { site: List<Text>, work: List<Text>, is_blank: Bool }
 
 fn sight(tab: BrowserTab) -> Sight {
   is_blank = tab.texts(css(".sheet h2 .eyebrow")) == ["Site 1"]
-    and tab.texts(css(".placement")) == ["No band yet"; 3]
+    and placements(tab) == no_bands
     and tab.is_visible("This site is fresh, so it counts if you take no hint.")
   Sight { site: site_shown(tab), work: work_shown(tab), is_blank }
 }
@@ -420,7 +420,7 @@ test "a drill that was saved with three widths opens as it was, and is marked by
   expect tab.texts(css(".credits"))[0] == "1 of 2" and tab.count(css(".notebook tbody tr")) == 3
   expect Habit.all.map(habit => saved_drill(tab).progress.skill(habit).hint.level)
     == [0, 1, 0, 0, 0, 0]
-  expect tab.texts(css(".placement"))[0] == "10.5–12.5 m, ground at 63–72 cm"
+  expect placements(tab)[0] == "10.5–12.5 m, ground at 63–72 cm"
   expect tab.texts(css("dd:last-child")) == ["2 m or wider", "3 m or wider", "1.5 m or wider"]
   expect not tab.has_text(css("body"), "all of its widest ground")
 

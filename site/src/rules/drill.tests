@@ -1,5 +1,8 @@
 import ./builder { habitual_plan }
-import ./samples { band, flood_site, record, three_year_bank, three_year_site }
+import ./samples {
+  average_plan, band, doubtful_plan, flood_site, record, spring_flood_plan, three_year_bank,
+  three_year_site,
+}
 
 fn play(edit drill: Drill, take plan: Plan) {
   for slot, band in plan { drill.place(slot, band) }
@@ -176,12 +179,11 @@ test "a miss that two habits explain resets only the one that's named, and a rep
   var drill = Drill { ..Drill(3), site: flood_site() }
   for habit in Habit.all { drill.progress.record(habit, :unaided) }
 
-  // The average explains all three of these bands, and the spring flood explains the last.
-  play(edit drill, [band(29, 32), band(31, 36), band(32, 34)])
+  play(edit drill, average_plan)
   expect Habit.all.map(habit => drill.progress.skill(habit).credits) == [0, 1, 1, 1, 1, 1]
 
   drill.replant()
-  play(edit drill, [band(21, 24), band(22, 27), band(29, 31)])
+  play(edit drill, spring_flood_plan)
   expect drill.outcome() == Outcome.missed(:spring) and credits(drill) == 5
 }
 
@@ -190,8 +192,7 @@ test "a miss that two habits explain equally costs the named skill only at its o
   var drill = Drill { ..Drill(3), site: flood_site(), focus }
   for habit in [Habit.average, :drawdown, :drawdown] { drill.progress.record(habit, :unaided) }
 
-  // The average and the summer low each explain the Pewter Rush, and the other bands hold.
-  play(edit drill, [band(26, 29), band(20, 30), band(37, 39)])
+  play(edit drill, doubtful_plan)
   expect drill.notebook.map(entry => entry.outcome) == [:missed(:drawdown)]
   expect drill.progress.skill(:drawdown).credits == if focus == :drawdown { 0 } else { 2 }
   expect drill.progress.skill(:average).credits == 1

@@ -45,6 +45,18 @@ pub fn flood_site() -> Site {
   site_with(even_bank(), Order { species: :snipebell, width: 3 })
 }
 
+// The next four are plans for that site. Every band of this one holds.
+pub const right_plan: Plan = [band(21, 24), band(22, 27), band(37, 39)]
+
+// The average explains all three of these bands, and the spring flood explains the last.
+pub const average_plan: Plan = [band(29, 32), band(31, 36), band(32, 34)]
+
+// Only the Snipebell is wrong, and it drowns in the spring flood.
+pub const spring_flood_plan: Plan = [band(21, 24), band(22, 27), band(29, 31)]
+
+// All of the Pewter Rush dries out, which the average and the summer low both explain.
+pub const doubtful_plan: Plan = [band(26, 29), band(20, 30), band(37, 39)]
+
 // Ottertongue lives only in the hollow.
 pub fn hollow_site() -> Site {
   site_with(hollow_bank(), Order { species: :ottertongue, width: 8 })

@@ -1,14 +1,13 @@
 import test_tabs { BoundingBox, BrowserTab, becomes_true, css, open_tab, wait }
-import ../driver { coach_says, draw, open_at, plant, point_at_spot, run_to_end, saved_drill }
+import ../driver {
+  coach_says, draw, no_bands, open_at, placements, plant, point_at_spot, run_to_end, saved_drill,
+}
 import ../rules/builder { habitual_plan }
 import ../rules/habit { Habit }
 import ../rules/samples { band, flood_site, three_year_plan, three_year_site }
 
 with test_tabs
 
-const no_bands: List<Text> = ["No band yet", "No band yet", "No band yet"]
-
-fn placements(tab: BrowserTab) -> List<Text> { tab.texts(css(".placement")) }
 fn buttons(tab: BrowserTab) -> List<Text> { tab.texts(css(".coach button")) }
 
 test "a reset takes off the bands, and goes back to the first plant and year 3, for good" {

@@ -78,7 +78,7 @@ test "the ground to fill is that which lasts all three years" {
 }
 
 // It's a first try for the sixth skill, which has one credit. "Look past the average" is learned.
-fn run_three_years(plan: [Band]) -> BrowserTab {
+fn three_year_debrief(plan: [Band]) -> BrowserTab {
   tab = open_at(three_year_site(), focus: :latest, credits: [:average, :average, :latest])
   plant(tab, plan)
   run_to_end(tab)
@@ -101,7 +101,7 @@ test "a band that runs one plant past its ground at each end is a slip, on any c
     ),
   )
 
-  tab = run_three_years(plan)
+  tab = three_year_debrief(plan)
   expect tab.texts(css("{card} .fate")) == [fate]
   expect coach_says(tab)[0] == "Not every plant made it"
   expect tab.texts(css(".notebook tbody td:last-child")) == ["Missed"]
@@ -111,20 +111,20 @@ test "a band that runs one plant past its ground at each end is a slip, on any c
 }
 
 test "a slip at each end of one band doesn't count toward the habit that's named for another" {
-  tab = run_three_years(three_year_plan(sedge: band(26, 36), snipebell: band(32, 35)))
+  tab = three_year_debrief(three_year_plan(sedge: band(26, 36), snipebell: band(32, 35)))
   expect coach_says(tab)[0].starts_with("This looks like ")
   expect coach_says(tab)[1].starts_with("Snipebell would have held")
   expect tab.texts(css(".credits")) == credits_on_arrival
 }
 
 test "two plants lost at one end, or with none alive between them, still show a habit" {
-  tab = run_three_years(three_year_plan(sedge: each(band(25, 36), band(25, 26))))
+  tab = three_year_debrief(three_year_plan(sedge: each(band(25, 36), band(25, 26))))
   expect coach_says(tab)[0] == "This looks like trusting the latest year"
   expect tab.texts(css(".credits"))[5] == "0 of 2"
 }
 
 test "a slip that an older page put down to a habit stays so in the notebook, and sets the next site" {
-  tab = run_three_years(three_year_plan(snipebell: band(33, 41)))
+  tab = three_year_debrief(three_year_plan(snipebell: band(33, 41)))
   older = (tab.stored(:local, "waterline") else "")
     .replace(`"outcome":"slipped"`, `"outcome":{"missed":"average"}`)
     .replace(`"next_focus":"latest"`, `"next_focus":"average"`)

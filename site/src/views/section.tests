@@ -1,5 +1,8 @@
 import test_tabs { BrowserTab, css }
-import ../driver { open_at, open_by_touch, page_top, run_to_end, saved_drill, slide, x_of, y_of }
+import ../driver {
+  no_bands, open_at, open_by_touch, page_top, placements, run_to_end, saved_drill, slide, x_of,
+  y_of,
+}
 import ../rules/samples { band, flood_site, hollow_site }
 
 with test_tabs
@@ -39,10 +42,10 @@ test "a finger that goes steeply up from the ground's line draws, and one from t
   tab = open_by_touch(flood_site())
   top = page_top(tab)
   slide(tab, "#section", (x_of(20), y_of(60)), (x_of(25), y_of(112)))
-  expect tab.texts(css(".placement"))[0] == "10–13 m, ground at 60–75 cm" and page_top(tab) == top
+  expect placements(tab)[0] == "10–13 m, ground at 60–75 cm" and page_top(tab) == top
 
   slide(tab, "#section", (156.0, y_of(150)), (156.0, y_of(250)))
-  expect tab.texts(css(".placement"))[0] == "10–13 m, ground at 60–75 cm" and page_top(tab) < top
+  expect placements(tab)[0] == "10–13 m, ground at 60–75 cm" and page_top(tab) < top
 }
 
 // Slides 60 px straight up or down, from `offset` pixels off the ground's line at this spot.
@@ -93,5 +96,5 @@ test "a pinch on the ground's line is left to the browser, and plants nothing" {
   tab.finger_move(section, x_of(10), y_of(30))
   tab.finger_move(section, x_of(50), y_of(150), finger: 2)
   for finger in [2, 1] { tab.finger_up(finger: finger) }
-  expect tab.texts(css(".placement")) == ["No band yet"; 3]
+  expect placements(tab) == no_bands
 }

@@ -1,5 +1,5 @@
 import test_tabs { BrowserTab, css, open_tab, role }
-import ../driver { coach_says, open_at, saved_drill }
+import ../driver { coach_says, open_at, saved_drill, y_of }
 import ../rules/samples { flood_site, three_year_hollow_bank, three_year_site }
 
 with test_tabs
@@ -22,7 +22,7 @@ test "a site opens on year 3, and each year shows its own records and its own wa
     expect tab.texts(css(".reading"))
       == ["Year {year}, week 1: river {level} cm, hollow {hollow} cm"]
     expect tab.texts(css(".legend text"))[1] == "River’s average, {average} cm"
-    expect tab.attribute(css(`.water[x="36"]`), "y") == "{352.0 - 1.5 * F64(level)}"
+    expect tab.attribute(css(`.water[x="36"]`), "y") == "{y_of(level)}"
   }
 }
 
