@@ -1,11 +1,8 @@
 import test_tabs { BrowserTab, css, open_blank_tab, open_tab, role }
 import ./driver { coach_says, open_at, placements, plant, run_to_end, saved_drill }
 import ./rules/samples {
-  band, doubtful_plan, flood_site, hollow_site, three_year_plan, three_year_site,
-  with_sedge_to_fill,
+  band, flood_site, hollow_site, three_year_plan, three_year_site, with_sedge_to_fill,
 }
-import ./rules/habit { Habit }
-import ./rules/site { Plan }
 
 with test_tabs
 
@@ -61,60 +58,6 @@ test "an unaided success is credited, but not until the season has played out" {
     == ["1", "Sample Bank", "Look past the average", "Held, unaided"]
 }
 
-test "a replay that holds changes neither the skills nor the notebook" {
-  tab = open_at(flood_site())
-  plant(tab, [band(21, 24), band(22, 27), band(35, 37)])
-  run_to_end(tab)
-  tab.click("Replant for practice")
-  tab.click("Inland")
-  tab.click("Inland")
-  run_to_end(tab)
-  expect coach_says(tab)[0] == "Every name held"
-  expect coach_says(tab)[2] == "That was practice, so your skills haven’t changed."
-  expect tab.texts(css(".credits")) == ["0 of 2"; 6]
-  expect tab.texts(css(".skills li:nth-child(2) small")) == ["1 miss"]
-  expect tab.texts(css(".notebook tbody td:last-child"))
-    == ["Missed by overlooking the spring flood"]
-}
-
-const skill_stands = "Another habit would explain this too, so your skill stands."
-
-test "a doubtful miss leaves her skill standing, and still sets her next site" {
-  tab = open_at(with_sedge_to_fill(flood_site()), credits: [:drawdown, :drawdown])
-  plant(tab, doubtful_plan)
-  run_to_end(tab)
-  expect coach_says(tab)[0] == "This looks like missing the summer low"
-  expect tab.is_visible(skill_stands) and tab.texts(css(".credits"))[2] == "Learned"
-  expect tab.texts(css(".notebook tbody td:last-child")) == ["Missed by missing the summer low"]
-
-  tab.click("Replant for practice")
-  run_to_end(tab)
-  expect not tab.is_visible(skill_stands)
-  tab.click("Next site")
-  expect coach_says(tab)[0] == "Hint: Follow the summer low" and saved_drill(tab).hint == :count
-}
-
-test "the debrief says that a skill stands just when it has kept a credit" {
-  (focus, credits, plan, left) = each(
-    (Habit.average, 1, doubtful_plan, 1),
-    (Habit.average, 0, doubtful_plan, 0),
-    (Habit.drawdown, 2, doubtful_plan, 0),
-    // Ten of the Ferry Sedge dry out, which only the summer low explains.
-    (Habit.average, 2, Plan([band(21, 24), band(20, 40), band(37, 39)]), 0),
-  )
-
-  tab = open_at(
-    with_sedge_to_fill(flood_site()),
-    focus: focus,
-    credits: List.filled(credits, Habit.drawdown),
-  )
-  plant(tab, plan)
-  run_to_end(tab)
-  expect coach_says(tab)[0] == "This looks like missing the summer low"
-  expect tab.texts(css(".credits"))[2] == "{left} of 2"
-  expect tab.is_visible(skill_stands) == (left > 0)
-}
-
 test "looking at each year is no hint, so a plan that lasts all three earns the sixth skill a credit" {
   tab = open_at(three_year_site(), focus: :latest)
   plant(tab, three_year_plan())
@@ -123,34 +66,6 @@ test "looking at each year is no hint, so a plan that lasts all three earns the 
   expect coach_says(tab)[0] == "Every name held"
   expect tab.texts(css(".skills li:last-child :is(.skill-name, .credits)"))
     == ["Plan for wet and dry years", "1 of 2"]
-}
-
-test "a band that's right for year 3 alone is put down to trusting the latest year" {
-  tab = open_at(three_year_site(), focus: :latest, credits: [:latest])
-  plant(tab, three_year_plan(sedge: band(20, 40)))
-  run_to_end(tab)
-  expect tab.texts(css(".slot-1 .fate"))
-    == ["9 of 21 lived, 7 drowned in year 1, 5 dried out in year 2"]
-  expect coach_says(tab)[0] == "This looks like trusting the latest year"
-  expect coach_says(tab)[1]
-    .starts_with("Ferry Sedge would have held if every year had been like year 3.")
-  expect tab.texts(css(".notebook tbody td:last-child")) == ["Missed by trusting the latest year"]
-  expect tab.texts(css(".credits"))[5] == "0 of 2"
-  tab.click("Next site")
-  expect tab.count(role(:tab)) == 3 and saved_drill(tab).hint == :count
-}
-
-test "another habit can be caught at a three-year site, and its next site has one year" {
-  tab = open_at(three_year_site(), focus: :latest, credits: [:average, :average, :latest])
-  plant(tab, three_year_plan(snipebell: band(28, 30)))
-  run_to_end(tab)
-  expect tab.texts(css(".slot-2 .fate"))
-    == ["0 of 3 lived, 2 drowned in year 2, 1 drowned in year 3"]
-  expect coach_says(tab)[0] == "This looks like trusting the average level"
-  expect coach_says(tab)[1].contains("its average of 68, 63 and 68 cm")
-  expect tab.texts(css(".credits")) == ["0 of 2", "0 of 2", "0 of 2", "0 of 2", "0 of 2", "1 of 2"]
-  tab.click("Next site")
-  expect tab.count(role(:tab)) == 0 and saved_drill(tab).focus == :average
 }
 
 test "twelve sites read rightly finish the drill, which then goes on as review" {

@@ -93,3 +93,43 @@ pub fn coach_says(tab: BrowserTab) -> List<Text> { tab.texts(css(".coach h3, .co
 pub fn placements(tab: BrowserTab) -> List<Text> { tab.texts(css(".placement")) }
 
 pub const no_bands: List<Text> = ["No band yet", "No band yet", "No band yet"]
+
+pub fn site_shown(tab: BrowserTab) -> List<Text> { tab.texts(css(".figures p, .plant-card h3")) }
+
+pub fn work_shown(tab: BrowserTab) -> List<Text> {
+  site_shown(tab) + tab.texts(css(".placement, .coach .words, .records"))
+}
+
+// What she can do at any site, whatever its plants. A step that isn't on offer does nothing.
+pub type Step = look | plant_one | take_hint | run | replant | reset | move_on | start_over
+
+pub fn take_step(tab: BrowserTab, step: Step) {
+  match step {
+    :look => tab.click(css(".plant-card.slot-1 button"))
+    :plant_one => press_if_offered(tab, "Wider")
+    :take_hint => press_if_offered(tab, "Take a hint")
+    :run => {
+      for slot in 0..3 {
+        tab.click(css(".plant-card.slot-{slot} button"))
+        press_if_offered(tab, "Wider")
+      }
+
+      for label in ["Run the season", "Skip to the end"] { press_if_offered(tab, label) }
+    }
+    :replant => press_if_offered(tab, "Replant for practice")
+    :reset => press_if_offered(tab, "Reset site")
+    :move_on => press_if_offered(tab, "Next site")
+    :start_over => for label in ["Start over", "Erase"] { tab.click(label) }
+  }
+}
+
+// Runs the season and moves on, and returns the site that she left.
+pub fn finish_site(tab: BrowserTab) -> List<Text> {
+  site = site_shown(tab)
+  for step in [Step.run, :move_on] { take_step(tab, step) }
+  site
+}
+
+fn press_if_offered(tab: BrowserTab, label: Str) {
+  if tab.is_visible(css("button", text: label)) { tab.click(label) }
+}

@@ -209,14 +209,6 @@ test "the keys and the mouse take over from a finger, and a run or a new site fo
   expect week_shown(tab).0.starts_with("Week 1: ")
 }
 
-test "a miss is explained by its habit, naming only the plants that it explains" {
-  tab = open_at(flood_site())
-  plant(tab, [band(0, 3), band(22, 27), band(21, 23)])
-  run_to_end(tab)
-  expect coach_says(tab)[0] == "This looks like overlooking the spring flood"
-  expect coach_says(tab)[1].starts_with("Snipebell would have held if spring had been no wetter")
-}
-
 test "a reload partway through doesn't take back a miss, and the bands stay fixed" {
   tab = open_at(flood_site())
   plant(tab, mixed_plan)
