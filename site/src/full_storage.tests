@@ -229,62 +229,6 @@ test "trying again for room disturbs nothing, and waits until she can see the ta
   expect saved_drill(tab).hint == :nudge and tab.screen() == shown
 }
 
-// What a tab shows of a drill.
-data Sight { site: List<Text>, work: List<Text>, is_blank: Bool }
-
-fn sight(tab: BrowserTab) -> Sight {
-  is_blank = tab.texts(css(".sheet h2 .eyebrow")) == ["Site 1"]
-    and placements(tab) == no_bands
-    and tab.is_visible("This site is fresh, so it counts if you take no hint.")
-  Sight { site: site_shown(tab), work: work_shown(tab), is_blank }
-}
-
-// What's saved, as it shows in `mirror`, which is in a browser of its own.
-fn sight_of_save(tab: BrowserTab, mirror: BrowserTab) -> Sight? {
-  mirror.store(:local, "waterline", try tab.stored(:local, "waterline"))
-  sight(mirror)
-}
-
-// Whether the other tab steps, opens afresh or clears the storage, this one is held to account.
-test "work is lost only to work or with its own save, and then its tab says so" {
-  set_time_limit(120s)
-  mirror = open_tab("/", browser: "mirror")
-  tabs = [open_with_storage_full(), open_tab("/")]
-  var rng = random.new(each(1..=16)), never_saved = [true, true], spoiled = Set<List<Int>>()
-  for turn in 0..10 {
-    watcher = rng.below(2)
-    (tab, other) = (tabs[watcher], tabs[1 - watcher])
-    (before, said_lost) = (sight(tab), tab.is_visible(lost))
-    saved_before = sight_of_save(tab, mirror)
-
-    tab.set_storage_full(turn < 2 or rng.chance(0.5))
-    match rng.below(6) {
-      0 => other.reload()
-      1 => tab.store(:local, "waterline", none)
-      else => take_step(other, Step.all[rng.below(Step.all.size)])
-    }
-
-    (after, saved_after) = (sight(tab), sight_of_save(tab, mirror))
-    was_unsaved =
-      before != saved_before and not (before.is_blank and (saved_before?.is_blank else true))
-    expect tab.is_visible(lost) == (said_lost or (was_unsaved and after != before))
-    if never_saved[watcher] and not before.is_blank and after != before {
-      expect not after.is_blank
-    }
-
-    for place, either in tabs {
-      shown = sight(either)
-      if shown.is_blank and shown.site != saved_after?.site { never_saved[place] = true }
-      if shown == saved_after { never_saved[place] = false }
-      if shows_hint_or_run(either) { spoiled.add(river_shown(either)) }
-    }
-
-    if saved_after is not none and could_raise_a_skill(saved_drill(tab)) {
-      expect not spoiled.has(river_shown(mirror))
-    }
-  }
-}
-
 test "once there's room, a drill that was never saved is saved, and every tab shows it" {
   set_time_limit(120s)
   tab = open_with_storage_full()
@@ -307,4 +251,105 @@ test "once there's room, a drill that was never saved is saved, and every tab sh
 
   tab.reload()
   expect work_shown(tab) == work
+}
+
+// The rest of this file is one test. It plays random sessions in two tabs, and holds each to three
+// rules, going only by what the pages show.
+test "work is lost only to work or with its own save, and then its tab says so" {
+  set_time_limit(120s)
+  turns = play_random_session(each(1..=16))
+  expect_notice_just_when_work_is_lost(turns)
+  expect_never_saved_work_to_outlast_a_blank_drill(turns)
+  expect_no_credit_where_help_was_seen(turns)
+}
+
+// What a tab shows of a drill. It's blank at site 1 with no band, hint or run.
+data Sight { site: List<Text>, work: List<Text>, is_blank: Bool }
+
+// Both tabs and the save, between two turns. A site is known by its river.
+data Scene {
+  shown: List<Sight>,
+  says_lost: List<Bool>,
+  saved: Sight?,
+  rivers_with_help: List<List<Int>>,
+  river_worth_a_credit: List<Int>?,
+}
+
+// One tab sits idle while something happens elsewhere.
+data Turn { idle: Int, before: Scene, after: Scene }
+
+// The storage is full at first, so that both tabs begin with a drill that was never saved.
+fn play_random_session(seed: Int) -> List<Turn> {
+  mirror = open_tab("/", browser: "mirror")
+  tabs = [open_with_storage_full(), open_tab("/")]
+  var rng = random.new(seed), turns = List<Turn>()
+  for number in 0..10 {
+    idle = rng.below(2)
+    (before, other) = (scene(tabs, mirror), tabs[1 - idle])
+    tabs[idle].set_storage_full(number < 2 or rng.chance(0.5))
+    match rng.below(6) {
+      0 => other.reload()
+      1 => tabs[idle].store(:local, "waterline", none)
+      else => take_step(other, Step.all[rng.below(Step.all.size)])
+    }
+
+    turns.push(Turn { idle, before, after: scene(tabs, mirror) })
+  }
+
+  turns
+}
+
+// The save is read by showing it in `mirror`, which is in a browser of its own.
+fn scene(tabs: [BrowserTab], mirror: BrowserTab) -> Scene {
+  save = tabs[0].stored(:local, "waterline")
+  if save is not none { mirror.store(:local, "waterline", save) }
+  is_worth_a_credit = save is not none and could_raise_a_skill(saved_drill(tabs[0]))
+  Scene {
+    shown: tabs.map(sight),
+    says_lost: tabs.map(tab => tab.is_visible(lost)),
+    saved: if save is none { none } else { sight(mirror) },
+    rivers_with_help: tabs.filter(shows_hint_or_run).map(river_shown),
+    river_worth_a_credit: if is_worth_a_credit { river_shown(mirror) } else { none },
+  }
+}
+
+fn sight(tab: BrowserTab) -> Sight {
+  is_blank = tab.texts(css(".sheet h2 .eyebrow")) == ["Site 1"]
+    and placements(tab) == no_bands
+    and tab.is_visible("This site is fresh, so it counts if you take no hint.")
+  Sight { site: site_shown(tab), work: work_shown(tab), is_blank }
+}
+
+// The notice also stays, since the idle tab takes no step.
+fn expect_notice_just_when_work_is_lost(turns: [Turn]) {
+  for turn in turns {
+    (shown, saved) = (turn.before.shown[turn.idle], turn.before.saved)
+    is_nothing_to_save = shown.is_blank and (saved?.is_blank else true)
+    had_unsaved_work = shown != saved and not is_nothing_to_save
+    has_lost_it = had_unsaved_work and turn.after.shown[turn.idle] != shown
+    expect turn.after.says_lost[turn.idle] == (has_lost_it or turn.before.says_lost[turn.idle])
+  }
+}
+
+fn expect_never_saved_work_to_outlast_a_blank_drill(turns: [Turn]) {
+  var is_never_saved = [true, true]
+  for turn in turns {
+    if is_never_saved[turn.idle] and not turn.before.shown[turn.idle].is_blank {
+      expect not turn.after.shown[turn.idle].is_blank
+    }
+
+    for tab, shown in turn.after.shown {
+      is_new_drill = shown.is_blank and shown.site != turn.after.saved?.site
+      if is_new_drill { is_never_saved[tab] = true }
+      if shown == turn.after.saved { is_never_saved[tab] = false }
+    }
+  }
+}
+
+fn expect_no_credit_where_help_was_seen(turns: [Turn]) {
+  var spoiled = Set<List<Int>>()
+  for turn in turns {
+    for river in turn.after.rivers_with_help { spoiled.add(river) }
+    if turn.after.river_worth_a_credit is some(river) { expect not spoiled.has(river) }
+  }
 }
