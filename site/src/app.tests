@@ -1,7 +1,8 @@
-import test_tabs { BrowserTab, css, open_blank_tab, open_tab, role }
+import test_tabs { BrowserTab, css, open_blank_tab, open_tab, role, wait }
 import ./driver { coach_says, open_at, placements, plant, run_to_end, saved_drill }
+import ./rules/habit { Habit }
 import ./rules/samples {
-  band, flood_site, hollow_site, three_year_plan, three_year_site, with_sedge_to_fill,
+  average_plan, band, flood_site, hollow_site, three_year_plan, three_year_site, with_sedge_to_fill,
 }
 
 with test_tabs
@@ -82,6 +83,20 @@ test "twelve sites read rightly finish the drill, which then goes on as review" 
 
   expect tab.is_visible("You’re ready for planting season")
   expect tab.texts(css(".credits")) == ["Learned"; 6]
+}
+
+test "a miss takes away a learned skill and her readiness, but not until the season has played out" {
+  tab = open_at(flood_site(), credits: Habit.all.flat_map(habit => [habit, habit]))
+  plant(tab, average_plan)
+  tab.click("Run the season")
+  wait(3s)
+  expect tab.is_visible("You’re ready for planting season")
+  expect tab.texts(css(".standing")) == ["6 of 6 skills learned"]
+  tab.click("Skip to the end")
+  expect not tab.is_visible("You’re ready for planting season")
+  expect tab.texts(css(".standing")) == ["5 of 6 skills learned"]
+  expect tab.texts(css(".skills li:first-child :is(.skill-name, small, .credits)"))
+    == ["Look past the average", "1 miss", "0 of 2"]
 }
 
 test "starting over asks first, and works in the middle of a season" {

@@ -253,6 +253,36 @@ test "once there's room, a drill that was never saved is saved, and every tab sh
   expect work_shown(tab) == work
 }
 
+test "starting over while the storage is full takes hold in every tab once there's room" {
+  set_time_limit(120s)
+  tab = open_tab("/")
+  plant(tab, saved_drill(tab).site.answer)
+  run_to_end(tab)
+  tab.click("Next site")
+  other = open_tab("/")
+  old_work = work_shown(other)
+  expect other.texts(css(".credits"))[0] == "1 of 2" and other.count(css(".notebook tbody tr")) == 1
+
+  tab.set_storage_full(true)
+  for step in [Step.start_over, :take_hint] { take_step(tab, step) }
+  expect tab.has_text(css(".sheet h2"), "Site 1")
+  expect tab.is_visible(paused) and not shows_hint_or_run(tab)
+  expect other.has_text(css(".sheet h2"), "Site 2") and work_shown(other) == old_work
+  new_work = work_shown(tab)
+
+  tab.set_storage_full(false)
+  wait(3s)
+  for reloads in [false, true] {
+    for either in [tab, other] {
+      if reloads { either.reload() }
+      expect either.has_text(css(".sheet h2"), "Site 1") and work_shown(either) == new_work
+      expect either.texts(css(".credits")) == ["0 of 2"; 6]
+      expect either.count(css(".notebook tbody tr")) == 0
+      expect not either.is_visible(paused) and not either.is_visible(lost)
+    }
+  }
+}
+
 // The rest of this file is one test. It plays random sessions in two tabs, and holds each to three
 // rules, going only by what the pages show.
 test "work is lost only to work or with its own save, and then its tab says so" {

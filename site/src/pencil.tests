@@ -50,6 +50,18 @@ test "the keys and the buttons can place a band without a pointer" {
   expect placements(tab)[0] == "14–16 m, ground at 84–93 cm"
 }
 
+test "an arrow key with Ctrl or Alt held moves no band" {
+  tab = open_at(flood_site())
+  tab.click("Wider")
+  for key in ["ctrl+right", "alt+up"] {
+    tab.press_in(css("#section"), key)
+    expect placements(tab)[0] == "14–16 m, ground at 84–93 cm"
+  }
+
+  tab.press_in(css("#section"), "right")
+  expect placements(tab)[0] == "14.5–16.5 m, ground at 87–96 cm"
+}
+
 test "Escape drops a stroke, and keeps the band that was there" {
   tab = open_at(flood_site())
   draw(tab, 20, 25)

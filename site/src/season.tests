@@ -209,6 +209,35 @@ test "the keys and the mouse take over from a finger, and a run or a new site fo
   expect week_shown(tab).0.starts_with("Week 1: ")
 }
 
+test "a refused run keeps the week on show, and a real one keeps it only if the keys chose it" {
+  tab = open_at(flood_site())
+  plant(tab, right_plan)
+  is_by_keys = each(true, false)
+  if is_by_keys {
+    for key in ["right", "right"] { tab.press_in(css(".chart"), key) }
+  } else {
+    tap_week(tab, 3)
+  }
+
+  tab.set_storage_full(true)
+  tab.click("Run the season")
+  expect tab.has_text(css(".coach"), "paused") and week_shown(tab).0 == "Week 3: river 110 cm"
+
+  tab.set_storage_full(false)
+  run_to_end(tab)
+  tab.click("Replant for practice")
+  expect week_shown(tab).0
+    == if is_by_keys { "Week 3: river 110 cm" } else { "Week 1: river 60 cm" }
+}
+
+test "an arrow key with Ctrl held changes no week" {
+  tab = open_at(flood_site())
+  tab.press_in(css(".chart"), "ctrl+right")
+  expect week_shown(tab).0 == "Week 1: river 60 cm"
+  tab.press_in(css(".chart"), "right")
+  expect week_shown(tab).0 == "Week 2: river 60 cm"
+}
+
 test "a reload partway through doesn't take back a miss, and the bands stay fixed" {
   tab = open_at(flood_site())
   plant(tab, mixed_plan)

@@ -117,6 +117,18 @@ test "a reset clears the bands in her other tabs" {
   expect placements(tab) == no_bands and placements(other) == no_bands
 }
 
+test "a reset leaves her other tab its own plant, year and week" {
+  tab = open_at(three_year_site(), focus: :latest)
+  plant(tab, three_year_plan())
+  for label in ["Snipebell", "Year 1"] { tab.click(label) }
+  tab.press_in(css(".chart"), "end")
+  other = open_tab("/")
+  other.click("Reset site")
+  expect placements(tab) == no_bands and placements(other) == no_bands
+  expect tab.texts(css(".reading, .chosen h3")) == ["Year 1, week 30: river 60 cm", "Snipebell"]
+  expect other.texts(css(".reading, .chosen h3")) == ["Year 3, week 1: river 100 cm", "Pewter Rush"]
+}
+
 test "a reset in another tab ends this one's playback, and the run still counts" {
   tab = open_at(flood_site())
   plant(tab, flood_site().answer)

@@ -2,8 +2,8 @@ import test_tabs { BrowserTab, css, role }
 import ../driver { coach_says, open_at, plant, run_to_end, saved_drill }
 import ../rules/bank { Band }
 import ../rules/samples {
-  band, dipped_site, doubtful_plan, flood_site, spring_flood_plan, three_year_plan, three_year_site,
-  with_sedge_to_fill,
+  average_plan, band, dipped_site, doubtful_plan, flood_site, spring_flood_plan, three_year_plan,
+  three_year_site, with_sedge_to_fill,
 }
 import ../rules/site { Plan }
 
@@ -15,6 +15,36 @@ test "a miss is explained by its habit, naming only the plants that it explains"
   run_to_end(tab)
   expect coach_says(tab)[0] == "This looks like overlooking the spring flood"
   expect coach_says(tab)[1].starts_with("Snipebell would have held if spring had been no wetter")
+}
+
+test "two plants that a habit explains are both named" {
+  tab = open_at(flood_site())
+  plant(tab, [band(26, 29), band(28, 33), band(37, 39)])
+  run_to_end(tab)
+  expect coach_says(tab)[0] == "This looks like missing the summer low"
+  expect coach_says(tab)[1].starts_with(
+    "Pewter Rush and Ferry Sedge would have held if late summer had been no drier than June’s 60 cm."
+  )
+}
+
+test "a habit that explains all three bands sets a site with hints, which earns no credit" {
+  set_time_limit(120s)
+  tab = open_at(flood_site())
+  plant(tab, average_plan)
+  run_to_end(tab)
+  expect coach_says(tab)[1]
+    .starts_with("All three would have held if the water had stayed at its average of 70 cm.")
+  expect coach_says(tab).last()
+    == "The next site is built so that this habit fails, and comes with hints."
+
+  tab.click("Next site")
+  plant(tab, saved_drill(tab).site.answer)
+  run_to_end(tab)
+  expect coach_says(tab)[1..] == [
+    "This site was built to catch the habit of trusting the average level.",
+    "With a hint, it doesn’t count yet. The next site has a lighter one.",
+  ]
+  expect tab.texts(css(".credits")) == ["0 of 2"; 6]
 }
 
 test "a replay that holds changes neither the skills nor the notebook" {
