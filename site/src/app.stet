@@ -12,7 +12,7 @@ claim before session.start_over() { dialog.confirm returned true }
 
 // Drill's claims only bind its methods, so nothing else may write over the saved drill.
 claim never uses Storage.set except [
-  session.save_if_new,
+  session.save_if_never_saved,
   session.catch_up,
   session.place,
   session.take_hint,
