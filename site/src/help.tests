@@ -3,6 +3,7 @@ import ./driver { coach_says, draw, open_at, plant, run_to_end, saved_drill }
 import ./rules/samples {
   average_plan, band, dipped_site, flood_site, spring_flood_plan, three_year_site,
 }
+import ./rules/traps { suits_a_saved_site }
 
 with test_tabs
 
@@ -85,7 +86,7 @@ test "a miss leads to sites built against its habit, with less help each time" {
   for expected in [[true, true, false], [true, false, false], [false, false, false]] {
     tab.click("Next site")
     site = saved_drill(tab).site
-    expect Habit.spring.fails_at(site)
+    expect suits_a_saved_site(Habit.spring, site)
     plant(tab, site.answer)
     expect help_shown(tab) == expected
     run_to_end(tab)

@@ -6,6 +6,10 @@ import ./habit { Habit }
 import ./landscape { invent_bank }
 import ./site { Order, Plan, Site, order_count }
 import ./species { Species }
+import ./traps {
+  gets_widest_ground_wrong, has_a_safe_side, is_blamed_for_its_choice, needs_distrusted_ground,
+  suits_a_saved_site,
+}
 import ./years { has_new_shape, needs_every_year, no_year_is_enough }
 
 // A species is only ordered where it has this many spots to live on, so the answer is no needle.
@@ -24,13 +28,13 @@ pub fn build_site(seed: Int, number: Int, habit: Habit, seen: [Record] = []) -> 
     needs_every_year(result) and result.bank.rivers.any(has_new_shape)
   }
 
-  claim habit.fails_at(result)
+  claim suits_a_saved_site(habit, result)
   claim not result.accepts(habitual_plan(habit, result))
   claim diagnose(result, habitual_plan(habit, result)) == habit
 
   // She can't earn the skill while keeping the habit, wherever she likes to put her bands.
   claim every plan: Plan {
-    if result.accepts(plan) and not habit.has_a_safe_side() {
+    if result.accepts(plan) and not has_a_safe_side(habit) {
       any slot in 0..order_count {
         not habit.misread(result.bank).holds(result.orders[slot].species, plan[slot])
       }
@@ -41,7 +45,9 @@ pub fn build_site(seed: Int, number: Int, habit: Habit, seen: [Record] = []) -> 
   // that holds would be right if the water were as she sees it, even if her habit has a safe side.
   claim result.orders.count(order => order.fills_ground) == 1
   claim every order in result.orders {
-    if order.fills_ground { habit.misjudges(result.bank, order.species) }
+    if order.fills_ground {
+      gets_widest_ground_wrong(habit.misread(result.bank), result.bank, order.species)
+    }
   }
 
   claim every plan: Plan {
@@ -67,8 +73,8 @@ fn is_unseen(bank: Bank, seen: [Record]) -> Bool {
 
 fn catches(site: Site, habit: Habit) -> Bool {
   has_its_years(site, habit)
-    and (habit.has_a_safe_side() or site.orders.any(order => habit.cannot_meet(site.bank, order)))
-    and habit.fails_at(site)
+    and (has_a_safe_side(habit)
+      or site.orders.any(order => needs_distrusted_ground(habit, site.bank, order)))
     and diagnose(site, habitual_plan(habit, site)) == habit
 }
 
@@ -88,7 +94,9 @@ pub fn habitual_plan(habit: Habit, site: Site) -> Plan {
 fn propose_site(edit rng: Rng, habit: Habit) -> Site? {
   claim if result is some(site) {
     site.orders.count(order => order.fills_ground) == 1 and every order in site.orders {
-      if order.fills_ground { habit.misjudges(site.bank, order.species) }
+      if order.fills_ground {
+        gets_widest_ground_wrong(habit.misread(site.bank), site.bank, order.species)
+      }
     }
   }
 
@@ -98,16 +106,16 @@ fn propose_site(edit rng: Rng, habit: Habit) -> Site? {
   rng.shuffle(edit possible)
 
   // An order that the habit can't meet even by luck is taken before the others.
-  possible.sort_by(order => not habit.cannot_meet(bank, order))
+  possible.sort_by(order => not needs_distrusted_ground(habit, bank, order))
   prove every order in possible { not order.fills_ground }
 
   // Two orders are traps for the habit, one with a width and one with ground to fill. The third
   // belongs on another part of the bank.
-  first = try possible.first_where(order => habit.misplaces(bank, order))
+  first = try possible.first_where(order => is_blamed_for_its_choice(habit, bank, order))
   second = try possible.first_where(
     order => order != first
       and Order.to_fill(order.species).is_fair(bank)
-      and habit.misjudges(bank, order.species)
+      and gets_widest_ground_wrong(habit.misread(bank), bank, order.species)
       and (habit != :latest or no_year_is_enough(bank, order.species))
   )
   other = try possible.first_where(
@@ -119,7 +127,9 @@ fn propose_site(edit rng: Rng, habit: Habit) -> Site? {
   rng.shuffle(edit orders)
   prove orders.count(order => order.fills_ground) == 1
   prove every order in orders {
-    if order.fills_ground { habit.misjudges(bank, order.species) }
+    if order.fills_ground {
+      gets_widest_ground_wrong(habit.misread(bank), bank, order.species)
+    }
   }
 
   Site.of(invent_name(edit rng), bank, orders)

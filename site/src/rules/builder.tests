@@ -119,7 +119,7 @@ test "a habit is recognized even at sites that were built against another" {
 
     // Where the habit sees no room, the plan has a right band, which is fair evidence against it.
     is_all_habit = site.orders.all(order => habit.choice(site.bank, order) is not none)
-    if is_all_habit and habit.fails_at(site) {
+    if is_all_habit and suits_a_saved_site(habit, site) {
       expect diagnose(site, habitual_plan(habit, site)) == habit
     }
   }

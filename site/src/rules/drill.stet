@@ -7,6 +7,7 @@ import ./diagnosis { bands_explained, diagnose, has_rival }
 import ./habit { Habit }
 import ./progress { Hint, Outcome, Progress, stronger, takes_in }
 import ./site { Plan, Site, Slot, order_count }
+import ./traps { suits_a_saved_site }
 import ./years { needs_every_year }
 
 // A band for each order that has been given one so far.
@@ -39,7 +40,7 @@ pub type Drill {
 }
   claim if @is_marked { @runs > 0 }
   claim if @lesser_hint is some(lesser) { lesser.level < @hint.level }
-  claim @focus.fails_at(@site)
+  claim suits_a_saved_site(@focus, @site)
   claim @site.bank.has_three_years() == (@focus == :latest)
   claim if @site.bank.has_three_years() { needs_every_year(@site) }
   claim every method { credit_is_earned(old self, self) }
@@ -353,7 +354,9 @@ pub fn Drill.move_on(edit self, seed: Int) {
   claim if old @runs == 0 { identical(self, old self) }
   claim if old @runs > 0 { @number == old @number + 1 and @seed == seed }
   claim if old @runs > 0 {
-    @focus == old @next_focus and @focus.fails_at(@site) and @hint == @progress.skill(@focus).hint
+    @focus == old @next_focus
+      and suits_a_saved_site(@focus, @site)
+      and @hint == @progress.skill(@focus).hint
   }
 
   if @runs == 0 { return }

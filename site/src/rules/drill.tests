@@ -3,6 +3,7 @@ import ./samples {
   average_plan, band, doubtful_plan, flood_site, record, spring_flood_plan, three_year_bank,
   three_year_site,
 }
+import ./traps { is_blamed_for_its_choice }
 
 fn play(edit drill: Drill, take plan: Plan) {
   for slot, band in plan { drill.place(slot, band) }
@@ -170,7 +171,7 @@ test "a saved drill is refused if its three years are for another skill, or one 
   var bank = three_year_bank()
   (dry, mild) = (bank.rivers[1], record([(24, 60), (6, 90)]))
   bank.rivers[1] = mild
-  expect Habit.latest.fails_at(three_year_site(bank: bank))
+  expect suits_a_saved_site(Habit.latest, three_year_site(bank: bank))
   easier = saved.replace(json.encode(dry), json.encode(mild)).replace(`"last":35`, `"last":40`)
   expect json.decode<Drill>(easier) fails json.Error { path: "", .. }
 }
@@ -214,7 +215,8 @@ type Steps = List<Step> where it.size <= 24
 // The site's answer, but for the first band that the habit would get wrong.
 fn plan_with_one_miss(habit: Habit, site: Site) -> Plan {
   var plan = site.answer
-  if site.orders.find_where(order => habit.misplaces(site.bank, order)) is some(slot) {
+  if site.orders.find_where(order => is_blamed_for_its_choice(habit, site.bank, order))
+      is some(slot) {
     plan[slot] = habitual_plan(habit, site)[slot]
   }
 

@@ -2,10 +2,10 @@
 // bank that someone with that habit believes she's looking at.
 import json { Json }
 import ./bank {
-  Band, Bank, Height, Hollow, Record, Records, a_band_holds_just_on_living_ground, dead_count,
-  is_nearly_right, season_weeks, spot_count, survives,
+  Band, Bank, Height, Hollow, Record, Records, dead_count, is_nearly_right, season_weeks,
+  spot_count, survives,
 }
-import ./site { Order, Site }
+import ./site { Order }
 import ./species { Species }
 
 // They're in the order in which the drill first tries them. Avoiding each one is a skill.
@@ -82,12 +82,18 @@ fn Habit.misread_years(self, years: Records) -> Records {
 // A band that loses just one plant is a slip of the hand, and says nothing about a habit.
 pub const telling_losses = 2
 
-// Nor does one that has plants between its first and its last, if all of those live.
+// Whether the band lost plants that it would have kept, had the habit's view been right. Saved
+// sites are checked by this, so a further condition for blaming a habit goes in `explains`.
+pub fn Habit.would_have_saved(self, bank: Bank, species: Species, band: Band) -> Bool {
+  bank.losses(species, band).size >= telling_losses and @misread(bank).holds(species, band)
+}
+
 fn has_living_middle(bank: Bank, species: Species, band: Band) -> Bool {
   band.width() > 2 and bank.holds(species, Band { first: band.first + 1, last: band.last - 1 })
 }
 
-// Whether the band lost plants that it would have kept, had the habit's view been right.
+// Whether the habit is to blame for the band. One that loses just its first and last plants, with
+// living ones between them, is a slip too.
 pub fn Habit.explains(self, bank: Bank, order: Order, band: Band) -> Bool {
   claim result
     == (dead_count(bank, order.species, band) >= 2
@@ -105,97 +111,11 @@ pub fn Habit.explains(self, bank: Bank, order: Order, band: Band) -> Bool {
       and band.first <= hollow.extent.last
   }
 
-  bank.losses(order.species, band).size >= telling_losses
-    and not has_living_middle(bank, order.species, band)
-    and @misread(bank).holds(order.species, band)
+  @would_have_saved(bank, order.species, band) and not has_living_middle(bank, order.species, band)
 }
 
 // Where someone with this habit would plant the order, if she saw room for it.
 pub fn Habit.choice(self, bank: Bank, order: Order) -> Band? { order.best_band(@misread(bank)) }
-
-pub fn Habit.misplaces(self, bank: Bank, order: Order) -> Bool {
-  @choice(bank, order) is some(band) and @explains(bank, order, band)
-}
-
-// A saved site is checked against this as it loads, so it asks less than `misplaces` does. At an
-// older site, the plants that the habit loses may be just a band's first and last.
-pub fn Habit.fails_at(self, site: Site) -> Bool {
-  site.orders.any(order => {
-    @choice(site.bank, order) is some(band)
-      and site.bank.losses(order.species, band).size >= telling_losses
-      and @misread(site.bank).holds(order.species, band)
-  })
-}
-
-pub fn Habit.misjudges(self, bank: Bank, species: Species) -> Bool {
-  misleads(@misread(bank), bank, species)
-}
-
-// Whether marking the widest stretch that the believed bank allows loses plants on the real one,
-// whichever she picks if several are as wide.
-pub fn misleads(believed: Bank, bank: Bank, species: Species) -> Bool {
-  spec stretches = believed.living_ground(species)
-  claim if result {
-    not stretches.is_empty() and every stretch in stretches {
-      dead_count(bank, species, stretch) >= 2
-        or any other in stretches { other.width() > stretch.width() }
-    }
-  }
-
-  // Leaving its ends bare, as she may, doesn't save her.
-  claim every band: Band {
-    if result and Order.to_fill(species).is_met(believed, band) { not bank.holds(species, band) }
-  }
-
-  widest = believed.widest_living_ground(species) else return false
-  believed.living_ground(species)
-    .all(stretch => stretch.width() < widest.width() or is_plainly_wrong(bank, species, stretch))
-}
-
-fn is_plainly_wrong(bank: Bank, species: Species, stretch: Band) -> Bool {
-  claim if result { dead_count(bank, species, stretch) >= 2 }
-  claim every band: Band {
-    if result and band.first <= stretch.first + 1 and band.last >= stretch.last - 1 {
-      not bank.holds(species, band)
-    }
-  }
-
-  bank.losses(species, stretch).size >= telling_losses
-    and any spot in stretch.first + 1..stretch.last { not bank.supports(species, spot) }
-}
-
-// Whether the order can only be met on ground that this habit would never trust.
-pub fn Habit.cannot_meet(self, bank: Bank, order: Order) -> Bool {
-  claim every band: Band {
-    if result and order.is_met(bank, band) { not @misread(bank).holds(order.species, band) }
-  }
-
-  prove every band: Band {
-    if order.is_met(bank, band) and @misread(bank).holds(order.species, band) {
-      any real in bank.living_ground(order.species) {
-        any trusted in @misread(bank).living_ground(order.species) {
-          shared_spots(real, trusted) >= order.width
-        }
-      }
-    }
-  } by {
-    a_band_holds_just_on_living_ground(bank, order.species, band)
-
-    // The band lies inside a stretch of each bank, so those two stretches share all of it.
-    a_band_holds_just_on_living_ground(@misread(bank), order.species, band)
-  }
-
-  believed = @misread(bank).living_ground(order.species)
-  bank.living_ground(order.species)
-    .all(real => believed.all(trusted => shared_spots(real, trusted) < order.width))
-}
-
-fn shared_spots(a: Band, b: Band) -> Int { max(min(a.last, b.last) - max(a.first, b.first) + 1, 0) }
-
-// These only overlook some hard weeks, so they trust all of the living ground and more. Someone who
-// keeps to the right side of what she trusts is safe, and only an order to fill ground can catch
-// her.
-pub fn Habit.has_a_safe_side(self) -> Bool { self is :spring | :drawdown | :latest }
 
 // The rest of this file says what each habit believes about one week's water.
 spec fn record_consulted(habit: Habit, bank: Bank, spot: Int, year: Int) -> Record {

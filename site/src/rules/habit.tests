@@ -17,14 +17,6 @@ test "each habit sees different living ground" {
     == [band(20, 25), band(34, 47)]
 }
 
-test "a habit misplaces an order only where its choice loses plants" {
-  rush = Order { species: :pewter_rush, width: 4 }
-  expect Habit.hollow.choice(hollow_bank(), rush) == band(39, 42)
-  expect Habit.hollow.misplaces(hollow_bank(), rush)
-  expect not Habit.hollow.misplaces(even_bank(), rush)
-  expect not Habit.spring.misplaces(even_bank(), rush)
-}
-
 test "a habit explains two lost plants but not one, and only if it would have saved them all" {
   // Snipebell lives on spots 37 to 40, and without the spring flood it would live from 20.
   snipebell = Order { species: :snipebell, width: 3 }

@@ -1,8 +1,9 @@
 // What makes three years of records an exercise, and not just one year with two to spare.
 import ./bank { Band, Bank, Record, dead_count, season_weeks }
-import ./habit { june_starts, misleads }
+import ./habit { june_starts }
 import ./site { Order, Plan, Site, order_count }
 import ./species { Species }
+import ./traps { gets_widest_ground_wrong }
 
 // Whether each year, if it's read alone, gets this species' widest ground wrong.
 pub fn no_year_is_enough(bank: Bank, species: Species) -> Bool {
@@ -21,7 +22,7 @@ pub fn no_year_is_enough(bank: Bank, species: Species) -> Bool {
     }
   }
 
-  every year in 0..bank.year_count() { misleads(bank.only(year), bank, species) }
+  every year in 0..bank.year_count() { gets_widest_ground_wrong(bank.only(year), bank, species) }
 }
 
 pub fn needs_every_year(site: Site) -> Bool {

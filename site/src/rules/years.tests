@@ -16,7 +16,7 @@ test "one year is enough if it's wrong only at the two ends, which she may leave
   rivers = [record([(30, 60)]), record([(30, 63)]), record([(27, 60), (3, 57)])]
   bank = Bank { ..three_year_bank(), rivers }
   expect bank.living_ground(:ferry_sedge) == [band(21, 39)]
-  expect not misleads(bank.only(0), bank, :ferry_sedge)
+  expect not gets_widest_ground_wrong(bank.only(0), bank, :ferry_sedge)
 }
 
 // The river is at 60 but for two spells of four weeks, which start in these weeks, counting from 1.
