@@ -165,6 +165,13 @@ pub fn Bank.holds(self, species: Species, band: Band) -> Bool {
   every spot in band.first..=band.last { @supports(species, spot) }
 }
 
+// Whether any plant in the band dies, other than its first and its last.
+pub fn Bank.loses_between_ends(self, species: Species, band: Band) -> Bool {
+  claim is_nearly_right(self, species, band) == (band.width() > 2 and not result)
+
+  any spot in band.first + 1..band.last { not @supports(species, spot) }
+}
+
 // A loss for each plant in the band that dies.
 pub fn Bank.losses(self, species: Species, band: Band) -> List<Loss> {
   claim result.size == dead_count(self, species, band)

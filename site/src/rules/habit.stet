@@ -88,10 +88,6 @@ pub fn Habit.would_have_saved(self, bank: Bank, species: Species, band: Band) ->
   bank.losses(species, band).size >= telling_losses and @misread(bank).holds(species, band)
 }
 
-fn has_living_middle(bank: Bank, species: Species, band: Band) -> Bool {
-  band.width() > 2 and bank.holds(species, Band { first: band.first + 1, last: band.last - 1 })
-}
-
 // Whether the habit is to blame for the band. One that loses just its first and last plants, with
 // living ones between them, is a slip too.
 pub fn Habit.explains(self, bank: Bank, order: Order, band: Band) -> Bool {
@@ -111,7 +107,8 @@ pub fn Habit.explains(self, bank: Bank, order: Order, band: Band) -> Bool {
       and band.first <= hollow.extent.last
   }
 
-  @would_have_saved(bank, order.species, band) and not has_living_middle(bank, order.species, band)
+  @would_have_saved(bank, order.species, band)
+    and (band.width() <= 2 or bank.loses_between_ends(order.species, band))
 }
 
 // Where someone with this habit would plant the order, if she saw room for it.

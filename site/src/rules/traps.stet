@@ -50,8 +50,7 @@ fn loses_more_than_its_ends(bank: Bank, species: Species, stretch: Band) -> Bool
     }
   }
 
-  bank.losses(species, stretch).size >= telling_losses
-    and any spot in stretch.first + 1..stretch.last { not bank.supports(species, spot) }
+  bank.losses(species, stretch).size >= telling_losses and bank.loses_between_ends(species, stretch)
 }
 
 // Whether the order can only be met on ground that this habit would never trust.
