@@ -5,14 +5,9 @@ import ./site { Plan, Site, order_count }
 
 // The habit that explains the most missed bands, or none if no habit explains any.
 pub fn diagnose(site: Site, plan: Plan) -> Habit? {
-  claim if result is some(habit) { is_suspect(habit, site, plan) }
-  claim if result is none {
-    every habit: Habit { not is_suspect(habit, site, plan) }
-  }
-
   claim (result is none) == every habit: Habit { bands_explained(habit, site, plan) == 0 }
   claim if result is some(named) {
-    every other: Habit {
+    bands_explained(named, site, plan) > 0 and every other: Habit {
       bands_explained(other, site, plan) <= bands_explained(named, site, plan)
     }
   }

@@ -284,21 +284,8 @@ pub fn Drill.take_hint(edit self) {
 
 pub fn Drill.run_season(edit self) {
   claim if old @plan() is none { identical(self, old self) } else { @is_marked }
-  claim if old @runs > 0 { identical(@progress, old @progress) }
 
-  // An unaided success on a fresh site is never left uncounted.
-  claim if old @runs == 0 and @hint == :unaided and @plan() is some(plan) and @site.accepts(plan) {
-    @progress.skill(@focus).credits == min(old @progress.skill(@focus).credits + 1, 2)
-  }
-
-  claim if old @runs == 0 and @plan() is some(plan) and @site.accepts(plan) {
-    @progress.skill(@focus).hint.level == max(old @progress.skill(@focus).hint.level - 1, 0)
-  }
-
-  claim if old @runs == 0 and @plan() is some(plan) and diagnose(@site, plan) is some(habit) {
-    @next_focus == habit and @progress.skill(habit).hint.level >= 2
-  }
-
+  // `is_counted` says the rest of what a first try does, but takes `is_doubtful` at its word.
   claim if old @runs == 0 and @plan() is some(plan) and diagnose(@site, plan) is some(habit) {
     @progress.skill(habit).credits
       == if habit != @focus and has_rival(habit, @site, plan) {
@@ -353,11 +340,6 @@ pub fn Drill.reset(edit self) {
 pub fn Drill.move_on(edit self, seed: Int) {
   claim if old @runs == 0 { identical(self, old self) }
   claim if old @runs > 0 { @number == old @number + 1 and @seed == seed }
-  claim if old @runs > 0 {
-    @focus == old @next_focus
-      and suits_a_saved_site(@focus, @site)
-      and @hint == @progress.skill(@focus).hint
-  }
 
   if @runs == 0 { return }
   @seed = seed

@@ -81,6 +81,7 @@ pub fn Progress.is_complete(self) -> Bool {
 }
 
 // What a first try does to each skill. It touches only the focus, or else the habit that it caught.
+// Hints recede a step with each success, and a habit that's caught brings them back.
 pub spec fn takes_in(
   was: Progress,
   now: Progress,
@@ -107,23 +108,6 @@ pub spec fn takes_in(
 // Takes in the first try at a site that was built against `focus`. A miss is doubtful if another
 // habit explains it as well as the one that's named.
 pub fn Progress.record(edit self, focus: Habit, outcome: Outcome, is_doubtful: Bool = false) {
-  claim every habit: Habit {
-    @skill(habit).credits
-      == if outcome == :unaided and habit == focus {
-        min(old @skill(habit).credits + 1, sites_to_learn)
-      } else if outcome == :missed(habit) and (habit == focus or not is_doubtful) {
-        0
-      } else {
-        old @skill(habit).credits
-      }
-  }
-
-  // Hints recede a step with each success, and a habit that's caught brings them back.
-  claim if outcome is :unaided | :hinted {
-    @skill(focus).hint.level == max(old @skill(focus).hint.level - 1, 0)
-  }
-
-  claim if outcome is :missed(habit) { @skill(habit).hint.level >= Hint.count.level }
   claim takes_in(old self, self, focus, outcome, is_doubtful)
 
   edit skill = @skills[Int(if outcome is :missed(habit) { habit } else { focus })]
