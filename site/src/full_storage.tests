@@ -134,7 +134,7 @@ test "a tab with unsaved bands takes up another tab's hint, and can then run the
   take_step(tab, each(Step.look, :take_hint))
   tab.set_storage_full(false)
   take_step(tab, :run)
-  expect saved_drill(tab).hint == :nudge and saved_drill(tab).runs == 1
+  expect saved_drill(tab).strongest_hint == :nudge and saved_drill(tab).runs == 1
 }
 
 test "clearing the storage under a paused tab starts a new drill, which saves" {
@@ -146,7 +146,7 @@ test "clearing the storage under a paused tab starts a new drill, which saves" {
   tab.set_storage_full(false)
   expect site_shown(tab) != first and not tab.is_visible(paused)
   tab.click("Take a hint")
-  expect saved_drill(tab).hint == :nudge
+  expect saved_drill(tab).strongest_hint == :nudge
 }
 
 test "a save that this page can't read still counts as an earlier save" {
@@ -226,7 +226,7 @@ test "trying again for room disturbs nothing, and waits until she can see the ta
   expect tab.stored(:local, "waterline") is none
   tab.show()
   wait(2s)
-  expect saved_drill(tab).hint == :nudge and tab.screen() == shown
+  expect saved_drill(tab).strongest_hint == :nudge and tab.screen() == shown
 }
 
 test "once there's room, a drill that was never saved is saved, and every tab shows it" {

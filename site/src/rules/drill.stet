@@ -22,11 +22,11 @@ pub type Drill {
   pub readonly number: Int,
   pub readonly site: Site,
   pub readonly focus: Habit,
-  // The strongest hint that she has had here, which is what her credit goes by.
-  pub readonly hint: Hint,
-  // The hint on show, while a reset has left that weaker.
-  lesser_hint: Hint? = none,
-  // This is none if she arrived before the drill kept it.
+  // Her credit goes by the strongest hint that she has had here. What she sees is `hint_on_show()`,
+  // which is the same unless a reset has left a weaker one on show.
+  pub readonly strongest_hint: Hint,
+  weaker_on_show: Hint? = none,
+  // The hint that a reset goes back to. An older save has none, so read `opening_hint()`.
   opened_with: Hint? = none,
   pub readonly bands: Draft = [none, none, none],
   // How many times the season has been run at this site, and whether that's so of these bands.
@@ -39,7 +39,7 @@ pub type Drill {
   past_rivers: List<Record> = [],
 }
   claim if @is_marked { @runs > 0 }
-  claim if @lesser_hint is some(lesser) { lesser.level < @hint.level }
+  claim if @weaker_on_show is some(weaker) { weaker.level < @strongest_hint.level }
   claim suits_a_saved_site(@focus, @site)
   claim @site.bank.has_three_years() == (@focus == :latest)
   claim if @site.bank.has_three_years() { needs_every_year(@site) }
@@ -61,7 +61,11 @@ pub type Drill {
   }
   claim every method { verdict_stands(old self, self) }
 
-pub Drill is Json { is_saved = true }
+pub Drill is Json {
+  is_saved = true
+  strongest_hint as "hint"
+  weaker_on_show as "lesser_hint"
+}
 
 // A skill rises only by one, when the first run at a site built for it holds with no hint.
 spec fn credit_is_earned(was: Drill, now: Drill) -> Bool {
@@ -69,7 +73,7 @@ spec fn credit_is_earned(was: Drill, now: Drill) -> Bool {
     if now.progress.skill(habit).credits > was.progress.skill(habit).credits {
       now.progress.skill(habit).credits == was.progress.skill(habit).credits + 1
         and habit == was.focus
-        and was.hint == :unaided
+        and was.strongest_hint == :unaided
         and was.runs == 0
         and now.runs == 1
         and was.plan() is some(plan)
@@ -142,7 +146,7 @@ spec fn stays_on_site(was: Drill, now: Drill) -> Bool {
     and now.focus == was.focus
     and now.past_rivers == was.past_rivers
     and now.runs >= was.runs
-    and now.hint.level >= was.hint.level
+    and now.strongest_hint.level >= was.strongest_hint.level
     and now.opening_hint() == was.opening_hint()
 }
 
@@ -154,9 +158,9 @@ spec fn moves_to_fresh_site(was: Drill, now: Drill) -> Bool {
     and (every river in now.site.bank.rivers { not now.past_rivers.has(river) })
     and now.focus == was.next_focus
     and identical(now.site, build_site(now.seed, now.number, now.focus, seen: now.past_rivers))
-    and now.hint == now.progress.skill(now.focus).hint
-    and now.hint_on_show() == now.hint
-    and now.opening_hint() == now.hint
+    and now.strongest_hint == now.progress.skill(now.focus).hint
+    and now.hint_on_show() == now.strongest_hint
+    and now.opening_hint() == now.strongest_hint
     and now.runs == 0
     and every band in now.bands { band is none }
 }
@@ -165,7 +169,7 @@ spec fn moves_to_fresh_site(was: Drill, now: Drill) -> Bool {
 spec fn verdict_stands(was: Drill, now: Drill) -> Bool {
   if now.is_marked {
     now.bands == was.bands
-      and now.hint == was.hint
+      and now.strongest_hint == was.strongest_hint
       and now.hint_on_show() == was.hint_on_show()
       and now.runs == was.runs + if was.is_marked { 0 } else { 1 }
   }
@@ -183,7 +187,7 @@ pub fn Drill.new(seed: Int) -> Drill {
     number: 1,
     site,
     focus,
-    hint: :unaided,
+    strongest_hint: :unaided,
     opened_with: Hint.unaided,
     progress: Progress(),
     next_focus: focus,
@@ -203,7 +207,7 @@ pub fn Drill.plan(self) -> Plan? {
 
 // Whether nothing has been done in this drill, or only bands were drawn and a reset took them off.
 pub fn Drill.is_untouched(self) -> Bool {
-  @number == 1 and @runs == 0 and @hint == :unaided and @bands.all(band => band is none)
+  @number == 1 and @runs == 0 and @strongest_hint == :unaided and @bands.all(band => band is none)
 }
 
 // Whether the bands were drawn after she'd seen this site's season run.
@@ -213,9 +217,9 @@ pub fn Drill.is_replay(self) -> Bool {
 
 pub fn Drill.hint_on_show(self) -> Hint {
   // She's never shown help that her credit doesn't take into account.
-  claim result.level <= @hint.level
+  claim result.level <= @strongest_hint.level
 
-  @lesser_hint else @hint
+  @weaker_on_show else @strongest_hint
 }
 
 // The hint that was on show when she arrived. In an older save, a run may since have changed her
@@ -233,9 +237,9 @@ fn hint_after(entries: [Entry], habit: Habit) -> Hint {
 // How the bands did, once they've been marked.
 pub fn Drill.outcome(self) -> Outcome? {
   claim if not @is_marked { result is none }
-  claim if @is_marked and @plan() is some(plan) { result == judge(@site, plan, @hint) }
+  claim if @is_marked and @plan() is some(plan) { result == judge(@site, plan, @strongest_hint) }
 
-  if @is_marked { judge(@site, try @plan(), @hint) } else { none }
+  if @is_marked { judge(@site, try @plan(), @strongest_hint) } else { none }
 }
 
 fn judge(site: Site, plan: Plan, hint: Hint) -> Outcome {
@@ -273,13 +277,17 @@ pub fn Drill.take_hint(edit self) {
     @hint_on_show().level == min(old @hint_on_show().level + 1, 3)
   }
 
-  claim @hint.level == max(old @hint.level, @hint_on_show().level)
-  claim identical(self, Drill { ..old self, hint: @hint, lesser_hint: @lesser_hint })
+  claim @strongest_hint.level == max(old @strongest_hint.level, @hint_on_show().level)
+  claim identical(self, Drill {
+    ..old self,
+    strongest_hint: @strongest_hint,
+    weaker_on_show: @weaker_on_show,
+  })
 
   if @is_marked { return }
   next = stronger(@hint_on_show())
-  if next.level > @hint.level { @hint = next }
-  @lesser_hint = if next == @hint { none } else { next }
+  if next.level > @strongest_hint.level { @strongest_hint = next }
+  @weaker_on_show = if next == @strongest_hint { none } else { next }
 }
 
 pub fn Drill.run_season(edit self) {
@@ -298,7 +306,7 @@ pub fn Drill.run_season(edit self) {
   plan = @plan() else return
   if @is_marked { return }
   if @runs == 0 {
-    outcome = judge(@site, plan, @hint)
+    outcome = judge(@site, plan, @strongest_hint)
     @progress.record(@focus, outcome, is_doubtful: is_doubtful(outcome, @site, plan))
     @next_focus = @progress.next_focus(@focus, outcome)
     @notebook.push(Entry { number: @number, site_name: @site.name, focus: @focus, outcome })
@@ -318,19 +326,21 @@ pub fn Drill.replant(edit self) {
 // Gives her a clean sheet. Her hints and runs stay on record, so the site doesn't become fresh.
 pub fn Drill.reset(edit self) {
   claim not @is_marked and every band in @bands { band is none }
-  claim @hint_on_show().level == min(@opening_hint().level, @hint.level)
+  claim @hint_on_show().level == min(@opening_hint().level, @strongest_hint.level)
   claim identical(self, Drill {
     ..old self,
     bands: @bands,
     is_marked: false,
-    lesser_hint: @lesser_hint,
+    weaker_on_show: @weaker_on_show,
   })
 
   // A skill rises only with no hint and no run, so clearing away what she saw can't earn her one.
-  claim if old @hint_on_show() != :unaided or old @is_marked { @hint != :unaided or @runs > 0 }
+  claim if old @hint_on_show() != :unaided or old @is_marked {
+    @strongest_hint != :unaided or @runs > 0
+  }
 
   opening = @opening_hint()
-  @lesser_hint = if opening.level < @hint.level { opening } else { none }
+  @weaker_on_show = if opening.level < @strongest_hint.level { opening } else { none }
   @bands = [none, none, none]
   @is_marked = false
 }
@@ -347,9 +357,9 @@ pub fn Drill.move_on(edit self, seed: Int) {
   @focus = @next_focus
   @past_rivers.extend(@site.bank.rivers)
   @site = build_site(@seed, @number, @focus, seen: @past_rivers)
-  @hint = @progress.skill(@focus).hint
-  @lesser_hint = none
-  @opened_with = @hint
+  @strongest_hint = @progress.skill(@focus).hint
+  @weaker_on_show = none
+  @opened_with = @strongest_hint
   @bands = [none, none, none]
   @runs = 0
   @is_marked = false

@@ -40,7 +40,7 @@ test "someone with one habit is caught, kept on it, and never credited with that
     drill.move_on(drill.seed)
   }
 
-  expect drill.focus == habit and drill.hint == :answer
+  expect drill.focus == habit and drill.strongest_hint == :answer
   expect drill.progress.skill(habit).credits == 0
 }
 
@@ -109,9 +109,17 @@ test "after a reset, hints come one at a time again, and the strongest is never 
   for _ in 0..2 { drill.take_hint() }
   drill.reset()
   for (on_show, had) in [(0, 2), (1, 2), (2, 2), (3, 3), (3, 3)] {
-    expect drill.hint_on_show().level == on_show and drill.hint.level == had
+    expect drill.hint_on_show().level == on_show and drill.strongest_hint.level == had
     drill.take_hint()
   }
+}
+
+test "her hints are saved under the names that every version of the page reads" {
+  var drill = Drill(3)
+  for _ in 0..2 { drill.take_hint() }
+  drill.reset()
+  expect json.encode(drill)
+    .contains(`"hint":"count","lesser_hint":"unaided","opened_with":"unaided"`)
 }
 
 test "an unfinished plan can't be run or skipped, and a narrow band is refused" {
@@ -198,7 +206,7 @@ test "a miss that two habits explain equally costs the named skill only at its o
   expect drill.progress.skill(:drawdown).credits == if focus == :drawdown { 0 } else { 2 }
   expect drill.progress.skill(:average).credits == 1
   drill.move_on(drill.seed)
-  expect drill.focus == :drawdown and drill.hint == :count
+  expect drill.focus == :drawdown and drill.strongest_hint == :count
 }
 
 type Step =
@@ -252,7 +260,7 @@ test "whatever she does, her skills match her notebook and the drill reloads" (
 ) {
   // She starts at any skill, or these few steps would seldom reach the last.
   var drill = drill_at(build_site(seed, 1, first), first, Progress())
-  var has_replanted = false, ties = List<Int>(), on_arrival = drill.hint
+  var has_replanted = false, ties = List<Int>(), on_arrival = drill.strongest_hint
   for step in steps {
     (number, was_marked) = (drill.number, drill.is_marked)
     match step {
@@ -273,9 +281,9 @@ test "whatever she does, her skills match her notebook and the drill reloads" (
     }
 
     // A reset finds the hint that she arrived with, even in a save that didn't keep it.
-    if drill.number != number { on_arrival = drill.hint }
+    if drill.number != number { on_arrival = drill.strongest_hint }
     if step == :reset { expect drill.hint_on_show() == on_arrival }
-    var older = Drill { ..drill, opened_with: none, lesser_hint: none }
+    var older = Drill { ..drill, opened_with: none, weaker_on_show: none }
     older.reset()
     expect older.hint_on_show() == on_arrival
 

@@ -85,7 +85,7 @@ view Briefing() {
     </p>
   }
   <p class="muted">
-    {stakes(drill.is_replay(), drill.hint, hint, drill.site.bank.has_three_years())}
+    {stakes(drill.is_replay(), drill.strongest_hint, hint, drill.site.bank.has_three_years())}
   </p>
 }
 

@@ -77,7 +77,8 @@ test "a doubtful miss leaves her skill standing, and still sets her next site" {
   run_to_end(tab)
   expect not tab.is_visible(skill_stands)
   tab.click("Next site")
-  expect coach_says(tab)[0] == "Hint: Follow the summer low" and saved_drill(tab).hint == :count
+  expect coach_says(tab)[0] == "Hint: Follow the summer low"
+    and saved_drill(tab).strongest_hint == :count
 }
 
 test "the debrief says that a skill stands just when it has kept a credit" {
@@ -132,7 +133,7 @@ test "a band that lives but falls short is a miss with no habit, and she's told 
   expect tab.texts(css(".credits")) == ["1 of 2", "0 of 2", "0 of 2", "0 of 2", "0 of 2", "0 of 2"]
   expect tab.texts(css(".notebook tbody td:last-child")) == ["Missed"]
   tab.click("Next site")
-  expect saved_drill(tab).focus == :average and saved_drill(tab).hint == :nudge
+  expect saved_drill(tab).focus == :average and saved_drill(tab).strongest_hint == :nudge
 }
 
 test "a band that runs one plant past its ground is a slip" {
@@ -183,7 +184,7 @@ test "a band that's right for year 3 alone is put down to trusting the latest ye
   expect tab.texts(css(".notebook tbody td:last-child")) == ["Missed by trusting the latest year"]
   expect tab.texts(css(".credits"))[5] == "0 of 2"
   tab.click("Next site")
-  expect tab.count(role(:tab)) == 3 and saved_drill(tab).hint == :count
+  expect tab.count(role(:tab)) == 3 and saved_drill(tab).strongest_hint == :count
 }
 
 test "another habit can be caught at a three-year site, and its next site has one year" {
@@ -229,7 +230,7 @@ test "a band that runs one plant past its ground at each end is a slip, on any c
   expect tab.texts(css(".notebook tbody td:last-child")) == ["Missed"]
   expect tab.texts(css(".credits")) == credits_on_arrival
   tab.click("Next site")
-  expect saved_drill(tab).focus == :latest and saved_drill(tab).hint == :nudge
+  expect saved_drill(tab).focus == :latest and saved_drill(tab).strongest_hint == :nudge
 }
 
 test "a slip at each end of one band doesn't count toward the habit that's named for another" {
