@@ -57,10 +57,3 @@ pub fn nudge(way: Nudge) {
   least = @order.width
   session.place(@slot, @band.map(it => nudged(it, way, least)) else centered(spot_count / 2, least))
 }
-
-// This also covers a move to the next site that's made in another tab.
-task start_each_site_at_the_first_plant {
-  restart on session.current.site
-
-  choose(0)
-}

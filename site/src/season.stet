@@ -1,6 +1,7 @@
-// Plays the seasons back. The marking is saved before the first week shows, so stopping or
-// reloading partway can't take back a miss.
+// Plays the seasons back, and gives the week on show, which is the preview's until they're run. The
+// marking is saved before the first week shows, so stopping or reloading can't take back a miss.
 import ./pencil
+import ./preview { Week }
 import ./rules/bank { season_weeks }
 import ./rules/drill { Drill }
 import ./session
@@ -9,16 +10,8 @@ import ./session
 const farthest_position = 3 * season_weeks - 1
 
 pub type Position = Int where 0 <= it <= farthest_position
-pub type Week = Int where 0 <= it < season_weeks
 
 var playhead: Position = farthest_position
-var pointed_at: Week? = none
-
-// A finger's week only stays once it has lifted, since the touch may turn out to be a scroll.
-var under_finger: Week? = none
-var lifted_at: Week? = none
-
-var chosen_year: Size? = none
 
 // The drill as it was before this run, for as long as the ending hasn't been seen.
 var before_run: Drill? = none
@@ -28,15 +21,14 @@ live bank = session.current.site.bank
 // Three years have to play within 15 seconds.
 pub live week_time = if @bank.has_three_years() { 140ms } else { 280ms }
 
-// A run goes through every year. While she's planting, the pointer or the keys can preview a week
-// of the year on show.
+// A run goes through every year, and a preview keeps to the one on show.
 pub live last_position =
   (if session.current.is_marked { @bank.year_count() } else { 1 }) * season_weeks - 1
 
 pub live position: Position = if session.current.is_marked {
   min(@playhead, @last_position)
 } else {
-  @under_finger else @pointed_at else @lifted_at else 0
+  preview.week
 }
 
 // The week and the year that the drawings show.
@@ -44,10 +36,8 @@ pub live week: Week = @position % season_weeks
 
 pub live year: Size = if session.current.is_marked {
   @position / season_weeks
-} else if @chosen_year is some(chosen) and chosen < @bank.year_count() {
-  chosen
 } else {
-  @bank.latest_year()
+  preview.year
 }
 
 pub live is_playing = play.running
@@ -65,7 +55,7 @@ pub fn run() {
   session.run_season()
   if session.is_paused { return }
   @before_run = before
-  @chosen_year = none
+  preview.forget_year()
   if Window.matches_media("(prefers-reduced-motion: reduce)") { return skip_to_end() }
   @playhead = 0
   play()
@@ -114,53 +104,14 @@ fn show_ending() {
   if drill.site.first_miss(plan) is some(slot) { pencil.choose(slot) }
 }
 
-pub fn point_at(pointed: Week?) {
-  @pointed_at = pointed
-  if pointed is not none { @lifted_at = none }
-}
-
-pub fn touch(touched: Week?) {
-  if not session.current.is_marked { @under_finger = touched }
-}
-
-pub fn lift_finger() {
-  @lifted_at = @under_finger else return
-  @under_finger = none
-  @pointed_at = none
-}
-
-fn forget_finger() {
-  @under_finger = none
-  @lifted_at = none
-}
-
-task forget_finger_once_run {
-  run while session.current.is_marked
-
-  forget_finger()
-}
-
 pub fn turn_to(to: Position) {
-  if session.current.is_marked { seek(to) } else { point_at(to) }
+  if session.current.is_marked { seek(to) } else { preview.point_at(to) }
 }
 
 // After a run it goes to the same week of that year, so the plants always agree with the record.
 pub fn choose_year(chosen: Size) {
-  @chosen_year = chosen
+  preview.choose_year(chosen)
   if session.current.is_marked { seek(chosen * season_weeks + @week) }
-}
-
-// Goes to the first week of the latest year.
-pub fn show_opening() {
-  @chosen_year = none
-  @pointed_at = none
-  forget_finger()
-}
-
-task open_each_site_on_its_latest_year {
-  restart on session.current.site
-
-  show_opening()
 }
 
 // Replanting, resetting or moving on ends the playback, whichever tab does it.

@@ -45,7 +45,7 @@ pub fn flood_site() -> Site {
   site_with(even_bank(), Order { species: :snipebell, width: 3 })
 }
 
-// The next four are plans for that site. Every band of this one holds.
+// The next five are plans for that site. Every band of this one holds.
 pub const right_plan: Plan = [band(21, 24), band(22, 27), band(37, 39)]
 
 // The average explains all three of these bands, and the spring flood explains the last.
@@ -56,6 +56,9 @@ pub const spring_flood_plan: Plan = [band(21, 24), band(22, 27), band(29, 31)]
 
 // All of the Pewter Rush dries out, which the average and the summer low both explain.
 pub const doubtful_plan: Plan = [band(26, 29), band(20, 30), band(37, 39)]
+
+// Two rushes are too high, and dry out in week 26. All of the Snipebell drowns in week 7.
+pub const mixed_plan: Plan = [band(22, 27), band(22, 27), band(29, 31)]
 
 // Ottertongue lives only in the hollow.
 pub fn hollow_site() -> Site {

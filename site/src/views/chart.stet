@@ -1,6 +1,7 @@
 // The season's water record, with a step for each week.
 import ../help
 import ../pencil
+import ../preview
 import ../rules/bank { Band, Bank, Height }
 import ../rules/habit { average_level, july_starts }
 import ../rules/strain { Strain }
@@ -32,9 +33,9 @@ pub view Chart(bank: Bank, year: Size) {
     on.keydown={press_key(event)}
     on.pointerdown={if event.touch { follow(event) }}
     on.pointermove={follow(event)}
-    on.pointerup={if event.touch { season.lift_finger() }}
-    on.pointercancel={season.touch(none)}
-    on.pointerleave={if not event.touch { season.point_at(none) }}
+    on.pointerup={if event.touch { preview.lift_finger() }}
+    on.pointercancel={preview.cancel_touch()}
+    on.pointerleave={if not event.touch { preview.stop_pointing() }}
   >
     <text class="eyebrow" x={margin} y="20">"Water record, one step a week"</text>
     <Gauge width={chart_width}/>
@@ -64,9 +65,9 @@ pub view Chart(bank: Bank, year: Size) {
 // A mouse whose button is down is heard outside the record too, where it points at nothing.
 fn follow(event: PointerEvent) {
   week = week_at(event.x * chart_width / event.width)
-  if event.touch { return season.touch(week) }
+  if event.touch { return preview.touch(week) }
   is_inside = 0.0 <= event.x <= event.width and 0.0 <= event.y <= event.height
-  season.point_at(if is_inside { week } else { none })
+  if is_inside { preview.point_at(week) } else { preview.stop_pointing() }
 }
 
 fn press_key(event: KeyEvent) {

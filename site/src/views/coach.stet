@@ -1,5 +1,6 @@
 // Says what to do next, and has the buttons that do it.
 import ../pencil
+import ../preview
 import ../rules/progress { Hint }
 import ../season
 import ../session
@@ -145,8 +146,7 @@ fn replant() {
 
 fn reset() {
   session.reset()
-  pencil.choose(0)
-  season.show_opening()
+  preview.show_opening()
   return_to_bank()
 }
 
