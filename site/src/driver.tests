@@ -133,3 +133,5 @@ pub fn finish_site(tab: BrowserTab) -> List<Text> {
 fn press_if_offered(tab: BrowserTab, label: Str) {
   if tab.is_visible(css("button", text: label)) { tab.click(label) }
 }
+
+pub fn coach_buttons(tab: BrowserTab) -> List<Text> { tab.texts(css(".coach button")) }

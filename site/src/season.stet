@@ -1,5 +1,6 @@
 // Plays the seasons back, and gives the week on show, which is the preview's until they're run. The
 // marking is saved before the first week shows, so stopping or reloading can't take back a miss.
+import ./late_skip
 import ./pencil
 import ./preview { Week }
 import ./rules/bank { season_weeks }
@@ -43,9 +44,6 @@ pub live year: Size = if session.current.is_marked {
 pub live is_playing = play.running
 pub live is_revealed = session.current.is_marked and @before_run is none
 
-// A run has only just ended by itself, so she may still be reaching for "Skip to the end".
-pub live has_just_ended = allow_for_a_late_skip.running
-
 // Her skills are drawn from this, so that they don't give the ending away.
 pub live standing = @before_run else session.current
 
@@ -75,14 +73,8 @@ pub action play() {
     @playhead += 1
   }
 
-  if not @is_revealed { allow_for_a_late_skip() }
+  if not @is_revealed { late_skip.wait_it_out() }
   show_ending()
-}
-
-action allow_for_a_late_skip() {
-  restart if running
-
-  await sleep(500ms)
 }
 
 pub fn pause() { play.stop() }

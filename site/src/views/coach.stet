@@ -1,4 +1,5 @@
 // Says what to do next, and has the buttons that do it.
+import ../late_skip
 import ../pencil
 import ../preview
 import ../rules/progress { Hint }
@@ -8,15 +9,6 @@ import ./debrief { Debrief }
 import ./lessons { lesson, skill_name }
 
 pub view Coach() {
-  // A press is judged by when it began too, since a tap only clicks as the finger lifts.
-  var is_late_press = false
-
-  // The debrief's buttons take the place of "Skip to the end". A key can't hit one by mistake, and
-  // its click has no count.
-  fn is_meant(event: PointerEvent) -> Bool {
-    event.click_count == 0 or not (@is_late_press or season.has_just_ended)
-  }
-
   <section class="panel coach" tabindex="-1" aria-label="Coach">
     <div class="words" aria-live="polite">
       if season.is_revealed and session.current.outcome() is some(outcome) {
@@ -33,19 +25,13 @@ pub view Coach() {
         "This browser can’t save just now, so hints and runs are paused. Free some space and try again."
       </p>
     }
-    <div class="actions" on.pointerdown={@is_late_press = season.has_just_ended}>
+    <div class="actions" on.pointerdown={late_skip.note_press()}>
       if season.is_revealed or not session.current.is_marked {
-        <button class="reset" on.click={if is_meant(event) { reset() }}>
-          "Reset site"
-        </button>
+        <DebriefButton class="reset" on.press={reset()}>"Reset site"</DebriefButton>
       }
       if season.is_revealed {
-        <button on.click={if is_meant(event) { replant() }}>
-          "Replant for practice"
-        </button>
-        <button class="primary" on.click={if is_meant(event) { move_on() }}>
-          "Next site"
-        </button>
+        <DebriefButton on.press={replant()}>"Replant for practice"</DebriefButton>
+        <DebriefButton class="primary" on.press={move_on()}>"Next site"</DebriefButton>
       } else if session.current.is_marked {
         <button on.click={season.skip_to_end()}>"Skip to the end"</button>
       } else {
@@ -53,6 +39,13 @@ pub view Coach() {
       }
     </div>
   </section>
+}
+
+// A button that may appear where "Skip to the end" was.
+view DebriefButton(children: view(), on.press, ...button) {
+  <button ... on.click={if late_skip.is_meant(event) { on.press() }}>
+    children()
+  </button>
 }
 
 // The site's skill is only named along with a hint, since its name says where to look.
