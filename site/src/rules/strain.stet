@@ -1,5 +1,5 @@
 // The worst that a band has to get through, for the hints and the debrief.
-import ./bank { Band, Bank, Spot, Stress, succumbs }
+import ./bank { Band, Bank, Height, Spot, Stress, succumbs }
 import ./species { Species }
 import ./spell { Spell, longest_spell }
 
@@ -8,6 +8,11 @@ import ./spell { Spell, longest_spell }
 pub data Strain { stress: Stress, spot: Spot, year: Size, line: Int, spell: Spell, limit: Size }
 
 pub fn Strain.is_fatal(self) -> Bool { @spell.weeks() > @limit }
+
+// The water's level in each week of the spell.
+pub fn Strain.levels(self, bank: Bank) -> List<Height> {
+  bank.water_at(@spot, @year)[@spell.start..@spell.end]
+}
 
 // The lowest plant isn't always the wettest, since a band can be partly in a hollow. If years tie,
 // it's the earliest.

@@ -8,6 +8,7 @@
 .average { stroke: var(--soft-ink); stroke-width: 0.8; stroke-dasharray: 9 3 1 3 }
 .axis { stroke: var(--soft-ink); stroke-width: 0.6 }
 .ground-label { fill: var(--plant); text-anchor: end }
+.root-label { fill: var(--dry) }
 .cursor { fill: var(--water); opacity: 0.3 }
 .reading { fill: var(--water) }
 .legend text { dominant-baseline: central }

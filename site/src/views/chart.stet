@@ -3,17 +3,16 @@ import ../help
 import ../pencil
 import ../preview
 import ../rules/bank { Band, Bank, Height }
-import ../rules/habit { average_level, july_starts }
-import ../rules/strain { Strain }
+import ../rules/habit { average_level }
 import ../season
 import ./gauge { Gauge }
-import ./root_label { RootLabel }
+import ./labels { label_inset, place_ground_label, place_root_label, taken_areas }
 import ./scale {
-  Area, base_y, chart_width, drawing_height, height_y, margin, steps, week_at, week_width, week_x,
+  base_y, chart_width, drawing_height, height_y, margin, steps, week_at, week_width, week_x,
 }
 import ./spotlight { Spotlight }
 import ./straightedge { Straightedge }
-import ./tally { Tally, counted_areas, has_root_line }
+import ./tally { Tally, has_root_line }
 import ./units { Month, ground_text, week_text }
 
 pub view Chart(bank: Bank, year: Size) {
@@ -54,8 +53,7 @@ pub view Chart(bank: Bank, year: Size) {
       <Straightedge bank={bank} band={band} right={chart_width}/>
       <GroundLabel bank={bank} year={year} band={band}/>
       if help.counts.first_where(has_root_line) is some(drought) {
-        taken = taken_areas(bank, year, band, help.counts)
-        <RootLabel bank={bank} year={year} line={drought.line} taken={taken}/>
+        <RootLabel bank={bank} year={year} band={band} line={drought.line}/>
       }
     }
     <Legend average={@average} has_hollow={bank.hollow is not none}/>
@@ -84,26 +82,17 @@ fn press_key(event: KeyEvent) {
 }
 
 view GroundLabel(bank: Bank, year: Size, band: Band) {
-  y = ground_label_y(bank, year, band, help.counts)
+  area = place_ground_label(bank, year, band, help.counts)
 
-  <text class="ground-label rimmed" x={chart_width - 4.0} y={y}>{ground_text(bank, band)}</text>
+  <text class="ground-label rimmed" x={area.right - label_inset} y={area.baseline()}>
+    {ground_text(bank, band)}
+  </text>
 }
 
-// The label sits above the band's ground, or higher if it would hide the record there, or a
-// flood's two rows of numbers.
-fn ground_label_y(bank: Bank, year: Size, band: Band, counts: [Strain]) -> F64 {
-  (_, ground) = bank.ground_range(band)
-  levels = (bank.hollow?.levels else bank.rivers)[year]
-  water = levels[july_starts + 2..].max() else 0
-  clearance = if counts.is_empty() { 6 } else { 14 }
-  height_y(max(ground, water + clearance)) - 5.0
-}
+view RootLabel(bank: Bank, year: Size, band: Band, line: Int) {
+  area = place_root_label(bank, year, line, taken_areas(bank, year, band, help.counts))
 
-// Where the counted weeks and the ground's label are.
-pub fn taken_areas(bank: Bank, year: Size, band: Band, counts: [Strain]) -> List<Area> {
-  y = ground_label_y(bank, year, band, counts)
-  label = Area { left: chart_width - 155.0, right: chart_width, top: y - 13.0, bottom: y + 4.0 }
-  counts.flat_map(strain => counted_areas(bank, year, strain)) + [label]
+  <text class="root-label rimmed" x={area.left} y={area.baseline()}>"roots end at {line} cm"</text>
 }
 
 // Marks the week whose water is on the cross section.

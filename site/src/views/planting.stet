@@ -3,7 +3,7 @@ import ../rules/bank { Band, Bank, Spot }
 import ../rules/drill { Draft }
 import ../rules/site { Site, Slot }
 import ../rules/species { Species }
-import ./labels { Label, place_labels }
+import ./labels { NameLabel, place_names }
 import ./scale { Layout, height_y, plant_x, units_per_cm }
 import ./sprig { Sprig }
 
@@ -16,7 +16,7 @@ pub view Plantings(
   year: Size,
   week: Size?,
 ) {
-  for label in place_labels(site, bands, layout) key label.slot {
+  for label in place_names(site, bands, layout) key label.slot {
     band = bands[label.slot] else continue
     species = site.orders[label.slot].species
     lost = week.map(now => site.bank.lost_by(species, band, year, now)) else []
@@ -47,7 +47,7 @@ fn roots(depth: F64) -> Text {
 }
 
 // The first loss dims a name plainly, and the last leaves it gray, but still easy to read.
-view Name(label: Label, species: Species, lost_share: F64) {
+view Name(label: NameLabel, species: Species, lost_share: F64) {
   <g
     class="name"
     class.faded={lost_share > 0.0}

@@ -33,12 +33,6 @@ pub fn week_at(x: F64) -> Size {
   ((x - margin) / week_width).floor().to_int_clamped(0, season_weeks - 1)
 }
 
-pub data Area { left: F64, right: F64, top: F64, bottom: F64 }
-
-pub fn Area.overlaps(self, other: Area) -> Bool {
-  @left < other.right and other.left < @right and @top < other.bottom and other.top < @bottom
-}
-
 // An SVG path along a record, with a level step for each week.
 pub fn steps(levels: Record, from: Int = 0, to: Int = season_weeks) -> Text {
   var path = "M{week_x(from)} {height_y(levels[from])}"

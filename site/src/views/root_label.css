@@ -1,1 +1,0 @@
-.root-label { fill: var(--dry) }
