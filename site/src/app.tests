@@ -1,5 +1,8 @@
+import json
 import test_tabs { BrowserTab, css, open_blank_tab, open_tab, role, wait }
 import ./driver { coach_says, open_at, placements, plant, run_to_end, saved_drill }
+import ./rules/bank { Band }
+import ./rules/drill { Drill }
 import ./rules/habit { Habit }
 import ./rules/samples {
   average_plan, band, flood_site, hollow_site, three_year_plan, three_year_site, with_sedge_to_fill,
@@ -11,6 +14,35 @@ test "a first visit has a site, with three plants that are labeled as practice s
   tab = open_tab("/")
   expect tab.has_text(css(".sheet h2"), "Site 1")
   expect tab.texts(css(".plant-card .eyebrow")) == ["Practice species"; 3]
+}
+
+// The widest of the boxes that are drawn in a lane, whose first rectangle is its track.
+fn widest_box(tab: BrowserTab, slot: Int) -> Band {
+  boxes = List.filled_by(tab.count(css(".lane.slot-{slot} .living")), place => {
+    box = css(".lane.slot-{slot} .living:nth-of-type({place + 2})")
+    (some(x), some(width)) = (
+      tab.attribute(box, "x")?.to_int(),
+      tab.attribute(box, "width")?.to_int(),
+    ) else panic("a box has a place and a width")
+    band((x - 36) / 12, (x + width - 36) / 12 - 1)
+  })
+
+  boxes.max_by(box => box.width()) else panic("every plant can live somewhere")
+}
+
+test "the steps in README.md hold a first site, whichever it is" {
+  set_time_limit(120s)
+  tab = open_tab("/")
+  tab.store(:local, "waterline", json.encode(Drill(each(1..=5))))
+  tab.click("Take a hint")
+  expect coach_says(tab)[0] == "Hint: Look past the average"
+  for _ in 0..2 { tab.click("More help") }
+  plant(tab, [0, 1, 2].map(slot => widest_box(tab, slot)))
+  run_to_end(tab)
+  expect coach_says(tab)[0] == "Every name held"
+  expect coach_says(tab).last() == "With a hint, it doesn’t count yet. The next site has none."
+  tab.click("Next site")
+  expect tab.has_text(css(".sheet h2"), "Site 2") and tab.count(css(".living")) == 0
 }
 
 test "a card gives the tolerances that its plant is marked by" {
