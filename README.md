@@ -49,7 +49,7 @@ A habit explains a band that lost two or more plants, and would have lost none i
 
 ### Skills and hints
 
-- Her first run at a site is her first try, and later runs there are practice. She earns a credit by holding a site on her first try, with no hint. A skill is learned with two credits from sites that were built for it, and she's ready for planting season once all six are learned.
+- Her first run at a site is her first try, and later runs there are practice. Holding a site on her first try, with no hint, earns a credit for the skill that it was built for, up to two. A skill with two credits is learned, and she's ready for planting season once all six are learned.
 - A skill goes back to nothing just when its habit is named for a first try, and either explains more bands than any other or is the one that the site was built for. Even if it keeps its credits, the notebook, the next site and its hint follow the named habit.
 - The drill stays with a skill until a site is held unaided or another habit shows, and otherwise the unlearned skills take turns. A site can't be skipped, and no river record repeats another in the drill.
 - Hints have three levels: where to look, a count of the band's hard weeks, and the living ground itself. She can ask for more at any time. After a habit is caught, its next site opens with at least the second, and each success takes one level away.
@@ -124,7 +124,7 @@ The proofs are about the rules. That the page hands them the right band, year an
 
 - A skill gains a credit, is learned and goes back to nothing exactly by the rules above, and the drill is complete just when all six are learned. No skill falls if every band either lives whole, or would with half a meter off each end.
 - Every first try is counted in her skills, her opening hints, her notebook and the choice of her next site. Nothing else changes those, so a replay doesn't.
-- Each success lowers that skill's opening hint by a level, and asking for help raises the hint by one. After a habit is caught, the next site is built for it, and opens with at least the second hint. After an unaided success, the drill goes to another unlearned skill if there is one, and after a hinted one or a miss that no habit explains, it stays.
+- Each success on a first try lowers that skill's opening hint by a level, down to none, and asking for help raises the hint by one, up to the third. After a habit is caught, the next site is built for it, and opens with at least the second hint. After an unaided success, the drill goes to another unlearned skill if there is one, and after a hinted one or a miss that no habit explains, it stays.
 - A save with five skills keeps each one's credits and hint, and starts the sixth with neither.
 
 **New sites.** These hold because the builder checks each random site as it runs, and tries another until one passes.
